@@ -1,0 +1,94 @@
+// What the organizer has to work with: the courts, the opening hours and the pace of play.
+//
+// A moment of the weekend is an Int, which counts the minutes since Friday began.
+
+pub const minutes_per_day = 1440
+
+// Opening hours are set by the quarter of an hour.
+pub const clock_step = 15
+
+pub type Courts = Int where 1 <= it <= 12, "Enter from 1 to 12 courts."
+pub type MatchMinutes = Int where 15 <= it <= 180, "Enter a match length from 15 to 180 minutes."
+pub type RestMinutes = Int where 0 <= it <= 240, "Enter a rest from 0 to 240 minutes."
+
+// Minutes since midnight.
+pub type ClockTime = Int where 0 <= it <= minutes_per_day and it % clock_step == 0
+
+pub table Day | title: Str | short: Str | midnight: Int {
+  friday      | "Friday"   | "Fri"      | 0
+  saturday    | "Saturday" | "Sat"      | 1440
+  sunday      | "Sunday"   | "Sun"      | 2880
+}
+
+// A part of a day. One that's switched off keeps its times, for when it's switched on again.
+pub data Hours { is_on: Bool, from: ClockTime, to: ClockTime } where from < to
+
+// An unbroken stretch of the weekend in which the courts can be used.
+pub data Session { from: Int, to: Int }
+
+pub data Weekend {
+  courts: Courts,
+  match_minutes: MatchMinutes,
+  rest_minutes: RestMinutes,
+  days: [Hours; 3],
+  lunch: Hours,
+} where days[0].is_on or days[1].is_on or days[2].is_on
+
+pub fn Weekend.hours(self, day: Day) -> Hours { @days[Int(day)] }
+
+pub fn Weekend.open_days(self) -> List<Day> { Day.all.filter(day => @hours(day).is_on) }
+
+pub fn Weekend.last_day(self) -> Day {
+  claim @hours(result).is_on
+  claim every day: Day {
+    if @hours(day).is_on { day.midnight <= result.midnight }
+  }
+
+  if @hours(:sunday).is_on { return :sunday }
+  if @hours(:saturday).is_on { :saturday } else { :friday }
+}
+
+// The moment at which the hall closes for the last time.
+pub fn Weekend.closing(self) -> Int { @last_day().midnight + @hours(@last_day()).to }
+
+// The least time from the start of a team's match to the start of its next.
+pub fn Weekend.turnaround(self) -> Int { @match_minutes + @rest_minutes }
+
+// Whether a whole match can be played from `start`, if the hall stays open for `overtime` more
+// minutes on its last day.
+pub fn Weekend.is_open_for(self, start: Int, overtime: Int = 0) -> Bool {
+  @is_open_on(:friday, start, overtime)
+    or @is_open_on(:saturday, start, overtime)
+    or @is_open_on(:sunday, start, overtime)
+}
+
+fn Weekend.is_open_on(self, day: Day, start: Int, overtime: Int) -> Bool {
+  hours = @hours(day)
+  from = start - day.midnight
+  to = from + @match_minutes
+  closes = hours.to + (if day == @last_day() { overtime } else { 0 })
+  misses_lunch = not @lunch.is_on or to <= @lunch.from or from >= @lunch.to
+  hours.is_on and hours.from <= from and to <= closes and misses_lunch
+}
+
+// The stretches in which matches can be played, in order.
+pub fn Weekend.sessions(self, overtime: Int = 0) -> List<Session> {
+  var sessions = List<Session>()
+  for day in @open_days() {
+    from = day.midnight + @hours(day).from
+    to = day.midnight + @hours(day).to + (if day == @last_day() { overtime } else { 0 })
+    if @lunch.is_on {
+      sessions.push(Session { from, to: min(to, day.midnight + @lunch.from) })
+      sessions.push(Session { from: max(from, day.midnight + @lunch.to), to })
+    } else {
+      sessions.push(Session { from, to })
+    }
+  }
+
+  sessions.filter(session => session.from < session.to)
+}
+
+// How many matches the hall holds if no court ever waits.
+pub fn Weekend.capacity(self, overtime: Int = 0) -> Int {
+  @courts * @sessions(overtime).sum(session => (session.to - session.from) / @match_minutes)
+}
