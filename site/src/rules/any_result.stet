@@ -1,0 +1,102 @@
+// A timetable's rules speak of "the winner of match 12", but it's real teams that need their rest.
+// This proves that they get it whoever wins, and that none of them is due on two courts at once.
+import ./draw { Draw }
+import ./groups { group_of }
+import ./matches { Side }
+import ./timetable { Timetable }
+
+// Whether a team that took `place` in its group, and has lost no knockout match, plays in match
+// `number`. A team that does lose plays in only some of these.
+pub spec fn may_play(draw: Draw, team: Int, place: Int, number: Int) -> Bool {
+  decreases number
+
+  0 <= number < draw.matches.size
+    and (enters_as(draw, team, place, draw.matches[number].home)
+      or enters_as(draw, team, place, draw.matches[number].away)
+      or (draw.matches[number].home is :winner(a)
+        and 0 <= a < number
+        and may_play(draw, team, place, a))
+      or (draw.matches[number].away is :winner(b)
+        and 0 <= b < number
+        and may_play(draw, team, place, b)))
+}
+
+spec fn enters_as(draw: Draw, team: Int, place: Int, side: Side) -> Bool {
+  side == :team(team) or side == seed_of(draw, team, place)
+}
+
+// What the bracket calls the team.
+spec fn seed_of(draw: Draw, team: Int, place: Int) -> Side {
+  if draw.format is :groups(count, _) and count > 0 and team >= 0 {
+    :qualifier(group_of(team, count), place)
+  } else {
+    :team(team)
+  }
+}
+
+pub proof fn every_team_rests(
+  timetable: Timetable,
+  team: Size,
+  place: Int,
+  earlier: Int,
+  later: Int,
+) {
+  require earlier < later
+  require may_play(timetable.draw, team, place, earlier)
+    and may_play(timetable.draw, team, place, later)
+  claim (timetable.slots[later].start - timetable.slots[earlier].start).abs()
+    >= timetable.weekend.match_minutes + timetable.weekend.rest_minutes
+
+  if later >= timetable.draw.first_knockout {
+    rests_before_knockout(timetable, team, place, earlier, later)
+  }
+}
+
+// A team's knockout match starts a full rest after every match that it has played before.
+pub proof fn rests_before_knockout(
+  timetable: Timetable,
+  team: Size,
+  place: Int,
+  earlier: Int,
+  later: Int,
+) {
+  require earlier < later and later >= timetable.draw.first_knockout
+  require may_play(timetable.draw, team, place, earlier)
+    and may_play(timetable.draw, team, place, later)
+  claim timetable.slots[later].start - timetable.slots[earlier].start
+    >= timetable.weekend.turnaround()
+  decreases later
+
+  draw = timetable.draw
+  if earlier >= draw.first_knockout { takes_one_path(draw, team, place, earlier, later) }
+  previous = previous_match(draw, team, place, later)
+  if previous > earlier {
+    rests_before_knockout(timetable, team, place, earlier, previous)
+  }
+}
+
+// The match that the team won to reach match `number`, or -1 if it didn't get there by winning.
+spec fn previous_match(draw: Draw, team: Int, place: Int, number: Int) -> Int {
+  require 0 <= number < draw.matches.size
+
+  game = draw.matches[number]
+  home = if game.home is :winner(of) and may_play(draw, team, place, of) { of } else { -1 }
+  away = if game.away is :winner(of) and may_play(draw, team, place, of) { of } else { -1 }
+  max(home, away)
+}
+
+// A team has no knockout match between one that it wins and the one which that leads to, since a
+// bracket uses no side twice.
+proof fn takes_one_path(draw: Draw, team: Size, place: Int, earlier: Int, later: Int) {
+  require draw.first_knockout <= earlier < later
+  require may_play(draw, team, place, earlier) and may_play(draw, team, place, later)
+  claim previous_match(draw, team, place, later) >= earlier
+  decreases earlier + later
+
+  before_earlier = previous_match(draw, team, place, earlier)
+  before_later = previous_match(draw, team, place, later)
+  if before_earlier > before_later { takes_one_path(draw, team, place, before_earlier, later) }
+  if before_earlier < before_later < earlier {
+    takes_one_path(draw, team, place, before_later, earlier)
+  }
+}
