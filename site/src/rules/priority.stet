@@ -1,0 +1,66 @@
+// Which matches should get a court first. This only decides how early a timetable finishes.
+import random
+import ./draw { Draw }
+import ./matches { Match }
+
+// Urgency is counted in hundredths of a round.
+const one_round = 100
+
+// The draw's matches by number, with the most urgent first. Each `attempt` gives another order, and
+// always the same one, so the page's answers don't change between visits.
+pub fn order_of_urgency(draw: Draw, attempt: Int) -> List<Int> {
+  var rng = random.new(attempt)
+
+  // Letting some groups get ahead lets their qualifiers play on while the others are finishing.
+  head_start = [0, 100, 200, 50][attempt % 4]
+  jitter = if attempt < 4 { 1 } else { one_round * (1 + attempt % 3) }
+  groups = draw.format.group_count()
+  rounds_after = List.filled_by(groups, group => knockout_rounds_after(draw, group))
+
+  var urgencies = List<Int>()
+  for game in draw.matches {
+    urgency = match game.stage {
+      :knockout(places) => rounds_from(places) * one_round
+      :group(group) => rounds_after[group] * one_round
+        + urgency_in_group(draw, game, group)
+        + head_start * (groups - group) / groups
+    }
+
+    urgencies.push(urgency + rng.below(jitter))
+  }
+
+  List.filled_by(urgencies.size, number => Int(number)).sorted_by(number => -urgencies[number])
+}
+
+// The rounds that are left, counting the one that has this many places.
+fn rounds_from(places: Int) -> Int {
+  if places <= 1 { 0 } else { 1 + rounds_from(places / 2) }
+}
+
+// The longest road from a group to the title, which a bye shortens.
+fn knockout_rounds_after(draw: Draw, group: Int) -> Int {
+  for game in draw.matches[draw.first_knockout..] {
+    :knockout(places) = game.stage else continue
+    if [game.home, game.away].any(side => side is :qualifier(from, _) and from == group) {
+      return rounds_from(places)
+    }
+  }
+
+  0
+}
+
+// The circle method puts an odd number of a group's teams round a circle. In each round one of them
+// is the pivot, and the teams at equal distances on either side of it meet. The pivot sits out, or
+// plays the team that's left over from an even group.
+fn urgency_in_group(draw: Draw, game: Match, group: Int) -> Int {
+  (:team(home), :team(away)) = (game.home, game.away) else panic("a group match names its teams")
+  groups = draw.format.group_count()
+  size = (draw.teams - group).ceil_div(groups)
+  circle = if size % 2 == 1 { size } else { size - 1 }
+  (a, b) = (home / groups, away / groups)
+  pivot = if b == circle { a } else { (a + b) * (circle + 1) / 2 % circle }
+  distance = min((a - pivot).floor_mod(circle), (pivot - a).floor_mod(circle))
+
+  // Playing outward from the pivot keeps each team's matches about a round apart.
+  (circle - pivot) * one_round - distance * one_round / circle
+}

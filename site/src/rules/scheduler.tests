@@ -1,0 +1,145 @@
+import random
+import ./format { Format, formats_for }
+import ./groups { members }
+import ./samples { at, closed, open, two_days }
+
+fn finish(teams: Size, format: Format, weekend: Weekend) -> Int? {
+  schedule(Draw(teams, format), weekend)?.finish()
+}
+
+test "eight teams on four courts play three rounds, with a rest between each" {
+  expect finish(8, :knockout, two_days(4, 45, 30)) == at(:saturday, 12, minute: 15)
+}
+
+test "one court is kept busy until only the final is left" {
+  expect finish(8, :knockout, two_days(1, 60, 30)) == at(:saturday, 16, minute: 30)
+}
+
+test "a league of six on three courts takes five full rounds" {
+  expect finish(6, :groups(1, 0), two_days(3, 60, 30)) == at(:saturday, 16)
+}
+
+test "a match that can't end before closing waits for the morning" {
+  expect finish(10, :knockout, two_days(1, 60, 0)) == at(:sunday, 10)
+  expect finish(10, :knockout, two_days(1, 70, 0)) == at(:sunday, 12, minute: 30)
+}
+
+test "a match that can't end before lunch waits until after it" {
+  weekend = Weekend { ..two_days(1, 50, 0), lunch: open(12, 13) }
+  expect finish(5, :knockout, weekend) == at(:saturday, 13, minute: 50)
+}
+
+test "a timetable may run six hours late, and no more" {
+  weekend = Weekend { ..two_days(1, 60, 0), days: [closed, closed, open(9, 10)] }
+  expect finish(8, :knockout, weekend) == at(:sunday, 16)
+  expect finish(9, :knockout, weekend) is none
+}
+
+// Plays the tournament with random results, and gives the two real teams of each match.
+fn play_out(draw: Draw, seed: Int) -> List<(Int, Int)> {
+  var rng = random.new(seed)
+  groups = draw.format.group_count()
+  var standings = List.filled_by(groups, group => members(group, draw.teams, groups))
+  for edit standing in standings { rng.shuffle(edit standing) }
+  var played = List<(Int, Int)>(), winners = List<Int>()
+  for game in draw.matches {
+    teams = [game.home, game.away].map(side => match side {
+      :team(team) => team
+      :qualifier(group, place) => standings[group][place]
+      :winner(of) => winners[of]
+    })
+
+    played.push((teams[0], teams[1]))
+    winners.push(teams[rng.below(2)])
+  }
+
+  played
+}
+
+type FieldSize = Int where 2 <= it <= 24
+
+test "played out, every team gets its matches and its rest" (
+  teams: FieldSize,
+  weekend: Weekend,
+  seed: u8,
+) {
+  formats = formats_for(teams)
+  timetable = schedule(Draw(teams, formats[seed % formats.size]), weekend) else return
+  played = play_out(timetable.draw, seed)
+  for team in 0..teams {
+    var starts = List<Int>()
+    for number, (home, away) in played {
+      expect home != away
+      if home == team or away == team { starts.push(timetable.slots[number].start) }
+    }
+
+    starts.sort()
+    expect starts.size >= timetable.draw.guarantee
+    for next in 1..starts.size {
+      expect starts[next] - (starts[next - 1] + weekend.match_minutes) >= weekend.rest_minutes
+    }
+  }
+}
+
+// Whether the matches that aren't `placed` yet can all start before `limit`. It tries every order,
+// and shares no code with the scheduler.
+fn can_start_before(
+  draw: Draw,
+  weekend: Weekend,
+  limit: Int,
+  edit placed: List<(Int, Int)>,
+) -> Bool {
+  if placed.size == draw.matches.size { return true }
+  for number in 0..draw.matches.size {
+    if placed.any(it => it.0 == number) { continue }
+    start = earliest_start(draw, weekend, placed, number) else continue
+    if start >= limit { return false }
+    placed.push((number, start))
+    is_found = can_start_before(draw, weekend, limit, edit placed)
+    _ = placed.pop()
+    if is_found { return true }
+  }
+
+  false
+}
+
+fn earliest_start(draw: Draw, weekend: Weekend, placed: [(Int, Int)], number: Int) -> Int? {
+  game = draw.matches[number]
+  var start = placed.last()?.1 else at(:saturday, 9)
+  if placed.size >= weekend.courts {
+    start = max(start, placed[placed.size - weekend.courts].1 + weekend.match_minutes)
+  }
+
+  for other_number, other in draw.matches {
+    is_needed = [game.home, game.away].any(side => {
+      side == :winner(other_number)
+        or (side is :qualifier(group, _) and other.stage == :group(group))
+    })
+
+    (_, other_start) = placed.first_where(it => it.0 == other_number) else {
+      if is_needed { return none }
+      continue
+    }
+
+    if is_needed or other.has(game.home) or other.has(game.away) {
+      start = max(start, other_start + weekend.turnaround())
+    }
+  }
+
+  while not weekend.is_open_for(start, overtime: 10_000) { start += 5 }
+  start
+}
+
+test "no order of a small tournament's matches finishes sooner than the scheduler's" {
+  set_time_limit(120s)
+  weekend = two_days(each(1..=3), 45, each(0, 30, 60))
+  teams = each(2..=9)
+  for format in formats_for(teams) {
+    draw = Draw(teams, format)
+    if draw.matches.size > 8 { continue }
+    timetable = schedule(draw, weekend) else panic("eight matches fit in a weekend")
+    var placed = List<(Int, Int)>()
+    expect not can_start_before(draw, weekend, last_start(timetable.slots), edit placed)
+    expect can_start_before(draw, weekend, last_start(timetable.slots) + 1, edit placed)
+  }
+}
