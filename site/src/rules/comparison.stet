@@ -1,0 +1,105 @@
+// Tries every format against the weekend, and recommends one.
+import ./draw { Draw }
+import ./format { Format, formats_for }
+import ./scheduler { schedule }
+import ./timetable { Timetable }
+import ./weekend { Weekend }
+
+// How one format would go. It has no timetable if it would run too far past closing to be built.
+pub type Outlook {
+  pub readonly draw: Draw,
+  pub readonly weekend: Weekend,
+  pub readonly timetable: Timetable?,
+}
+  claim if @timetable is some(built) { built.draw == @draw and built.weekend == @weekend }
+
+pub fn Outlook.new(take draw: Draw, take weekend: Weekend) -> Outlook {
+  claim result.draw == draw and result.weekend == weekend
+
+  Outlook { timetable: schedule(draw, weekend), draw, weekend }
+}
+
+pub fn Outlook.fits(self) -> Bool {
+  // A format fits only if each of its matches has been given a court inside the opening hours.
+  claim result
+    == (@timetable is some(built)
+      and built.slots.size == @draw.matches.size
+      and (every slot in built.slots { @weekend.is_open_for(slot.start) }))
+
+  @timetable is some(built) and built.is_on_time()
+}
+
+// Whether there are more matches than the hall holds, so that no search could make them fit.
+pub fn Outlook.is_overfull(self) -> Bool { @draw.matches.size > @weekend.capacity() }
+
+// A greater merit is better. The guarantee comes first, and the rest only breaks ties: equal
+// groups, then more play in all, and then the earlier finish.
+fn Outlook.merit(self) -> (Int, Bool, Int, Int) {
+  (
+    @draw.guarantee,
+    @draw.format.is_even(@draw.teams),
+    @draw.matches.size,
+    @timetable?.spare() else 0,
+  )
+}
+
+// `best` is the position of the format that's recommended.
+pub type Comparison { pub readonly outlooks: List<Outlook>, pub readonly best: Size? }
+  claim is_best(@outlooks, @best)
+
+// The recommended format fits, and none that fits guarantees more. There is one unless none fits.
+spec fn is_best(outlooks: [Outlook], best: Size?) -> Bool {
+  at = best else return every outlook in outlooks { not outlook.fits() }
+  at < outlooks.size
+    and outlooks[at].fits()
+    and (every other in outlooks {
+      if other.fits() { other.draw.guarantee <= outlooks[at].draw.guarantee }
+    })
+}
+
+pub fn Comparison.new(teams: Size, weekend: Weekend) -> Comparison {
+  claim result.outlooks.map(outlook => outlook.draw.format) == formats_for(teams)
+  claim every outlook in result.outlooks {
+    outlook.draw.teams == teams and outlook.weekend == weekend
+  }
+
+  outlooks = formats_for(teams).map(format => Outlook(Draw(teams, format), weekend))
+  Comparison { best: pick_best(outlooks), outlooks }
+}
+
+fn pick_best(outlooks: [Outlook]) -> Size? {
+  claim is_best(outlooks, result)
+
+  var best: Size? = none
+  for at, outlook in outlooks {
+    invariant is_best(outlooks[..at], best)
+
+    if not outlook.fits() { continue }
+    if best is some(kept) and outlook.merit() <= outlooks[kept].merit() { continue }
+    best = at
+  }
+
+  best
+}
+
+pub fn Comparison.recommended(self) -> read Outlook? { @outlooks[try @best] }
+
+pub fn Comparison.find(self, format: Format) -> read Outlook? {
+  @outlooks.first_where(outlook => outlook.draw.format == format)
+}
+
+// Of the formats that guarantee more than the recommended one, the one that's closest to fitting.
+// If none is recommended, that's the closest of them all.
+pub fn Comparison.next_step(self) -> read Outlook? {
+  floor = @recommended()?.draw.guarantee else 0
+  position = List
+    .filled_by(@outlooks.size, at => at)
+    .filter(at => @outlooks[at].draw.guarantee > floor)
+    .min_by(at => @outlooks[at].shortfall())
+  @outlooks[try position]
+}
+
+// Orders formats that don't fit, from the nearest miss to the furthest.
+fn Outlook.shortfall(self) -> (Bool, Int) {
+  if @timetable is some(built) { (false, -built.spare()) } else { (true, @draw.matches.size) }
+}

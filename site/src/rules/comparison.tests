@@ -1,0 +1,50 @@
+import ./samples { closed, open, two_days }
+
+fn recommended(teams: Size, weekend: Weekend) -> Format? {
+  Comparison(teams, weekend).recommended()?.draw.format
+}
+
+test "the most play that fits is recommended" {
+  // One court holds 16 matches. Two groups of four need 12, and 3 more for a knockout of four.
+  expect recommended(8, two_days(1, 60, 0)) == :groups(2, 2)
+
+  // Two courts hold 32, which is enough for the league's 28, and for semi-finals and a final.
+  expect recommended(8, two_days(2, 60, 0)) == :groups(1, 4)
+}
+
+test "a format that the hall holds doesn't fit if the rests make it late" {
+  // Each of eight teams can play three times a day, so the league's seven rounds are too many.
+  comparison = Comparison(8, two_days(4, 60, 120))
+  league = comparison.find(:groups(1, 0)) else panic("a league is always on offer")
+  expect not league.is_overfull() and not league.fits()
+  expect comparison.recommended()?.draw.guarantee == 3
+  expect comparison.next_step()?.draw.format == :groups(1, 0)
+}
+
+test "equal groups win a tie, even over more play" {
+  outlooks = [7, 8].map(count => Outlook(Draw(24, :groups(count, 2)), two_days(12, 60, 0)))
+  expect outlooks.all(it => it.fits()) and outlooks.map(it => it.draw.matches.size) == [43, 39]
+  expect pick_best(outlooks) == 1 and pick_best(outlooks.reversed()) == 0
+}
+
+test "nothing is recommended when even a knockout runs late" {
+  comparison = Comparison(18, two_days(1, 60, 0))
+  expect comparison.recommended() is none
+  expect comparison.next_step()?.draw.format == :knockout
+}
+
+test "nothing fits a hall whose hours are shorter than a match" {
+  weekend = Weekend { ..two_days(12, 90, 0), days: [closed, open(9, 10), open(9, 10)] }
+  expect recommended(2, weekend) is none
+}
+
+type FieldSize = Int where 2 <= it <= 12
+
+test "a format with more matches than the hall holds never fits" (
+  teams: FieldSize,
+  weekend: Weekend,
+) {
+  for outlook in Comparison(teams, weekend).outlooks {
+    expect not (outlook.is_overfull() and outlook.fits())
+  }
+}
