@@ -1,0 +1,23 @@
+.page {
+  display: grid;
+  grid-template-columns: 20.5rem minmax(0, 1fr);
+  gap: 1.1rem;
+  align-items: start;
+  max-width: 88rem;
+  margin: auto;
+  padding: 1.1rem 1.25rem 3rem;
+}
+
+header { grid-column: 1 / -1; display: flex; align-items: center; gap: 0.8rem }
+hgroup { flex: 1; gap: 0 }
+h1 { font-size: 1.45rem; letter-spacing: -0.02em }
+
+main { display: grid; grid-template-columns: minmax(0, 1fr); gap: 1.1rem; padding: 0 }
+
+@media (height >= 36rem) and (width >= 62rem) {
+  .setup { position: sticky; top: 1.1rem }
+}
+
+@media (width < 62rem) {
+  .page { grid-template-columns: minmax(0, 1fr); padding-inline: 0.75rem }
+}

@@ -1,0 +1,37 @@
+// The answer to the page's question.
+import ../rules/comparison { Comparison, Outlook }
+import ../words
+
+pub view Verdict(comparison: Comparison) {
+  <section class="verdict" class.refused={comparison.best is none} aria-label="Verdict">
+    if comparison.recommended() is some(best) {
+      <Recommendation best={best}/>
+    } else if comparison.next_step() is some(closest) {
+      <Refusal closest={closest}/>
+    }
+  </section>
+}
+
+view Recommendation(best: Outlook) {
+  timetable = best.timetable else return
+
+  <p class="eyebrow">"Yes, it fits. Recommended for {best.draw.teams} teams"</p>
+  <h2 aria-live="polite">{words.format_name(best.draw.format)}</h2>
+  <p class="detail">"{words.format_detail(best.draw)}."</p>
+  <dl>
+    <div><dt>"Every team plays at least"</dt><dd>{words.matches(best.draw.guarantee)}</dd></div>
+    <div><dt>"The hall hosts"</dt><dd>{words.matches(best.draw.matches.size)}</dd></div>
+    <div>
+      <dt>"It ends with {words.margin(timetable.spare())}"</dt>
+      <dd>{words.ending(timetable.finish())}</dd>
+    </div>
+  </dl>
+}
+
+view Refusal(closest: Outlook) {
+  <p class="eyebrow">"No, not as it stands"</p>
+  <h2 aria-live="polite">"No format fits {closest.draw.teams} teams"</h2>
+  <p class="detail">
+    "The closest is: {words.format_name(closest.draw.format)}. {words.why_not(closest)}"
+  </p>
+}

@@ -1,0 +1,80 @@
+// How the page words times and formats.
+import ./rules/comparison { Outlook }
+import ./rules/draw { Draw }
+import ./rules/format { Format }
+import ./rules/weekend { Day, minutes_per_day }
+
+// Minutes since midnight, as in "09:30". The midnight that ends a day is "24:00".
+pub fn clock(minutes: Int) -> Text {
+  in_day = if minutes > minutes_per_day { minutes - minutes_per_day } else { minutes }
+  "{(in_day / 60).zero_pad(2)}:{(in_day % 60).zero_pad(2)}"
+}
+
+// The moment at which something ends, as in "Sun 15:20". Overtime can reach into Monday.
+pub fn ending(moment: Int) -> Text {
+  day = Day.all.get((moment - 1) / minutes_per_day)
+  "{day?.short else "Mon"} {clock((moment - 1) % minutes_per_day + 1)}"
+}
+
+pub fn duration(minutes: Int) -> Text {
+  match (minutes / 60, minutes % 60) {
+    (0, rest) => "{rest} min"
+    (hours, 0) => "{hours} h"
+    (hours, rest) => "{hours} h {rest} min"
+  }
+}
+
+// How a finish compares with closing time.
+pub fn margin(spare: Int) -> Text {
+  if spare == 0 { return "no time to spare" }
+  if spare > 0 { "{duration(spare)} to spare" } else { "{duration(-spare)} late" }
+}
+
+pub fn matches(count: Int) -> Text { count.with_noun("match", "matches") }
+
+pub fn format_name(format: Format) -> Text {
+  :groups(count, advance) = format else return "Straight knockout"
+  groups = if count == 1 { "League" } else { "{count} groups" }
+  match count * advance {
+    0 => groups
+    2 => "{groups} + final"
+    4 => "{groups} + semi-finals"
+    8 => "{groups} + quarter-finals"
+    else => "{groups} + knockout of {count * advance}"
+  }
+}
+
+// As in "Groups of 4 and 5, top 2 go through, 6 byes".
+pub fn format_detail(draw: Draw) -> Text {
+  byes = draw.format.byes(draw.teams)
+  with_byes = if byes == 0 { "" } else { ", {byes.with_noun("bye", "byes")}" }
+  :groups(count, advance) = draw.format else return "Lose once and go home{with_byes}"
+  size = draw.teams / count
+  sizes = if draw.format.is_even(draw.teams) { "{size}" } else { "{size} and {size + 1}" }
+  groups = if count == 1 { "Everyone plays everyone" } else { "Groups of {sizes}" }
+  match advance {
+    0 => groups
+    1 => "{groups}, winners go through{with_byes}"
+    else => "{groups}, top {advance} go through{with_byes}"
+  }
+}
+
+// Why a format doesn't fit. Only a count can show that it's impossible, so a search that came up
+// short is reported as just that.
+pub fn why_not(outlook: Outlook) -> Text {
+  if outlook.is_overfull() {
+    return "It needs {matches(outlook.draw.matches.size)}, and the hall has room for {outlook.weekend.capacity()}."
+  }
+
+  "The hall has room for its matches, but no timetable was found that gives each team its rest and ends on time."
+}
+
+expect ending(2 * minutes_per_day + 15 * 60 + 20) == "Sun 15:20"
+expect ending(2 * minutes_per_day) == "Sat 24:00"
+expect ending(3 * minutes_per_day + 5) == "Mon 00:05"
+expect [45, 60, 135].map(duration) == ["45 min", "1 h", "2 h 15 min"]
+expect [10, 0, -70].map(margin) == ["10 min to spare", "no time to spare", "1 h 10 min late"]
+expect format_name(:groups(1, 0)) == "League"
+expect format_name(:groups(5, 2)) == "5 groups + knockout of 10"
+expect format_detail(Draw(22, :groups(5, 2))) == "Groups of 4 and 5, top 2 go through, 6 byes"
+expect format_detail(Draw(7, :knockout)) == "Lose once and go home, 1 bye"
