@@ -33,3 +33,13 @@ html, body { background: var(--paper) }
   text-transform: uppercase;
   color: var(--muted-foreground);
 }
+
+/* Colors something by its stage, which sets --hue. */
+.tinted {
+  background: light-dark(oklch(0.9 0.075 var(--hue)), oklch(0.37 0.07 var(--hue)));
+  color: light-dark(oklch(0.3 0.07 var(--hue)), oklch(0.94 0.04 var(--hue)));
+  print-color-adjust: exact;
+}
+
+.panel > header { display: flex; flex-wrap: wrap; gap: 0.6rem 1rem; align-items: center }
+.panel > header hgroup { flex: 1 1 18rem }

@@ -1,6 +1,6 @@
 // The page opens on 16 teams and 2 courts, with matches of 50 minutes and rests of 30. A court
 // holds 10 matches on Saturday and 8 on Sunday, so the hall holds 36.
-import test_tabs { css, open_tab }
+import test_tabs { BrowserTab, css, open_tab }
 
 with test_tabs
 
@@ -58,4 +58,44 @@ test "the last open day can't be closed, and a closed day keeps its hours" {
 
   // Until 20:00 the hall holds 46, and groups of six, five and five need 35 + 5.
   expect tab.texts(css(".verdict dd"))[..2] == ["4 matches", "40 matches"]
+}
+
+// Five teams on one court, with matches of an hour, from 09:00 to 13:00 on Saturday alone. That's
+// room for just the four matches of a knockout, but the rest before the final makes it late.
+fn open_small_hall() -> BrowserTab {
+  tab = open_tab("/")
+  tab.type("Teams", "5")
+  tab.type("Courts", "1")
+  tab.type("Match (min)", "60")
+  tab.click("Sunday")
+  tab.type("Saturday until", "13:00")
+  tab
+}
+
+test "the chart names each match, and marks the one that's late" {
+  tab = open_small_hall()
+  expect tab.texts(css(".match b")) == ["4 v 5", "2 v 3", "1 v W1", "W3 v W2"]
+  expect tab.attribute(css(".match.late"), "aria-label")
+    == "#4, Final: Winner of #3 v Winner of #2. Sat 12:30–13:30, court 1"
+  expect tab.texts(css("#timetable header .badge")) == ["30 min late"]
+  expect tab.has_text(css(".verdict"), "no timetable was found")
+}
+
+test "the chart draws matches and closing time to scale" {
+  tab = open_small_hall()
+  lane = tab.bounding_box(css(".lane"))
+  (final, closed) = (tab.bounding_box(css(".match.final")), tab.bounding_box(css(".closed")))
+
+  // The lane runs from 09:00 to 14:00.
+  hour = lane.width / 5.0
+  expect (final.x - lane.x - 3.5 * hour).abs() < 1.0 and (final.width - hour).abs() < 1.0
+  expect (closed.x - lane.x - 4.0 * hour).abs() < 1.0
+}
+
+test "the chart has a lane for each court, and no match at lunch" {
+  tab = open_tab("/")
+  expect tab.count(css(".lane")) == 4 and tab.count(css(".match")) == 31
+  tab.click("Lunch")
+  expect tab.texts(css(".day:first-child .lane:nth-child(4) .match small span:first-child"))
+    == ["09:00", "09:50", "10:40", "13:00", "13:50", "14:40", "15:30", "16:20", "17:10"]
 }

@@ -18,7 +18,12 @@ pub view SetupForm(edit setup: Setup) {
         up={Teams.of(@setup.teams + 1)}
         on.step={@setup.teams = value}
       >
-        <input id="teams" inputmode="numeric" value={edit @setup.teams}/>
+        <input
+          id="teams"
+          aria-labelledby="teams-label"
+          inputmode="numeric"
+          value={edit @setup.teams}
+        />
       </Stepper>
       <Stepper
         id="courts"
@@ -29,7 +34,12 @@ pub view SetupForm(edit setup: Setup) {
         up={Courts.of(@setup.weekend.courts + 1)}
         on.step={@setup.weekend.courts = value}
       >
-        <input id="courts" inputmode="numeric" value={edit @setup.weekend.courts}/>
+        <input
+          id="courts"
+          aria-labelledby="courts-label"
+          inputmode="numeric"
+          value={edit @setup.weekend.courts}
+        />
       </Stepper>
       <Stepper
         id="match"
@@ -40,7 +50,12 @@ pub view SetupForm(edit setup: Setup) {
         up={MatchMinutes.of(five_above(@setup.weekend.match_minutes))}
         on.step={@setup.weekend.match_minutes = value}
       >
-        <input id="match" inputmode="numeric" value={edit @setup.weekend.match_minutes}/>
+        <input
+          id="match"
+          aria-labelledby="match-label"
+          inputmode="numeric"
+          value={edit @setup.weekend.match_minutes}
+        />
       </Stepper>
       <Stepper
         id="rest"
@@ -51,7 +66,12 @@ pub view SetupForm(edit setup: Setup) {
         up={RestMinutes.of(five_above(@setup.weekend.rest_minutes))}
         on.step={@setup.weekend.rest_minutes = value}
       >
-        <input id="rest" inputmode="numeric" value={edit @setup.weekend.rest_minutes}/>
+        <input
+          id="rest"
+          aria-labelledby="rest-label"
+          inputmode="numeric"
+          value={edit @setup.weekend.rest_minutes}
+        />
       </Stepper>
     </div>
     <p class="hint">
@@ -87,7 +107,7 @@ view Stepper(
   children: view(),
 ) {
   <div class="stepper">
-    <label for={id}>{label}</label>
+    <label id="{id}-label" for={id}>{label}</label>
     <button
       class="icon ghost"
       aria-label={less}

@@ -1,0 +1,49 @@
+// What the page calls teams, groups and rounds. People count from 1, and the rules from 0.
+import ./rules/fixtures { Fixture }
+import ./rules/matches { Side, Stage }
+import ./words
+
+// There are at most 21 groups, so one letter is enough.
+pub fn group_letter(group: Int) -> Text { "{Char(u8('A' + group))}" }
+
+pub fn side(who: Side) -> Text {
+  match who {
+    :team(team) => "Team {team + 1}"
+    :qualifier(group, place) => "{["1st", "2nd", "3rd", "4th"][place]} in {group_letter(group)}"
+    :winner(of) => "Winner of #{of + 1}"
+  }
+}
+
+pub fn short_side(who: Side) -> Text {
+  match who {
+    :team(team) => "{team + 1}"
+    :qualifier(group, place) => "{group_letter(group)}{place + 1}"
+    :winner(of) => "W{of + 1}"
+  }
+}
+
+pub fn stage(which: Stage) -> Text {
+  match which {
+    :group(group) => "Group {group_letter(group)}"
+    :knockout(2) => "Final"
+    :knockout(4) => "Semi-final"
+    :knockout(8) => "Quarter-final"
+    :knockout(places) => "Round of {places}"
+  }
+}
+
+pub fn summary(fixture: Fixture) -> Text {
+  when = "{fixture.day.short} {words.clock(fixture.start)}–{words.clock(fixture.end)}"
+  who = "{side(fixture.game.home)} v {side(fixture.game.away)}"
+  "#{fixture.number + 1}, {stage(fixture.game.stage)}: {who}. {when}, court {fixture.court + 1}"
+}
+
+// The hue that a stage is drawn in. Groups keep clear of the knockout's gold, and of overtime's
+// red.
+pub fn hue(which: Stage) -> Int {
+  if which is :group(group) { 150 + group * 59 % 195 } else { 85 }
+}
+
+expect side(:qualifier(2, 1)) == "2nd in C" and short_side(:qualifier(2, 1)) == "C2"
+expect side(:winner(11)) == "Winner of #12" and short_side(:winner(11)) == "W12"
+expect stage(:knockout(32)) == "Round of 32"

@@ -1,0 +1,47 @@
+.chart { overflow-x: auto; padding-bottom: 0.3rem }
+.days { display: grid; gap: 1rem; padding-right: 1rem }
+.day { display: grid; grid-template-columns: 5.3rem minmax(0, 1fr); row-gap: 2px }
+
+/* The names stay in view while the lanes scroll. */
+h3, .court { position: sticky; left: 0; z-index: 2; background: var(--card) }
+h3 { width: 4.1rem; font-size: 0.85rem }
+.court { display: flex; align-items: center; font-size: 0.8rem; color: var(--muted-foreground) }
+
+.hours { position: relative; height: 1.3rem; font-size: 0.7rem; color: var(--muted-foreground) }
+.hours span { position: absolute; top: 0.2rem; translate: -50% }
+
+.lane {
+  position: relative;
+  height: 3.6rem;
+  background-color: var(--paper);
+  background-image: linear-gradient(to right, var(--border) 1px, transparent 1px);
+}
+
+.unused { grid-column: 2; padding: 0.6rem; background: var(--paper); color: var(--muted-foreground) }
+
+.closed {
+  position: absolute;
+  inset-block: -1px;
+  background: repeating-linear-gradient(135deg, var(--border) 0 2px, var(--card) 2px 7px);
+}
+
+.closed.deadline { border-left: 2px solid var(--destructive) }
+
+.match {
+  position: absolute;
+  inset-block: 1px;
+  display: grid;
+  align-content: center;
+  overflow: hidden;
+  padding: 0 0.3rem;
+  border: 1px solid var(--card);
+  border-radius: 7px;
+  line-height: 1.25;
+  white-space: nowrap;
+  cursor: default;
+}
+
+.match b { font-size: 0.78rem; letter-spacing: -0.02em }
+.match small { display: flex; justify-content: space-between; font-size: 0.65rem; color: inherit }
+.match.final { background: var(--rattan); color: #3a2500 }
+.match.late { background: light-dark(#b3261e, #8c1d18); color: #fff }

@@ -1,0 +1,103 @@
+// Draws how a timetable fills the courts, with a lane for each court on each day.
+import ../labels
+import ../rules/fixtures { Fixture }
+import ../rules/weekend { Day, Weekend }
+import ../words
+
+// The chart scrolls sideways sooner than draw a match narrower than this.
+const match_pixels = 74
+
+// The whole hours that every day's lanes span, in minutes since midnight.
+data Axis { from: Int, to: Int }
+
+fn Axis.new(weekend: Weekend, fixtures: [Fixture]) -> Axis {
+  hours = weekend.open_days().map(day => weekend.hours(day))
+  from = hours.map(it => it.from).min() else panic("a weekend has an open day")
+  to = (hours.map(it => Int(it.to)) + fixtures.map(it => it.end)).max() else from
+  Axis { from: from / 60 * 60, to: to.ceil_div(60) * 60 }
+}
+
+fn Axis.percent(self, minutes: Int) -> F64 { F64(minutes) * 100.0 / F64(@to - @from) }
+
+pub view CourtChart(weekend: Weekend, fixtures: [Fixture]) {
+  axis = Axis(weekend, fixtures)
+
+  <div class="chart" tabindex="0" role="group" aria-label="Matches on each court">
+    <div
+      class="days"
+      style.min-width="{(axis.to - axis.from) * match_pixels / weekend.match_minutes + 100}px"
+    >
+      for day in weekend.open_days() {
+        <DayLanes
+          day={day}
+          weekend={weekend}
+          axis={axis}
+          fixtures={fixtures.filter(it => it.day == day)}
+        />
+      }
+    </div>
+  </div>
+}
+
+view DayLanes(day: Day, weekend: Weekend, axis: Axis, fixtures: [Fixture]) {
+  <div class="day">
+    <h3>{day.title}</h3>
+    <div class="hours" aria-hidden="true">
+      for hour in axis.from..=axis.to by 60 {
+        <span style.left="{axis.percent(hour - axis.from)}%">{words.clock(hour)}</span>
+      }
+    </div>
+    if fixtures.is_empty() {
+      <p class="unused">"No matches on {day.title}."</p>
+      return
+    }
+    for court in 0..weekend.courts {
+      <span class="court">"Court {court + 1}"</span>
+      <div class="lane" style.background-size="{axis.percent(60)}% 100%">
+        <ClosedHours day={day} weekend={weekend} axis={axis}/>
+        for fixture in fixtures if fixture.court == court { <Block fixture={fixture} axis={axis}/> }
+      </div>
+    }
+  </div>
+}
+
+view ClosedHours(day: Day, weekend: Weekend, axis: Axis) {
+  (hours, lunch) = (weekend.hours(day), weekend.lunch)
+
+  <Shade axis={axis} from={axis.from} to={hours.from}/>
+  if lunch.is_on {
+    <Shade axis={axis} from={max(lunch.from, hours.from)} to={min(lunch.to, hours.to)}/>
+  }
+  <Shade axis={axis} from={hours.to} to={axis.to} is_deadline={day == weekend.last_day()}/>
+}
+
+view Shade(axis: Axis, from: Int, to: Int, is_deadline: Bool = false) {
+  if from < to {
+    <div
+      class="closed"
+      class.deadline={is_deadline}
+      style.left="{axis.percent(from - axis.from)}%"
+      style.width="{axis.percent(to - from)}%"
+    ></div>
+  }
+}
+
+view Block(fixture: Fixture, axis: Axis) {
+  game = fixture.game
+
+  <div
+    class="match tinted"
+    class.final={game.stage == :knockout(2)}
+    class.late={fixture.is_late}
+    role="img"
+    aria-label={labels.summary(fixture)}
+    data-tip={labels.summary(fixture)}
+    style.--hue="{labels.hue(game.stage)}"
+    style.left="{axis.percent(fixture.start - axis.from)}%"
+    style.width="{axis.percent(fixture.end - fixture.start)}%"
+  >
+    <small><span>{words.clock(fixture.start)}</span><span>"#{fixture.number + 1}"</span></small>
+    <b>"{labels.short_side(game.home)} v {labels.short_side(game.away)}"</b>
+    <small>{labels.stage(game.stage)}</small>
+  </div>
+}

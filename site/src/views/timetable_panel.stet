@@ -1,0 +1,34 @@
+// The timetable of one format.
+import ../rules/comparison { Outlook }
+import ../rules/fixtures { order_of_play }
+import ../words
+import ./court_chart { CourtChart }
+import ./fit_badge { FitBadge }
+
+pub view TimetablePanel(outlook: Outlook) {
+  live fixtures = outlook.timetable.map(order_of_play) else []
+
+  <section id="timetable" class="panel" aria-label="Timetable">
+    <header>
+      <hgroup>
+        <h2>"Timetable: {words.format_name(outlook.draw.format)}"</h2>
+        <p>
+          "{outlook.draw.teams} teams, {words.matches(outlook.draw.matches.size)}, at least {outlook.draw.guarantee} each"
+        </p>
+      </hgroup>
+      <FitBadge outlook={outlook}/>
+    </header>
+    if outlook.timetable is none {
+      <p class="empty">
+        "There's no timetable to draw, since it would run more than six hours past closing."
+      </p>
+    } else {
+      <CourtChart weekend={outlook.weekend} fixtures={@fixtures}/>
+      <p class="muted">
+        <small>
+          "Teams are numbered by seed. A1 is the winner of group A, and W12 is the winner of match #12. Striped hours are closed."
+        </small>
+      </p>
+    }
+  </section>
+}
