@@ -1,16 +1,26 @@
 import widgets/tooltips
 import ./rules/comparison { Comparison }
+import ./rules/format { Format }
 import ./rules/setup { example }
+import ./views/format_table { FormatTable }
 import ./views/setup_form { SetupForm }
 import ./views/timetable_panel { TimetablePanel }
 import ./views/verdict { Verdict }
 
 var setup = example
 
+// The format that the organizer has picked. With none, the page follows its recommendation.
+var chosen: Format? = none
+
 live comparison = Comparison(@setup.teams, @setup.weekend)
 
-live shown =
-  @comparison.recommended() else @comparison.next_step() else panic("a knockout is always on offer")
+// The chosen format stays while the fields change, so that she can see what makes it fit.
+live shown = @comparison.find_or_suggest(@chosen)
+
+fn choose(format: Format?) {
+  @chosen = if format == @comparison.recommended()?.draw.format { none } else { format }
+  Window.scroll_into_view("timetable")
+}
 
 view Page() {
   <div class="page">
@@ -24,7 +34,12 @@ view Page() {
     <div class="setup"><SetupForm setup={edit @setup}/></div>
     <main>
       <Verdict comparison={@comparison}/>
-      <TimetablePanel outlook={@shown}/>
+      <TimetablePanel outlook={@shown}>
+        if @comparison.recommended() is some(best) and best.draw.format != @shown.draw.format {
+          <button class="small" on.click={choose(none)}>"Back to the recommended format"</button>
+        }
+      </TimetablePanel>
+      <FormatTable comparison={@comparison} shown={@shown.draw.format} on.choose={choose(value)}/>
     </main>
     <tooltips.Tooltips/>
   </div>

@@ -99,7 +99,27 @@ pub fn Comparison.next_step(self) -> read Outlook? {
   @outlooks[try position]
 }
 
-// Orders formats that don't fit, from the nearest miss to the furthest.
+// The chosen format if it's on offer, or else the recommended one, or else the nearest miss.
+pub fn Comparison.find_or_suggest(self, chosen: Format?) -> read Outlook {
+  if chosen is some(format) and @find(format) is some(found) { return found }
+  @recommended() else @next_step() else panic("a knockout is always on offer")
+}
+
+// Orders formats by how late they run, with those that have no timetable last.
 fn Outlook.shortfall(self) -> (Bool, Int) {
   if @timetable is some(built) { (false, -built.spare()) } else { (true, @draw.matches.size) }
+}
+
+// Whether a format belongs in the short list. That leaves out those with no timetable, and those
+// which another beats while giving the same guarantee and sending as many through from each group.
+pub fn Comparison.is_notable(self, outlook: Outlook) -> Bool {
+  outlook.timetable is not none and not @outlooks.any(other => {
+    other.draw.guarantee == outlook.draw.guarantee
+      and other.draw.format.advance() == outlook.draw.format.advance()
+      and other.beats(outlook)
+  })
+}
+
+fn Outlook.beats(self, other: Outlook) -> Bool {
+  if @fits() and other.fits() { @merit() > other.merit() } else { @shortfall() < other.shortfall() }
 }

@@ -48,3 +48,15 @@ test "a format with more matches than the hall holds never fits" (
     expect not (outlook.is_overfull() and outlook.fits())
   }
 }
+
+test "the short list keeps the better of two formats that are alike" {
+  comparison = Comparison(24, two_days(4, 60, 0))
+  notable = comparison.outlooks.filter(it => comparison.is_notable(it)).map(it => it.draw.format)
+  expect notable.has(:groups(8, 2)) and not notable.has(:groups(7, 2))
+  expect notable.has(:knockout) and not notable.has(:groups(1, 0))
+}
+
+test "the short list has the recommended format" (teams: FieldSize, weekend: Weekend) {
+  comparison = Comparison(teams, weekend)
+  expect comparison.is_notable(comparison.recommended() else return)
+}

@@ -92,3 +92,9 @@ pub fn Weekend.sessions(self, overtime: Int = 0) -> List<Session> {
 pub fn Weekend.capacity(self, overtime: Int = 0) -> Int {
   @courts * @sessions(overtime).sum(session => (session.to - session.from) / @match_minutes)
 }
+
+// The minutes of playing time that have gone by at `moment`, counting any past the last closing.
+pub fn Weekend.minutes_open_until(self, moment: Int) -> Int {
+  in_hours = @sessions().sum(session => max(min(session.to, moment) - session.from, 0))
+  in_hours + max(moment - @closing(), 0)
+}

@@ -1,11 +1,11 @@
-// The timetable of one format.
 import ../rules/comparison { Outlook }
 import ../rules/fixtures { order_of_play }
 import ../words
 import ./court_chart { CourtChart }
 import ./fit_badge { FitBadge }
 
-pub view TimetablePanel(outlook: Outlook) {
+// The timetable of one format. `children` are the buttons for its header.
+pub view TimetablePanel(outlook: Outlook, children: view()) {
   live fixtures = outlook.timetable.map(order_of_play) else []
 
   <section id="timetable" class="panel" aria-label="Timetable">
@@ -16,6 +16,7 @@ pub view TimetablePanel(outlook: Outlook) {
           "{outlook.draw.teams} teams, {words.matches(outlook.draw.matches.size)}, at least {outlook.draw.guarantee} each"
         </p>
       </hgroup>
+      children()
       <FitBadge outlook={outlook}/>
     </header>
     if outlook.timetable is none {
