@@ -18,9 +18,11 @@ html, body { background: var(--paper) }
   gap: 1rem;
   align-content: start;
   padding: 1.25rem;
+  scroll-margin: 1rem;
   border: 1px solid var(--border);
   border-radius: 16px;
   background: var(--card);
+  --background: var(--card);
 }
 
 .panel :is(h2, h3) { margin: 0 }

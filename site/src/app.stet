@@ -19,7 +19,7 @@ live shown = @comparison.find_or_suggest(@chosen)
 
 fn choose(format: Format?) {
   @chosen = if format == @comparison.recommended()?.draw.format { none } else { format }
-  Window.scroll_into_view("timetable")
+  Window.scroll_to("timetable")
 }
 
 view Page() {

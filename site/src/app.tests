@@ -122,6 +122,9 @@ test "the table compares guarantees, counts and finishing times" {
 
   // The knockout has six turns on the courts, a rest, the semi-finals, a rest and the final.
   expect table_column(tab, 4)[0] == "Sat 16:40"
+
+  // That leaves 80 minutes of Saturday and seven hours of Sunday, but not the night between them.
+  expect table_column(tab, 5)[0] == "Fits, 8 h 20 min to spare"
   expect table_column(tab, 5).map(it => it.starts_with("Fits"))
     == [true, true, true, true, true, false, false]
   expect tab.texts(css("tr:has(.best) .row-link")) == ["4 groups + quarter-finals"]

@@ -112,11 +112,14 @@ pub fn Timetable.finish(self) -> Int {
   finish
 }
 
-// The minutes between the last match and closing time, which are below zero if it runs late.
-pub fn Timetable.spare(self) -> Int { @weekend.closing() - @finish() }
+// The playing time that's left after the last match, or how late it runs as a number below zero.
+// The night between two days is no use to anyone, so it doesn't count.
+pub fn Timetable.spare(self) -> Int {
+  @weekend.minutes_open_until(@weekend.closing()) - @weekend.minutes_open_until(@finish())
+}
 
 pub fn Timetable.is_on_time(self) -> Bool {
   claim result == (every slot in @slots { @weekend.is_open_for(slot.start) })
 
-  @spare() >= 0
+  @finish() <= @weekend.closing()
 }

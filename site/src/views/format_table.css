@@ -4,7 +4,7 @@
 .best { background: var(--rattan); color: #3a2500 }
 
 .guarantee { display: inline-flex; align-items: center; gap: 1px }
-.guarantee b { min-width: 1.2rem; font-size: 1.05rem }
+.guarantee b { order: 1; min-width: 1.1rem; font-size: 1.05rem }
 .guarantee img { width: 14px; max-width: none }
 
 .finish { display: inline-grid; gap: 0.3rem; width: 7rem; font-variant-numeric: tabular-nums }

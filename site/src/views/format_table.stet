@@ -1,6 +1,6 @@
 // Compares the formats, a row for each.
 import fields
-import extra/data_table { column }
+import extra/data_table { Query, column }
 import ../rules/comparison { Comparison, Outlook }
 import ../rules/format { Format }
 import ../rules/timetable { max_overtime }
@@ -32,6 +32,9 @@ const columns = [
 
 pub view FormatTable(comparison: Comparison, shown: Format, on.choose: Format) {
   var shows_all = false
+
+  // No number of teams has enough formats for a second page.
+  var query = Query { page_size: 100 }
   live every_row = List.filled_by(comparison.outlooks.size, at => Row(at, comparison.outlooks[at]))
   live short_list = @every_row.filter(row => {
     outlook = comparison.outlooks[row.at]
@@ -42,7 +45,8 @@ pub view FormatTable(comparison: Comparison, shown: Format, on.choose: Format) {
     if @shows_all { @every_row } else { @short_list },
     row => row.name,
     columns,
-    is_paged: false,
+    @query,
+    on.query: @query = value,
   )
 
   <section id="formats" class="panel" aria-label="Formats">
