@@ -1,8 +1,10 @@
 import widgets/tooltips
 import ./rules/comparison { Comparison }
 import ./rules/format { Format }
-import ./rules/setup { example }
+import ./rules/late_entry { LateEntry }
+import ./rules/setup { Teams, example }
 import ./views/format_table { FormatTable }
+import ./views/late_entry_panel { LateEntryPanel }
 import ./views/setup_form { SetupForm }
 import ./views/timetable_panel { TimetablePanel }
 import ./views/verdict { Verdict }
@@ -12,14 +14,29 @@ var setup = example
 // The format that the organizer has picked. With none, the page follows its recommendation.
 var chosen: Format? = none
 
+// Whether the timetable is drawn with the late entry in it.
+var draws_late_entry = false
+
 live comparison = Comparison(@setup.teams, @setup.weekend)
+live larger = Comparison(@setup.teams + 1, @setup.weekend)
 
 // The chosen format stays while the fields change, so that she can see what makes it fit.
 live shown = @comparison.find_or_suggest(@chosen)
+live late_entry = LateEntry(@shown)
 
 fn choose(format: Format?) {
   @chosen = if format == @comparison.recommended()?.draw.format { none } else { format }
   Window.scroll_to("timetable")
+}
+
+fn draw_late_entry() {
+  @draws_late_entry = true
+  Window.scroll_to("timetable")
+}
+
+fn accept_late_entry() {
+  @setup.teams = Teams.of(@setup.teams + 1) else return
+  @draws_late_entry = false
 }
 
 view Page() {
@@ -33,13 +50,30 @@ view Page() {
     </header>
     <div class="setup"><SetupForm setup={edit @setup}/></div>
     <main>
-      <Verdict comparison={@comparison}/>
-      <TimetablePanel outlook={@shown}>
+      <Verdict comparison={@comparison} larger={@larger}/>
+      <TimetablePanel
+        outlook={if @draws_late_entry { @late_entry.after } else { @shown }}
+        newcomer={if @draws_late_entry { @late_entry.team() } else { none }}
+      >
         if @comparison.recommended() is some(best) and best.draw.format != @shown.draw.format {
           <button class="small" on.click={choose(none)}>"Back to the recommended format"</button>
         }
+        <label>
+          <input type="checkbox" role="switch" checked={edit @draws_late_entry}/>"With a late entry"
+        </label>
       </TimetablePanel>
-      <FormatTable comparison={@comparison} shown={@shown.draw.format} on.choose={choose(value)}/>
+      <FormatTable
+        comparison={@comparison}
+        larger={@larger}
+        shown={@shown.draw.format}
+        on.choose={choose(value)}
+      />
+      <LateEntryPanel entry={@late_entry} larger={@larger}>
+        <button on.click={draw_late_entry()}>"Show it in the timetable"</button>
+        <button disabled={Teams.of(@setup.teams + 1) is none} on.click={accept_late_entry()}>
+          "Accept the entry"
+        </button>
+      </LateEntryPanel>
     </main>
     <tooltips.Tooltips/>
   </div>

@@ -2,6 +2,7 @@
 import ./rules/comparison { Outlook }
 import ./rules/draw { Draw }
 import ./rules/format { Format }
+import ./rules/timetable { max_overtime }
 import ./rules/weekend { Day, minutes_per_day }
 
 // Minutes since midnight, as in "09:30". The midnight that ends a day is "24:00".
@@ -28,6 +29,12 @@ pub fn duration(minutes: Int) -> Text {
 pub fn margin(spare: Int) -> Text {
   if spare == 0 { return "no time to spare" }
   if spare > 0 { "{duration(spare)} to spare" } else { "{duration(-spare)} late" }
+}
+
+// How late a format that doesn't fit would run.
+pub fn lateness(outlook: Outlook) -> Text {
+  timetable = outlook.timetable else return "Over {duration(max_overtime)} late"
+  margin(timetable.spare())
 }
 
 pub fn matches(count: Int) -> Text { count.with_noun("match", "matches") }

@@ -19,7 +19,8 @@ fn Axis.new(weekend: Weekend, fixtures: [Fixture]) -> Axis {
 
 fn Axis.percent(self, minutes: Int) -> F64 { F64(minutes) * 100.0 / F64(@to - @from) }
 
-pub view CourtChart(weekend: Weekend, fixtures: [Fixture]) {
+// If there's a `team`, its matches stand out.
+pub view CourtChart(weekend: Weekend, fixtures: [Fixture], team: Int?) {
   axis = Axis(weekend, fixtures)
 
   <div class="chart" tabindex="0" role="group" aria-label="Matches on each court">
@@ -33,13 +34,14 @@ pub view CourtChart(weekend: Weekend, fixtures: [Fixture]) {
           weekend={weekend}
           axis={axis}
           fixtures={fixtures.filter(it => it.day == day)}
+          team={team}
         />
       }
     </div>
   </div>
 }
 
-view DayLanes(day: Day, weekend: Weekend, axis: Axis, fixtures: [Fixture]) {
+view DayLanes(day: Day, weekend: Weekend, axis: Axis, fixtures: [Fixture], team: Int?) {
   <div class="day">
     <h3>{day.title}</h3>
     <div class="hours" aria-hidden="true">
@@ -55,7 +57,9 @@ view DayLanes(day: Day, weekend: Weekend, axis: Axis, fixtures: [Fixture]) {
       <span class="court">"Court {court + 1}"</span>
       <div class="lane" style.background-size="{axis.percent(60)}% 100%">
         <ClosedHours day={day} weekend={weekend} axis={axis}/>
-        for fixture in fixtures if fixture.court == court { <Block fixture={fixture} axis={axis}/> }
+        for fixture in fixtures if fixture.court == court {
+          <Block fixture={fixture} axis={axis} team={team}/>
+        }
       </div>
     }
   </div>
@@ -82,12 +86,13 @@ view Shade(axis: Axis, from: Int, to: Int, is_deadline: Bool = false) {
   }
 }
 
-view Block(fixture: Fixture, axis: Axis) {
+view Block(fixture: Fixture, axis: Axis, team: Int?) {
   game = fixture.game
 
   <div
     class="match tinted"
     class.final={game.stage == :knockout(2)}
+    class.sure={team is some(number) and game.has(:team(number))}
     class.late={fixture.is_late}
     role="img"
     aria-label={labels.summary(fixture)}

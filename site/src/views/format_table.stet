@@ -28,9 +28,11 @@ const columns = [
   column("matches", "Matches", numeric: true),
   column("finish", "Finish"),
   column("fit", "On time?", sortable: false, has_data: false),
+  column("late_entry", "One more team", sortable: false, has_data: false),
 ]
 
-pub view FormatTable(comparison: Comparison, shown: Format, on.choose: Format) {
+// `larger` compares the formats with one more team.
+pub view FormatTable(comparison: Comparison, larger: Comparison, shown: Format, on.choose: Format) {
   var shows_all = false
 
   // No number of teams has enough formats for a second page.
@@ -77,7 +79,10 @@ pub view FormatTable(comparison: Comparison, shown: Format, on.choose: Format) {
           "guarantee" => <Guarantee matches={row.guarantee}/>
           "matches" => "{row.matches}"
           "finish" => <Finish outlook={outlook}/>
-          else => <FitBadge outlook={outlook}/>
+          "fit" => <FitBadge outlook={outlook}/>
+          else => if larger.find(format) is some(after) {
+            <FitBadge outlook={after} is_brief={true}/>
+          }
         }
       }
     </data_table.Table>

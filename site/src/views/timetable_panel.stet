@@ -4,8 +4,9 @@ import ../words
 import ./court_chart { CourtChart }
 import ./fit_badge { FitBadge }
 
-// The timetable of one format. `children` are the buttons for its header.
-pub view TimetablePanel(outlook: Outlook, children: view()) {
+// The timetable of one format. `newcomer` is the late entry, if it has one, and `children` are the
+// buttons for its header.
+pub view TimetablePanel(outlook: Outlook, newcomer: Int?, children: view()) {
   live fixtures = outlook.timetable.map(order_of_play) else []
 
   <section id="timetable" class="panel" aria-label="Timetable">
@@ -24,7 +25,7 @@ pub view TimetablePanel(outlook: Outlook, children: view()) {
         "There's no timetable to draw, since it would run more than six hours past closing."
       </p>
     } else {
-      <CourtChart weekend={outlook.weekend} fixtures={@fixtures}/>
+      <CourtChart weekend={outlook.weekend} fixtures={@fixtures} team={newcomer}/>
       <p class="muted">
         <small>
           "Teams are numbered by seed. A1 is the winner of group A, and W12 is the winner of match #12. Striped hours are closed."

@@ -2,17 +2,18 @@
 import ../rules/comparison { Comparison, Outlook }
 import ../words
 
-pub view Verdict(comparison: Comparison) {
+// `larger` compares the formats with one more team.
+pub view Verdict(comparison: Comparison, larger: Comparison) {
   <section class="verdict" class.refused={comparison.best is none} aria-label="Verdict">
     if comparison.recommended() is some(best) {
-      <Recommendation best={best}/>
+      <Recommendation best={best} larger={larger}/>
     } else if comparison.next_step() is some(closest) {
       <Refusal closest={closest}/>
     }
   </section>
 }
 
-view Recommendation(best: Outlook) {
+view Recommendation(best: Outlook, larger: Comparison) {
   timetable = best.timetable else return
 
   <p class="eyebrow">"Yes, it fits. Recommended for {best.draw.teams} teams"</p>
@@ -25,7 +26,14 @@ view Recommendation(best: Outlook) {
       <dt>"It ends with {words.margin(timetable.spare())}"</dt>
       <dd>{words.ending(timetable.finish())}</dd>
     </div>
+    if larger.find(best.draw.format) is some(with_late_entry) {
+      <div><dt>"With one late entry"</dt><dd>{late_entry_verdict(with_late_entry)}</dd></div>
+    }
   </dl>
+}
+
+fn late_entry_verdict(outlook: Outlook) -> Text {
+  if outlook.fits() { "Still fits" } else { words.lateness(outlook) }
 }
 
 view Refusal(closest: Outlook) {

@@ -1,0 +1,31 @@
+// What one more team would do to a format.
+import ./comparison { Outlook }
+import ./draw { Draw }
+import ./groups { group_of, members }
+
+pub type LateEntry { pub readonly before: Outlook, pub readonly after: Outlook }
+  claim @after.draw.teams == @before.draw.teams + 1
+  claim @after.draw.format == @before.draw.format and @after.weekend == @before.weekend
+
+pub fn LateEntry.new(take before: Outlook) -> LateEntry {
+  claim result.before == before
+
+  after = Outlook(Draw(before.draw.teams + 1, before.draw.format), before.weekend)
+  LateEntry { before, after }
+}
+
+// The newcomer is the bottom seed.
+pub fn LateEntry.team(self) -> Int { @before.draw.teams }
+
+pub fn LateEntry.extra_matches(self) -> Int { @after.draw.matches.size - @before.draw.matches.size }
+
+// The group that the newcomer joins and its new size, or none in a straight knockout.
+pub fn LateEntry.group(self) -> (Int, Int)? {
+  :groups(count, _) = @before.draw.format else return none
+  group = group_of(@team(), count)
+  (group, members(group, @after.draw.teams, count).size)
+}
+
+pub fn LateEntry.adds_a_round(self) -> Bool {
+  @after.draw.rounds().size > @before.draw.rounds().size
+}
