@@ -25,6 +25,7 @@ html, body { background: var(--paper) }
   --background: var(--card);
 }
 
+.panel:focus { outline: none }
 .panel :is(h2, h3) { margin: 0 }
 .panel h2 { font-size: 1.2rem }
 

@@ -3,6 +3,7 @@ import ./rules/comparison { Comparison }
 import ./rules/format { Format }
 import ./rules/late_entry { LateEntry }
 import ./rules/setup { Teams, example }
+import ./rules/weekend { Weekend }
 import ./views/format_table { FormatTable }
 import ./views/late_entry_panel { LateEntryPanel }
 import ./views/setup_form { SetupForm }
@@ -27,6 +28,12 @@ live late_entry = LateEntry(@shown)
 fn choose(format: Format?) {
   @chosen = if format == @comparison.recommended()?.draw.format { none } else { format }
   Window.scroll_to("timetable")
+}
+
+// A roomier weekend may change the recommendation, but she asked about the format that's on show.
+fn apply_remedy(weekend: Weekend) {
+  @chosen = @shown.draw.format
+  @setup.weekend = weekend
 }
 
 fn draw_late_entry() {
@@ -54,6 +61,7 @@ view Page() {
       <TimetablePanel
         outlook={if @draws_late_entry { @late_entry.after } else { @shown }}
         newcomer={if @draws_late_entry { @late_entry.team() } else { none }}
+        on.apply={apply_remedy(value)}
       >
         if @comparison.recommended() is some(best) and best.draw.format != @shown.draw.format {
           <button class="small" on.click={choose(none)}>"Back to the recommended format"</button>

@@ -1,15 +1,17 @@
 import ../rules/comparison { Outlook }
 import ../rules/fixtures { order_of_play }
+import ../rules/weekend { Weekend }
 import ../words
 import ./court_chart { CourtChart }
 import ./fit_badge { FitBadge }
+import ./remedy_list { RemedyList }
 
 // The timetable of one format. `newcomer` is the late entry, if it has one, and `children` are the
 // buttons for its header.
-pub view TimetablePanel(outlook: Outlook, newcomer: Int?, children: view()) {
+pub view TimetablePanel(outlook: Outlook, newcomer: Int?, on.apply: Weekend, children: view()) {
   live fixtures = outlook.timetable.map(order_of_play) else []
 
-  <section id="timetable" class="panel" aria-label="Timetable">
+  <section id="timetable" class="panel" aria-label="Timetable" tabindex="-1">
     <header>
       <hgroup>
         <h2>"Timetable: {words.format_name(outlook.draw.format)}"</h2>
@@ -20,6 +22,7 @@ pub view TimetablePanel(outlook: Outlook, newcomer: Int?, children: view()) {
       children()
       <FitBadge outlook={outlook}/>
     </header>
+    <RemedyList outlook={outlook} on.apply={on.apply(value)}/>
     if outlook.timetable is none {
       <p class="empty">
         "There's no timetable to draw, since it would run more than six hours past closing."

@@ -1,0 +1,103 @@
+// Single changes to the weekend that would make a format fit. The rest is a requirement, so it's
+// never offered as something to give up.
+import ./comparison { Outlook }
+import ./draw { Draw }
+import ./weekend { ClockTime, Courts, Day, MatchMinutes, Weekend, clock_step }
+
+pub type Change =
+  | close_at(Day, ClockTime)
+  | shorten_to(MatchMinutes)
+  | use_courts(Courts)
+  | open_on(Day)
+  | skip_lunch
+
+// `outlook` is the same draw, in the weekend that `change` gives.
+pub type Remedy { pub readonly change: Change, pub readonly outlook: Outlook }
+  claim @outlook.fits()
+
+// For each kind of change, the mildest that was found to work.
+pub fn remedies(outlook: Outlook) -> List<Remedy> {
+  claim every remedy in result { remedy.outlook.draw == outlook.draw }
+
+  var found = List<Remedy>()
+  if outlook.fits() { return found }
+  weekend = outlook.weekend
+  for changes in [
+    later_closings(outlook),
+    shorter_matches(weekend),
+    more_courts(weekend),
+    more_days(weekend),
+    no_lunch(weekend),
+  ] {
+    found.push(first_that_fits(outlook.draw, weekend, changes) else continue)
+  }
+
+  found
+}
+
+fn first_that_fits(draw: Draw, weekend: Weekend, changes: [Change]) -> Remedy? {
+  claim if result is some(remedy) { remedy.outlook.draw == draw }
+
+  for change in changes {
+    changed = apply(change, weekend)
+    if draw.matches.size > changed.capacity() { continue }
+    outlook = Outlook(draw, changed)
+    if outlook.fits() { return Remedy { change, outlook } }
+  }
+
+  none
+}
+
+fn apply(change: Change, take weekend: Weekend) -> Weekend {
+  claim result.rest_minutes == weekend.rest_minutes
+
+  var changed = weekend
+  match change {
+    :close_at(day, time) => changed.days[Int(day)].to = time
+    :shorten_to(minutes) => changed.match_minutes = minutes
+    :use_courts(courts) => changed.courts = courts
+    :open_on(day) => changed.days[Int(day)].is_on = true
+    :skip_lunch => changed.lunch.is_on = false
+  }
+
+  changed
+}
+
+// The timetable that ran late says how long the hall would have to stay open.
+fn later_closings(outlook: Outlook) -> List<Change> {
+  timetable = outlook.timetable else return []
+  day = outlook.weekend.last_day()
+  time = ClockTime.of((timetable.finish() - day.midnight).ceil_div(clock_step) * clock_step)
+    else return []
+  [:close_at(day, time)]
+}
+
+// A match that lost more than a third of its length would be another kind of match.
+fn shorter_matches(weekend: Weekend) -> List<Change> {
+  var changes = List<Change>()
+  for minutes in reverse 0..weekend.match_minutes {
+    if minutes % 5 == 0 and 3 * minutes >= 2 * weekend.match_minutes {
+      changes.push(:shorten_to(MatchMinutes.of(minutes) else break))
+    }
+  }
+
+  changes
+}
+
+fn more_courts(weekend: Weekend) -> List<Change> {
+  var changes = List<Change>()
+  while Courts.of(weekend.courts + changes.size + 1) is some(courts) {
+    changes.push(:use_courts(courts))
+  }
+
+  changes
+}
+
+// Friday is the last resort, since it's a working day.
+fn more_days(weekend: Weekend) -> List<Change> {
+  Day.all.reversed().filter(day => not weekend.hours(day).is_on).map(day => Change.open_on(day))
+}
+
+fn no_lunch(weekend: Weekend) -> List<Change> {
+  if weekend.lunch.is_on { [:skip_lunch] } else { [] }
+}

@@ -1,0 +1,31 @@
+import ./samples { closed, open, two_days }
+
+fn changes_for(teams: Size, weekend: Weekend) -> List<Change> {
+  remedies(Outlook(Draw(teams, :knockout), weekend)).map(remedy => remedy.change)
+}
+
+test "seventeen matches of an hour, on a court that holds sixteen" {
+  // Friday is closed, but its hours would hold the one match that's left over.
+  expect changes_for(18, two_days(1, 60, 0))
+    == [:close_at(:sunday, 18 * 60), :shorten_to(50), :use_courts(2), :open_on(:friday)]
+}
+
+test "a format that fits needs no remedy" { expect changes_for(17, two_days(1, 60, 0)).is_empty() }
+
+test "more courts aren't offered when it's the rests that take the time" {
+  weekend = Weekend { ..two_days(4, 60, 180), days: [closed, open(9, 17), open(9, 10)] }
+  expect not changes_for(16, weekend).any(change => change is :use_courts(_))
+  expect changes_for(18, two_days(1, 60, 0)).any(change => change is :use_courts(_))
+}
+
+test "playing through lunch is offered, and closing after midnight isn't" {
+  weekend = Weekend {
+    ..two_days(1, 60, 0),
+    days: [closed, open(20, 24), closed],
+    lunch: open(21, 22),
+  }
+
+  // The two hours after the break have to hold three of the four matches.
+  expect changes_for(5, weekend)
+    == [:shorten_to(40), :use_courts(2), :open_on(:sunday), :skip_lunch]
+}
