@@ -176,9 +176,9 @@ test "a late entry can be drawn without being accepted" {
   tab.click("Show it in the timetable")
   tab.click("Show it in the timetable")
   expect tab.count(css(".match")) == 35 and tab.value("Teams") == "16"
-  expect tab.texts(css(".match.sure b")).sorted() == ["1 v 17", "13 v 17", "5 v 17", "9 v 17"]
+  expect tab.texts(css(".match.added b")).sorted() == ["1 v 17", "13 v 17", "5 v 17", "9 v 17"]
   tab.click("With a late entry")
-  expect tab.count(css(".match")) == 31 and tab.count(css(".match.sure")) == 0
+  expect tab.count(css(".match")) == 31 and tab.count(css(".match.added")) == 0
 }
 
 test "accepting a late entry gives what the page said it would" {
@@ -228,4 +228,24 @@ test "a hopeless format gets a reason and no remedy" {
   expect tab.texts(css(".remedies")) == [
     "It needs 780 matches, and the hall has room for 36. No single small change was found that makes it fit.",
   ]
+}
+
+test "following a team shows its sure matches and its possible ones" {
+  tab = open_tab("/")
+  tab.type("Follow a team", "Team 5")
+  expect tab.texts(css(".match:not(.faded, .possible) b")).sorted() == ["1 v 5", "5 v 13", "5 v 9"]
+  expect tab.texts(css(".match.possible b")).sorted()
+    == ["A1 v C2", "C1 v A2", "W25 v W28", "W27 v W26", "W29 v W30"]
+  expect tab.has_text(
+    css(".follow p"),
+    "Team 5 is sure of 3 matches. Its shortest rest between them is 50 min.",
+  )
+}
+
+test "a team that withdraws is no longer followed" {
+  tab = open_tab("/")
+  tab.type("Follow a team", "Team 16")
+  expect tab.count(css(".match.faded")) == 23
+  tab.click("One team fewer")
+  expect tab.count(css(".match.faded")) == 0 and tab.value("Follow a team") == ""
 }

@@ -45,4 +45,6 @@ h3 { width: 4.1rem; font-size: 0.85rem }
 .match small { display: flex; justify-content: space-between; font-size: 0.65rem; color: inherit }
 .match.final { background: var(--rattan); color: #3a2500 }
 .match.late { background: light-dark(#b3261e, #8c1d18); color: #fff }
-.match.sure { z-index: 1; outline: 2px solid var(--foreground); outline-offset: -2px }
+.match.faded { opacity: 0.22 }
+.match.possible { outline: 2px dashed var(--foreground); outline-offset: -3px }
+.match.added { z-index: 1; outline: 2px solid var(--foreground); outline-offset: -2px }

@@ -1,6 +1,7 @@
 // Draws how a timetable fills the courts, with a lane for each court on each day.
 import ../labels
 import ../rules/fixtures { Fixture }
+import ../rules/route { Chance }
 import ../rules/weekend { Day, Weekend }
 import ../words
 
@@ -19,8 +20,10 @@ fn Axis.new(weekend: Weekend, fixtures: [Fixture]) -> Axis {
 
 fn Axis.percent(self, minutes: Int) -> F64 { F64(minutes) * 100.0 / F64(@to - @from) }
 
-// If there's a `team`, its matches stand out.
-pub view CourtChart(weekend: Weekend, fixtures: [Fixture], team: Int?) {
+// Which matches stand out. `route` has a followed team's chance of playing each, or else is empty.
+pub data Marks { newcomer: Int?, route: List<Chance> }
+
+pub view CourtChart(weekend: Weekend, fixtures: [Fixture], marks: Marks) {
   axis = Axis(weekend, fixtures)
 
   <div class="chart" tabindex="0" role="group" aria-label="Matches on each court">
@@ -34,14 +37,14 @@ pub view CourtChart(weekend: Weekend, fixtures: [Fixture], team: Int?) {
           weekend={weekend}
           axis={axis}
           fixtures={fixtures.filter(it => it.day == day)}
-          team={team}
+          marks={marks}
         />
       }
     </div>
   </div>
 }
 
-view DayLanes(day: Day, weekend: Weekend, axis: Axis, fixtures: [Fixture], team: Int?) {
+view DayLanes(day: Day, weekend: Weekend, axis: Axis, fixtures: [Fixture], marks: Marks) {
   <div class="day">
     <h3>{day.title}</h3>
     <div class="hours" aria-hidden="true">
@@ -58,7 +61,7 @@ view DayLanes(day: Day, weekend: Weekend, axis: Axis, fixtures: [Fixture], team:
       <div class="lane" style.background-size="{axis.percent(60)}% 100%">
         <ClosedHours day={day} weekend={weekend} axis={axis}/>
         for fixture in fixtures if fixture.court == court {
-          <Block fixture={fixture} axis={axis} team={team}/>
+          <Block fixture={fixture} axis={axis} marks={marks}/>
         }
       </div>
     }
@@ -86,13 +89,15 @@ view Shade(axis: Axis, from: Int, to: Int, is_deadline: Bool = false) {
   }
 }
 
-view Block(fixture: Fixture, axis: Axis, team: Int?) {
+view Block(fixture: Fixture, axis: Axis, marks: Marks) {
   game = fixture.game
 
   <div
     class="match tinted"
     class.final={game.stage == :knockout(2)}
-    class.sure={team is some(number) and game.has(:team(number))}
+    class.added={marks.newcomer is some(team) and game.has(:team(team))}
+    class.possible={marks.route.get(fixture.number) == :possible}
+    class.faded={marks.route.get(fixture.number) == :impossible}
     class.late={fixture.is_late}
     role="img"
     aria-label={labels.summary(fixture)}

@@ -2,7 +2,7 @@ import ../rules/comparison { Outlook }
 import ../rules/fixtures { order_of_play }
 import ../rules/weekend { Weekend }
 import ../words
-import ./court_chart { CourtChart }
+import ./courts_tab { CourtsTab }
 import ./fit_badge { FitBadge }
 import ./remedy_list { RemedyList }
 
@@ -28,12 +28,7 @@ pub view TimetablePanel(outlook: Outlook, newcomer: Int?, on.apply: Weekend, chi
         "There's no timetable to draw, since it would run more than six hours past closing."
       </p>
     } else {
-      <CourtChart weekend={outlook.weekend} fixtures={@fixtures} team={newcomer}/>
-      <p class="muted">
-        <small>
-          "Teams are numbered by seed. A1 is the winner of group A, and W12 is the winner of match #12. Striped hours are closed."
-        </small>
-      </p>
+      <div><CourtsTab outlook={outlook} fixtures={@fixtures} newcomer={newcomer}/></div>
     }
   </section>
 }

@@ -1,0 +1,49 @@
+// The chart of the courts, with a way to follow one team through it.
+import ../labels
+import ../rules/comparison { Outlook }
+import ../rules/fixtures { Fixture }
+import ../rules/route { Chance, chances, shortest_rest }
+import ../words
+import ./court_chart { CourtChart, Marks }
+
+pub view CourtsTab(outlook: Outlook, fixtures: [Fixture], newcomer: Int?) {
+  var picked: Int? = none
+
+  // The team that was picked may since have been taken off the list.
+  live followed = if @picked is some(team) and team < outlook.draw.teams { @picked } else { none }
+  live route = if @followed is some(team) {
+    chances(team, outlook.draw.format, fixtures)
+  } else {
+    List<Chance>()
+  }
+
+  <CourtChart
+    weekend={outlook.weekend}
+    fixtures={fixtures}
+    marks={Marks { newcomer, route: @route }}
+  />
+  <div class="follow">
+    <select aria-label="Follow a team" value={@followed} on.change={@picked = value}>
+      <option value="">"All teams"</option>
+      for team in 0..outlook.draw.teams { <option value={team}>{labels.side(:team(team))}</option> }
+    </select>
+    <p>
+      if @followed is some(team) {
+        {describe_route(team, fixtures, @route)}
+      } else {
+        "Teams are numbered by seed. A1 is the winner of group A, and W12 is the winner of match #12."
+        if newcomer is not none { " The late entry's matches are outlined." }
+      }
+    </p>
+  </div>
+}
+
+fn describe_route(team: Int, fixtures: [Fixture], route: [Chance]) -> Text {
+  var text = "Team {team + 1} is sure of {words.matches(route.count(chance => chance == :sure))}."
+  if shortest_rest(team, fixtures) is some(minutes) {
+    text.add(" Its shortest rest between them is {words.duration(minutes)}.")
+  }
+
+  if route.has(:possible) { text.add(" The dashed matches depend on its results.") }
+  text
+}
