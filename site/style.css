@@ -26,7 +26,7 @@ html, body { background: var(--paper) }
 }
 
 .panel:focus { outline: none }
-.panel :is(h2, h3) { margin: 0 }
+.panel :where(h2, h3, p) { margin: 0 }
 .panel h2 { font-size: 1.2rem }
 
 .eyebrow {

@@ -32,8 +32,10 @@ pub fn stage(which: Stage) -> Text {
   }
 }
 
+pub fn start(fixture: Fixture) -> Text { "{fixture.day.short} {words.clock(fixture.start)}" }
+
 pub fn summary(fixture: Fixture) -> Text {
-  when = "{fixture.day.short} {words.clock(fixture.start)}–{words.clock(fixture.end)}"
+  when = "{start(fixture)}–{words.clock(fixture.end)}"
   who = "{side(fixture.game.home)} v {side(fixture.game.away)}"
   "#{fixture.number + 1}, {stage(fixture.game.stage)}: {who}. {when}, court {fixture.court + 1}"
 }

@@ -1,14 +1,22 @@
+import widgets/tabs
 import ../rules/comparison { Outlook }
 import ../rules/fixtures { order_of_play }
 import ../rules/weekend { Weekend }
 import ../words
 import ./courts_tab { CourtsTab }
+import ./draw_tab { DrawTab }
 import ./fit_badge { FitBadge }
 import ./remedy_list { RemedyList }
+
+table Tab | title: Str {
+  courts  | "On the courts"
+  draw    | "Groups and bracket"
+}
 
 // The timetable of one format. `newcomer` is the late entry, if it has one, and `children` are the
 // buttons for its header.
 pub view TimetablePanel(outlook: Outlook, newcomer: Int?, on.apply: Weekend, children: view()) {
+  var tab = Tab.courts
   live fixtures = outlook.timetable.map(order_of_play) else []
 
   <section id="timetable" class="panel" aria-label="Timetable" tabindex="-1">
@@ -28,7 +36,21 @@ pub view TimetablePanel(outlook: Outlook, newcomer: Int?, on.apply: Weekend, chi
         "There's no timetable to draw, since it would run more than six hours past closing."
       </p>
     } else {
-      <div><CourtsTab outlook={outlook} fixtures={@fixtures} newcomer={newcomer}/></div>
+      <tabs.Tabs
+        id="views"
+        aria-label="Views of the timetable"
+        items={Tab.all}
+        selected={@tab}
+        on.select={@tab = value}
+      >
+        view label(item) { {item.title} }
+      </tabs.Tabs>
+      <tabs.Panel id="views">
+        match @tab {
+          :courts => <CourtsTab outlook={outlook} fixtures={@fixtures} newcomer={newcomer}/>
+          :draw => <DrawTab draw={outlook.draw} fixtures={@fixtures}/>
+        }
+      </tabs.Panel>
     }
   </section>
 }
