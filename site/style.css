@@ -46,3 +46,10 @@ html, body { background: var(--paper) }
 
 .panel > header { display: flex; flex-wrap: wrap; gap: 0.6rem 1rem; align-items: center }
 .panel > header hgroup { flex: 1 1 18rem }
+
+@media print {
+  html, body { background: none }
+  .panel { display: block; padding: 0; border: 0 }
+  .panel > header { margin-bottom: 1rem }
+  [role="tablist"] { display: none }
+}

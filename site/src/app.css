@@ -21,3 +21,9 @@ main { display: grid; grid-template-columns: minmax(0, 1fr); gap: 1.1rem; paddin
 @media (width < 62rem) {
   .page { grid-template-columns: minmax(0, 1fr); padding-inline: 0.75rem }
 }
+
+/* A printout is the timetable alone, to pin up in the hall. */
+@media print {
+  .page { display: block; padding: 0 }
+  .page > header, .setup, main > :global(section:not(#timetable)), main :is(button, label) { display: none }
+}

@@ -1,6 +1,6 @@
 // What the page calls teams, groups and rounds. People count from 1, and the rules from 0.
 import ./rules/fixtures { Fixture }
-import ./rules/matches { Side, Stage }
+import ./rules/matches { Match, Side, Stage }
 import ./words
 
 // There are at most 21 groups, so one letter is enough.
@@ -13,6 +13,8 @@ pub fn side(who: Side) -> Text {
     :winner(of) => "Winner of #{of + 1}"
   }
 }
+
+pub fn sides(game: Match) -> Text { "{side(game.home)} v {side(game.away)}" }
 
 pub fn short_side(who: Side) -> Text {
   match who {
@@ -36,8 +38,7 @@ pub fn start(fixture: Fixture) -> Text { "{fixture.day.short} {words.clock(fixtu
 
 pub fn summary(fixture: Fixture) -> Text {
   when = "{start(fixture)}–{words.clock(fixture.end)}"
-  who = "{side(fixture.game.home)} v {side(fixture.game.away)}"
-  "#{fixture.number + 1}, {stage(fixture.game.stage)}: {who}. {when}, court {fixture.court + 1}"
+  "#{fixture.number + 1}, {stage(fixture.game.stage)}: {sides(fixture.game)}. {when}, court {fixture.court + 1}"
 }
 
 // The hue that a stage is drawn in. Groups keep clear of the knockout's gold, and of overtime's

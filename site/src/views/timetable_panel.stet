@@ -6,11 +6,13 @@ import ../words
 import ./courts_tab { CourtsTab }
 import ./draw_tab { DrawTab }
 import ./fit_badge { FitBadge }
+import ./list_tab { ListTab }
 import ./remedy_list { RemedyList }
 
 table Tab | title: Str {
   courts  | "On the courts"
   draw    | "Groups and bracket"
+  list    | "Order of play"
 }
 
 // The timetable of one format. `newcomer` is the late entry, if it has one, and `children` are the
@@ -49,6 +51,7 @@ pub view TimetablePanel(outlook: Outlook, newcomer: Int?, on.apply: Weekend, chi
         match @tab {
           :courts => <CourtsTab outlook={outlook} fixtures={@fixtures} newcomer={newcomer}/>
           :draw => <DrawTab draw={outlook.draw} fixtures={@fixtures}/>
+          :list => <ListTab fixtures={@fixtures}/>
         }
       </tabs.Panel>
     }

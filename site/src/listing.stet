@@ -1,0 +1,50 @@
+// The order of play as rows of text, for the page's list and for a spreadsheet.
+import csv
+import fields
+import ./labels
+import ./rules/fixtures { Fixture }
+import ./words
+
+pub data Line {
+  number: Int,
+  day: Text,
+  time: Text,
+  court: Int,
+  stage: Text,
+  teams: Text,
+  is_late: Bool,
+}
+
+pub Line is fields.Fields
+
+pub fn Line.new(fixture: Fixture) -> Line {
+  Line {
+    number: fixture.number + 1,
+    day: fixture.day.title,
+    time: "{words.clock(fixture.start)}–{words.clock(fixture.end)}",
+    court: fixture.court + 1,
+    stage: labels.stage(fixture.game.stage),
+    teams: labels.sides(fixture.game),
+    is_late: fixture.is_late,
+  }
+}
+
+pub fn to_csv(lines: [Line]) -> Text {
+  var sheet = csv.Writer.for_people(',')
+  sheet.write_row(["Match", "Day", "Time", "Court", "Stage", "Teams", "Note"])
+  for line in lines {
+    note = if line.is_late { "Ends after closing" } else { "" }
+    sheet.write_row([
+      "{line.number}",
+      line.day,
+      line.time,
+      "{line.court}",
+      line.stage,
+      line.teams,
+      note,
+    ])
+  }
+
+  // Excel needs this mark to read the file as UTF-8.
+  "\u{feff}{sheet.take_text()}"
+}

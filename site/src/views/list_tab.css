@@ -1,0 +1,9 @@
+.tools { margin-bottom: 0.75rem }
+
+@media screen {
+  .order { max-height: 28rem }
+}
+
+@media print {
+  .tools { display: none }
+}

@@ -1,0 +1,34 @@
+// The order of play, to read, print or take to a spreadsheet.
+import browser
+import icons { Icon }
+import extra/data_table { column }
+import ../listing { Line, to_csv }
+import ../rules/fixtures { Fixture }
+
+const columns = [
+  column("number", "#", sortable: false, width: 56),
+  column("day", "Day", sortable: false, width: 110),
+  column("time", "Time", sortable: false, width: 180),
+  column("court", "Court", sortable: false, width: 80),
+  column("stage", "Stage", sortable: false, width: 130),
+  column("teams", "Teams", sortable: false),
+]
+
+pub view ListTab(fixtures: [Fixture]) {
+  live lines = fixtures.map(fixture => Line(fixture))
+  live table = data_table.table(@lines, line => "{line.number}", columns, is_paged: false)
+
+  <div class="row tools">
+    <data_table.Search table={@table} label="Search the matches"/>
+    <button class="end" on.click={Files.download(File([to_csv(@lines)], "timetable.csv"))}>
+      <Icon name={icons.download}/>"Download CSV"
+    </button>
+    <button on.click={Window.print()}><Icon name={icons.printer}/>"Print"</button>
+  </div>
+  <data_table.Table table={@table} label="Order of play" class="order" cards={false}>
+    view cell(line, field) {
+      "{@table.cell_text(line, field)}"
+      if field == "time" and line.is_late { " " <span class="badge danger">"Late"</span> }
+    }
+  </data_table.Table>
+}
