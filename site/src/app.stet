@@ -1,4 +1,7 @@
+import router
+import widgets/toasts
 import widgets/tooltips
+import ./link { Plan }
 import ./rules/comparison { Comparison }
 import ./rules/format { Format }
 import ./rules/late_entry { LateEntry }
@@ -7,13 +10,15 @@ import ./rules/weekend { Weekend }
 import ./views/format_table { FormatTable }
 import ./views/late_entry_panel { LateEntryPanel }
 import ./views/setup_form { SetupForm }
+import ./views/share_button { ShareButton }
 import ./views/timetable_panel { TimetablePanel }
 import ./views/verdict { Verdict }
 
-var setup = example
+var query_at_start = read_query()
+var setup = link.read_plan(@query_at_start)?.setup else example
 
 // The format that the organizer has picked. With none, the page follows its recommendation.
-var chosen: Format? = none
+var chosen: Format? = link.read_plan(@query_at_start)?.chosen
 
 // Whether the timetable is drawn with the late entry in it.
 var draws_late_entry = false
@@ -24,6 +29,28 @@ live larger = Comparison(@setup.teams + 1, @setup.weekend)
 // The chosen format stays while the fields change, so that she can see what makes it fit.
 live shown = @comparison.find_or_suggest(@chosen)
 live late_entry = LateEntry(@shown)
+
+fn read_query() -> Map<Text, Text> {
+  var query = Map<Text, Text>()
+  for name in link.names { query[name] = router.query(name) else continue }
+  query
+}
+
+task warn_of_damaged_link {
+  if not @query_at_start.is_empty() and link.read_plan(@query_at_start) is none {
+    toasts.show(
+      "That link couldn't be read, so this is the example instead.",
+      kind: :warning,
+      duration: 0s,
+    )
+  }
+}
+
+task keep_plan_in_address {
+  restart on @setup, @chosen
+
+  router.replace(link.address(Plan { setup: @setup, chosen: @chosen }))
+}
 
 fn choose(format: Format?) {
   @chosen = if format == @comparison.recommended()?.draw.format { none } else { format }
@@ -54,6 +81,7 @@ view Page() {
         <h1>"Will the tournament fit?"</h1>
         <p>"One hall, one weekend, and as much sepak takraw as it will hold."</p>
       </hgroup>
+      <ShareButton/>
     </header>
     <div class="setup"><SetupForm setup={edit @setup}/></div>
     <main>
@@ -84,5 +112,6 @@ view Page() {
       </LateEntryPanel>
     </main>
     <tooltips.Tooltips/>
+    <toasts.ToastList/>
   </div>
 }

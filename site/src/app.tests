@@ -294,3 +294,25 @@ test "the order of play lists every match, and downloads as it's listed" {
     "4,Saturday,12:30–13:30,1,Final,Winner of #3 v Winner of #2,Ends after closing",
   ]
 }
+
+test "a plan survives a reload, and its link opens the same timetable for someone else" {
+  tab = open_tab("/")
+  tab.type("Teams", "13")
+  tab.click("Lunch")
+  tab.click("4 groups + semi-finals")
+  matches = tab.texts(css(".match"))
+  expect matches.size == 18
+  tab.reload()
+  expect tab.texts(css(".match")) == matches
+  tab.click("Copy link")
+  link = tab.copied() else panic("nothing was copied")
+  expect link.starts_with("http") and link.ends_with(tab.address())
+  expect open_tab(tab.address(), browser: "phone").texts(css(".match")) == matches
+}
+
+test "a damaged link is reported" {
+  warning = "That link couldn't be read, so this is the example instead."
+  expect not open_tab("/").is_visible(warning)
+  tab = open_tab("/?teams=20&courts=3&mat")
+  expect tab.is_visible(warning) and tab.value("Teams") == "16"
+}

@@ -1,0 +1,72 @@
+// Keeps a plan in the page's address, so that it survives a reload and can be sent to someone.
+import ./rules/format { Format }
+import ./rules/setup { Setup, Teams, example }
+import ./rules/weekend { ClockTime, Courts, Hours, MatchMinutes, RestMinutes, Weekend }
+
+// With no `chosen` format, the page follows its recommendation.
+pub data Plan { setup: Setup, chosen: Format? = none }
+
+// The parameters of the query string.
+pub const names = ["teams", "courts", "match", "rest", "fri", "sat", "sun", "lunch", "format"]
+
+pub fn address(plan: Plan) -> Href {
+  (teams, weekend) = (plan.setup.teams, plan.setup.weekend)
+  (courts, length, rest) = (weekend.courts, weekend.match_minutes, weekend.rest_minutes)
+  [fri, sat, sun] = weekend.days
+  "?teams={teams}&courts={courts}&match={length}&rest={rest}&fri={write_hours(fri)}&sat={write_hours(sat)}&sun={write_hours(sun)}&lunch={write_hours(weekend.lunch)}&format={write_format(plan.chosen)}"
+}
+
+// This is none unless the whole plan can be read, since half of one would give a wrong answer.
+pub fn read_plan(query: Map<Text, Text>) -> Plan? {
+  usual = example.weekend
+  days = [
+    try read_hours(try query.get("fri"), usual.days[0]),
+    try read_hours(try query.get("sat"), usual.days[1]),
+    try read_hours(try query.get("sun"), usual.days[2]),
+  ]
+  if not days.any(day => day.is_on) { return none }
+  weekend = Weekend {
+    courts: try Courts.of(try query.get("courts")?.to_int()),
+    match_minutes: try MatchMinutes.of(try query.get("match")?.to_int()),
+    rest_minutes: try RestMinutes.of(try query.get("rest")?.to_int()),
+    days,
+    lunch: try read_hours(try query.get("lunch"), usual.lunch),
+  }
+
+  teams = try Teams.of(try query.get("teams")?.to_int())
+  Plan { setup: Setup { teams, weekend }, chosen: read_format(query.get("format") else "") }
+}
+
+// As in "0900-1800".
+fn write_hours(hours: Hours) -> Text {
+  if hours.is_on { "{write_time(hours.from)}-{write_time(hours.to)}" } else { "no" }
+}
+
+fn write_time(time: ClockTime) -> Text { (time / 60 * 100 + time % 60).zero_pad(4) }
+
+fn read_hours(text: Str, usual: Hours) -> Hours? {
+  if text == "no" { return Hours { ..usual, is_on: false } }
+  (first, second) = text.cut('-')
+  (from, to) = (try read_time(first), try read_time(try second))
+  if from < to { Hours { is_on: true, from, to } } else { none }
+}
+
+fn read_time(text: Str) -> ClockTime? {
+  digits = try text.to_int()
+  if text.size != 4 or digits % 100 >= 60 { return none }
+  ClockTime.of(digits / 100 * 60 + digits % 100)
+}
+
+fn write_format(chosen: Format?) -> Text {
+  format = chosen else return "best"
+  match format {
+    :knockout => "knockout"
+    :groups(count, advance) => "{count}x{advance}"
+  }
+}
+
+fn read_format(text: Str) -> Format? {
+  if text == "knockout" { return :knockout }
+  (count, advance) = text.cut('x')
+  :groups(try Size.of(try count.to_int()), try Size.of(try advance?.to_int()))
+}

@@ -1,0 +1,43 @@
+fn query_of(link: Str) -> Map<Text, Text> {
+  var query = Map<Text, Text>()
+  for pair in link[1..].split('&') {
+    (name, text) = pair.cut('=')
+    query[name] = text else ""
+  }
+
+  query
+}
+
+test "a link gives back the plan, apart from hours that are switched off" (plan: Plan) {
+  found = read_plan(query_of("{address(plan)}")) else panic("its own link wasn't read")
+  (before, after) = (plan.setup.weekend, found.setup.weekend)
+  expect (found.setup.teams, found.chosen) == (plan.setup.teams, plan.chosen)
+  expect Weekend { ..after, days: before.days, lunch: before.lunch } == before
+  expect after.sessions() == before.sessions() and after.closing() == before.closing()
+}
+
+test "one bad value spoils a link" {
+  var query = query_of("{address(Plan { setup: example })}")
+  expect read_plan(query) == Plan { setup: example }
+  (name, text) = each(
+    ("teams", "65"),
+    ("courts", "0"),
+    ("match", ""),
+    ("rest", "-1"),
+    ("sat", "1800-0900"),
+    ("sat", "0900-0900"),
+    ("sat", "0900-2415"),
+    ("sat", "0875-1800"),
+    ("sat", "0901-1800"),
+    ("lunch", "1200"),
+  )
+  query[name] = text
+  expect read_plan(query) is none
+}
+
+test "a link with no open day isn't read" {
+  var query = query_of("{address(Plan { setup: example })}")
+  query["sat"] = "no"
+  query["sun"] = "no"
+  expect read_plan(query) is none
+}
