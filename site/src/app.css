@@ -13,6 +13,7 @@ hgroup { flex: 1; gap: 0 }
 h1 { font-size: 1.45rem; letter-spacing: -0.02em }
 
 main { display: grid; grid-template-columns: minmax(0, 1fr); gap: 1.1rem; padding: 0 }
+.pair { display: grid; grid-template-columns: repeat(auto-fit, minmax(min(26rem, 100%), 1fr)); gap: 1.1rem }
 
 @media (height >= 36rem) and (width >= 62rem) {
   .setup { position: sticky; top: 1.1rem }
@@ -25,5 +26,5 @@ main { display: grid; grid-template-columns: minmax(0, 1fr); gap: 1.1rem; paddin
 /* A printout is the timetable alone, to pin up in the hall. */
 @media print {
   .page { display: block; padding: 0 }
-  .page > header, .setup, main > :global(section:not(#timetable)), main :is(button, label) { display: none }
+  .page > header, .setup, .pair, main > :global(section:not(#timetable)), main :is(button, label) { display: none }
 }

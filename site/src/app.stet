@@ -7,6 +7,7 @@ import ./rules/format { Format }
 import ./rules/late_entry { LateEntry }
 import ./rules/setup { Teams, example }
 import ./rules/weekend { Weekend }
+import ./views/entries_chart { EntriesChart }
 import ./views/format_table { FormatTable }
 import ./views/late_entry_panel { LateEntryPanel }
 import ./views/setup_form { SetupForm }
@@ -104,12 +105,15 @@ view Page() {
         shown={@shown.draw.format}
         on.choose={choose(value)}
       />
-      <LateEntryPanel entry={@late_entry} larger={@larger}>
-        <button on.click={draw_late_entry()}>"Show it in the timetable"</button>
-        <button disabled={Teams.of(@setup.teams + 1) is none} on.click={accept_late_entry()}>
-          "Accept the entry"
-        </button>
-      </LateEntryPanel>
+      <div class="pair">
+        <LateEntryPanel entry={@late_entry} larger={@larger}>
+          <button on.click={draw_late_entry()}>"Show it in the timetable"</button>
+          <button disabled={Teams.of(@setup.teams + 1) is none} on.click={accept_late_entry()}>
+            "Accept the entry"
+          </button>
+        </LateEntryPanel>
+        <EntriesChart setup={@setup} on.pick={@setup.teams = value}/>
+      </div>
     </main>
     <tooltips.Tooltips/>
     <toasts.ToastList/>

@@ -1,6 +1,6 @@
 // The page opens on 16 teams and 2 courts, with matches of 50 minutes and rests of 30. A court
 // holds 10 matches on Saturday and 8 on Sunday, so the hall holds 36.
-import test_tabs { BrowserTab, css, open_tab }
+import test_tabs { BrowserTab, css, open_tab, wait }
 
 with test_tabs
 
@@ -315,4 +315,29 @@ test "a damaged link is reported" {
   expect not open_tab("/").is_visible(warning)
   tab = open_tab("/?teams=20&courts=3&mat")
   expect tab.is_visible(warning) and tab.value("Teams") == "16"
+}
+
+test "the largest tournament in the largest hall is worked out" {
+  set_time_limit(120s)
+  tab = open_tab(
+    "/?teams=63&courts=12&match=15&rest=0&fri=0000-2400&sat=0000-2400&sun=0000-2400&lunch=no"
+  )
+  tab.click("One team more")
+  expect tab.texts(css(".verdict dd"))[..2] == ["63 matches", "2,019 matches"]
+}
+
+test "the bars give the guarantee for each number of teams, and follow the fields" {
+  tab = open_tab("/?teams=6&courts=1&match=60&rest=0&fri=no&sat=0900-1900&sun=no&lunch=no")
+  wait(1s)
+
+  // The hall holds ten matches. That's a league of five, two groups of three or of four and three
+  // with their final, or a knockout of eleven.
+  expect tab.texts(css(".bars small"))[0] == "3"
+  expect tab.texts(css(".bars b")) == ["2", "3", "4", "2", "2", "1", "1", "1", "1", "✕", "✕", "✕"]
+  tab.click("5 teams: 4 matches each")
+  expect tab.value("Teams") == "5" and tab.texts(css(".verdict h2")) == ["League"]
+  tab.type("Saturday until", "10:00")
+  expect not tab.is_visible("5 teams: 4 matches each")
+  wait(1s)
+  expect tab.texts(css(".bars b"))[..3] == ["1", "✕", "✕"]
 }

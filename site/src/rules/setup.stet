@@ -1,7 +1,10 @@
 // Everything that the organizer enters.
 import ./weekend { Hours, Weekend }
 
-pub type Teams = Int where 2 <= it <= 64, "Enter from 2 to 64 teams."
+pub const min_teams = 2
+pub const max_teams = 64
+
+pub type Teams = Int where min_teams <= it <= max_teams, "Enter from 2 to 64 teams."
 
 pub data Setup { teams: Teams, weekend: Weekend }
 
