@@ -5,7 +5,7 @@
 
 :root {
   --radius: 10px;
-  --paper: light-dark(#f7f3ea, #171614);
+  --paper: light-dark(#f7f3ea, #100f0e);
   --court: #0d4a40;
   --rattan: #f0bd5a;
 }
@@ -22,7 +22,7 @@ html, body { background: var(--paper) }
   border: 1px solid var(--border);
   border-radius: 16px;
   background: var(--card);
-  --background: var(--card);
+  --row-background: var(--card);
 }
 
 .panel:focus { outline: none }

@@ -15,12 +15,19 @@ h1 { font-size: 1.45rem; letter-spacing: -0.02em }
 main { display: grid; grid-template-columns: minmax(0, 1fr); gap: 1.1rem; padding: 0 }
 .pair { display: grid; grid-template-columns: repeat(auto-fit, minmax(min(26rem, 100%), 1fr)); gap: 1.1rem }
 
-@media (height >= 36rem) and (width >= 62rem) {
+@media (height >= 36rem) and (width >= 72rem) {
   .setup { position: sticky; top: 1.1rem }
 }
 
-@media (width < 62rem) {
+@media (width < 72rem) {
   .page { grid-template-columns: minmax(0, 1fr); padding-inline: 0.75rem }
+}
+
+@media (width < 40rem) {
+  h1 { font-size: 1.15rem }
+  hgroup p { display: none }
+  header img { width: 2rem; height: 2rem }
+  header :global(button span) { position: absolute; clip-path: inset(50%); width: 1px; overflow: hidden }
 }
 
 /* A printout is the timetable alone, to pin up in the hall. */

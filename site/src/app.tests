@@ -32,10 +32,19 @@ test "when nothing fits, the page says why" {
 
 test "a number that's out of range is turned down" {
   tab = open_tab("/")
+  expect not tab.is_visible("Enter 2 to 64.")
   tab.type("Teams", each("", "1", "65", "-3", "2.5", "many"))
   expect tab.is_visible("Yes, it fits. Recommended for 16 teams")
   tab.focus("Courts")
   expect tab.value("Teams") == "16"
+}
+
+test "a number that grows too large as it's typed leaves no trace, and its range is shown" {
+  tab = open_tab("/")
+  tab.type("Teams", "")
+  for key in ["1", "2", "0"] { tab.press(key) }
+  expect tab.value("Teams") == "120" and tab.is_visible("Enter 2 to 64.")
+  expect tab.is_visible("Yes, it fits. Recommended for 16 teams")
 }
 
 test "the buttons step to multiples of five, and stop at the ends" {
@@ -123,12 +132,15 @@ test "the table compares guarantees, counts and finishing times" {
   // The knockout has six turns on the courts, a rest, the semi-finals, a rest and the final.
   expect table_column(tab, 4)[0] == "Sat 16:40"
 
-  // That leaves 80 minutes of Saturday and seven hours of Sunday, but not the night between them.
-  expect table_column(tab, 5)[0] == "Fits, 8 h 20 min to spare"
   expect table_column(tab, 5).map(it => it.starts_with("Fits"))
     == [true, true, true, true, true, false, false]
   expect tab.texts(css("tr:has(.best) .row-link")) == ["4 groups + quarter-finals"]
   expect tab.has_text(css("#formats"), "The hall has room for 36 matches.")
+
+  // The knockout leaves 80 minutes of Saturday and seven hours of Sunday, but not the night
+  // between.
+  tab.click("Straight knockout")
+  expect tab.texts(css("#timetable header .badge")) == ["Fits, 8 h 20 min to spare"]
 }
 
 test "the full list has the formats that are far too long" {
@@ -164,7 +176,7 @@ test "a late entry breaks the recommended format, and the page names the one to 
   // Four more matches take two more turns on the courts, which is 100 minutes.
   expect tab.texts(css(".summary b")) == ["Sun 15:00", "Sun 16:40"]
   expect tab.texts(css(".summary .badge")) == ["Fits, 1 h to spare", "40 min late"]
-  expect tab.is_visible("35 matches, at least 3 each")
+  expect tab.texts(css(".summary p"))[3..] == ["17 teams", "35 matches", "At least 3 each"]
   expect tab.texts(css(".advice")) == [
     "With 17 teams, the format to play is 4 groups + semi-finals, which fits and guarantees 3 matches.",
   ]
@@ -206,7 +218,7 @@ const remedies_for_17: List<Text> = [
   "Close at 16:45 on Sunday",
   "Cut matches to 45 min",
   "Use 3 courts",
-  "Play on Friday too",
+  "Add Friday, 17:00–21:00",
 ]
 
 test "each remedy makes the format on show fit" {
@@ -253,7 +265,7 @@ test "a team that withdraws is no longer followed" {
 test "the groups list their teams and their matches" {
   tab = open_tab("/")
   tab.click("With a late entry")
-  tab.click("Groups and bracket")
+  tab.click("The draw")
   expect tab.texts(css(".group:first-child li")) == ["1", "5", "9", "13", "17"]
   expect tab.texts(css(".group small")) == ["10 matches", "6 matches", "6 matches", "6 matches"]
   expect tab.count(css(".tie")) == 7 and tab.count(css(".bye")) == 0
@@ -261,7 +273,7 @@ test "the groups list their teams and their matches" {
 
 test "the bracket has no box for a bye, and says who had one" {
   tab = open_small_hall()
-  tab.click("Groups and bracket")
+  tab.click("The draw")
   expect tab.texts(css(".tie > small")) == [
     "#1 · Sat 09:00 · Court 1",
     "#3 · Sat 11:00 · Court 1",
@@ -275,7 +287,7 @@ test "a league has no bracket" {
   tab = open_tab("/")
   tab.type("Teams", "5")
   tab.click("League")
-  tab.click("Groups and bracket")
+  tab.click("The draw")
   expect tab.texts(css(".group small")) == ["10 matches"] and tab.count(css(".tie")) == 0
 }
 
@@ -340,4 +352,13 @@ test "the bars give the guarantee for each number of teams, and follow the field
   expect not tab.is_visible("5 teams: 4 matches each")
   wait(1s)
   expect tab.texts(css(".bars b"))[..3] == ["1", "✕", "✕"]
+}
+
+test "nothing spills off the side of a phone" {
+  tab = open_tab("/")
+  tab.resize(360, 740)
+  for view_name in ["On court", "The draw", "Order of play"] {
+    tab.click(view_name)
+    expect not tab.overflows_horizontally(css("html"))
+  }
 }

@@ -34,6 +34,15 @@ pub fn stage(which: Stage) -> Text {
   }
 }
 
+pub fn short_stage(which: Stage) -> Text {
+  match which {
+    :knockout(4) => "Semi"
+    :knockout(8) => "Quarter"
+    :knockout(places) if places > 8 => "Last {places}"
+    else => stage(which)
+  }
+}
+
 pub fn start(fixture: Fixture) -> Text { "{fixture.day.short} {words.clock(fixture.start)}" }
 
 pub fn summary(fixture: Fixture) -> Text {

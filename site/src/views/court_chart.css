@@ -33,18 +33,32 @@ h3 { width: 4.1rem; font-size: 0.85rem }
   display: grid;
   align-content: center;
   overflow: hidden;
-  padding: 0 0.3rem;
+  container-type: inline-size;
+  padding: 0 0.25rem;
   border: 1px solid var(--card);
   border-radius: 7px;
-  line-height: 1.25;
+  line-height: 1.2;
   white-space: nowrap;
   cursor: default;
 }
 
-.match b { font-size: 0.78rem; letter-spacing: -0.02em }
+.match b { font-size: min(0.8rem, 18.5cqi); letter-spacing: -0.02em }
 .match small { display: flex; justify-content: space-between; font-size: 0.65rem; color: inherit }
+
+/* A narrow match keeps its number and its sides. The rest is in its tooltip. */
+@container (width < 3.2rem) {
+  .match .roomy { display: none }
+  .match b { font-size: 0.68rem; white-space: normal }
+}
+
 .match.final { background: var(--rattan); color: #3a2500 }
 .match.late { background: light-dark(#b3261e, #8c1d18); color: #fff }
 .match.faded { opacity: 0.22 }
 .match.possible { outline: 2px dashed var(--foreground); outline-offset: -3px }
 .match.added { z-index: 1; outline: 2px solid var(--foreground); outline-offset: -2px }
+
+@media print {
+  .days { min-width: 0 !important }
+  .day { break-inside: avoid }
+  .closed { print-color-adjust: exact }
+}

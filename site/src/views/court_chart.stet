@@ -5,37 +5,42 @@ import ../rules/route { Chance }
 import ../rules/weekend { Day, Weekend }
 import ../words
 
-// The chart scrolls sideways sooner than draw a match narrower than this.
-const match_pixels = 74
+// The chart scrolls sideways sooner than draw a match or an hour narrower than this.
+const match_pixels = 42
+const names_pixels = 100
 
-// The whole hours that every day's lanes span, in minutes since midnight.
+// The whole hours that a day's lanes span, in minutes since midnight.
 data Axis { from: Int, to: Int }
 
-fn Axis.new(weekend: Weekend, fixtures: [Fixture]) -> Axis {
-  hours = weekend.open_days().map(day => weekend.hours(day))
-  from = hours.map(it => it.from).min() else panic("a weekend has an open day")
-  to = (hours.map(it => Int(it.to)) + fixtures.map(it => it.end)).max() else from
-  Axis { from: from / 60 * 60, to: to.ceil_div(60) * 60 }
+fn Axis.new(day: Day, weekend: Weekend, fixtures: [Fixture]) -> Axis {
+  hours = weekend.hours(day)
+  last_end = fixtures.filter(it => it.day == day).map(it => it.end).max() else 0
+  Axis { from: hours.from / 60 * 60, to: max(Int(hours.to), last_end).ceil_div(60) * 60 }
 }
 
-fn Axis.percent(self, minutes: Int) -> F64 { F64(minutes) * 100.0 / F64(@to - @from) }
+fn Axis.minutes(self) -> Int { @to - @from }
+
+fn Axis.stretched_to(self, minutes: Int) -> Axis { Axis { from: @from, to: @from + minutes } }
+
+fn Axis.percent(self, minutes: Int) -> F64 { F64(minutes) * 100.0 / F64(@minutes()) }
 
 // Which matches stand out. `route` has a followed team's chance of playing each, or else is empty.
 pub data Marks { newcomer: Int?, route: List<Chance> }
 
 pub view CourtChart(weekend: Weekend, fixtures: [Fixture], marks: Marks) {
-  axis = Axis(weekend, fixtures)
+  // Each day starts at its own opening, and all are drawn to the scale of the longest.
+  longest = weekend.open_days().map(day => Axis(day, weekend, fixtures).minutes()).max() else return
 
   <div class="chart" tabindex="0" role="group" aria-label="Matches on each court">
     <div
       class="days"
-      style.min-width="{(axis.to - axis.from) * match_pixels / weekend.match_minutes + 100}px"
+      style.min-width="{longest * match_pixels / min(weekend.match_minutes, 60) + names_pixels}px"
     >
       for day in weekend.open_days() {
         <DayLanes
           day={day}
           weekend={weekend}
-          axis={axis}
+          axis={Axis(day, weekend, fixtures).stretched_to(longest)}
           fixtures={fixtures.filter(it => it.day == day)}
           marks={marks}
         />
@@ -106,8 +111,10 @@ view Block(fixture: Fixture, axis: Axis, marks: Marks) {
     style.left="{axis.percent(fixture.start - axis.from)}%"
     style.width="{axis.percent(fixture.end - fixture.start)}%"
   >
-    <small><span>{words.clock(fixture.start)}</span><span>"#{fixture.number + 1}"</span></small>
-    <b>"{labels.short_side(game.home)} v {labels.short_side(game.away)}"</b>
-    <small>{labels.stage(game.stage)}</small>
+    <small>
+      <span class="roomy">{words.clock(fixture.start)}</span><span>"#{fixture.number + 1}"</span>
+    </small>
+    <b>"{labels.short_side(game.home)} v\u{a0}{labels.short_side(game.away)}"</b>
+    <small class="roomy">{labels.short_stage(game.stage)}</small>
   </div>
 }

@@ -24,7 +24,7 @@ pub view CourtsTab(outlook: Outlook, fixtures: [Fixture], newcomer: Int?) {
   />
   <div class="follow">
     <select aria-label="Follow a team" value={@followed} on.change={@picked = value}>
-      <option value="">"All teams"</option>
+      <option value="">"Follow a team…"</option>
       for team in 0..outlook.draw.teams { <option value={team}>{labels.side(:team(team))}</option> }
     </select>
     <p>

@@ -29,7 +29,9 @@ pub view EntriesChart(setup: Setup, on.pick: Teams) {
     <header>
       <hgroup>
         <h2>"Where to close the entries"</h2>
-        <p>"The matches that you could guarantee, for each number of teams."</p>
+        <p>
+          "The matches that you could guarantee, for each number of teams. A cross means that nothing fits. Pick a bar to try it."
+        </p>
       </hgroup>
     </header>
     <div class="bars">

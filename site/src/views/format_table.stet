@@ -65,7 +65,7 @@ pub view FormatTable(comparison: Comparison, larger: Comparison, shown: Format, 
         </button>
       }
     </header>
-    <data_table.Table table={@table} label="Formats">
+    <data_table.Table table={@table} label="Formats" class="formats">
       view cell(row, field) {
         outlook = comparison.outlooks.get(row.at) else return
         format = outlook.draw.format
@@ -79,7 +79,7 @@ pub view FormatTable(comparison: Comparison, larger: Comparison, shown: Format, 
           "guarantee" => <Guarantee matches={row.guarantee}/>
           "matches" => "{row.matches}"
           "finish" => <Finish outlook={outlook}/>
-          "fit" => <FitBadge outlook={outlook}/>
+          "fit" => <FitBadge outlook={outlook} is_brief={true}/>
           else => if larger.find(format) is some(after) {
             <FitBadge outlook={after} is_brief={true}/>
           }
@@ -88,7 +88,7 @@ pub view FormatTable(comparison: Comparison, larger: Comparison, shown: Format, 
     </data_table.Table>
     <p class="muted">
       <small>
-        "Guaranteed is what a team plays if it loses every match. A bye is not a match, and counts for nothing. Between equal guarantees, the recommendation goes to equal groups, then to more matches, then to the earlier finish."
+        "The guarantee is the fewest matches that any team can end up playing. A bye is not a match, and counts for nothing. Between equal guarantees, the recommendation goes to equal groups, then to more matches, then to the earlier finish."
       </small>
     </p>
   </section>
@@ -105,7 +105,7 @@ view FormatName(outlook: Outlook, is_shown: Bool, is_best: Bool, on.choose) {
 }
 
 // More balls than this wouldn't be counted at a glance.
-const max_balls = 7
+const max_balls = 5
 
 view Guarantee(matches: Int) {
   <span class="guarantee">

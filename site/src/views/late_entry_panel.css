@@ -4,6 +4,7 @@
   display: grid;
   gap: 0.2rem;
   justify-items: start;
+  align-content: start;
   align-self: stretch;
   padding: 0.9rem 1rem;
   border-radius: 12px;

@@ -35,7 +35,8 @@ view Summary(outlook: Outlook) {
         "No timetable"
       }
     </b>
-    <p>"{words.matches(outlook.draw.matches.size)}, at least {outlook.draw.guarantee} each"</p>
+    <p>{words.matches(outlook.draw.matches.size)}</p>
+    <p>"At least {outlook.draw.guarantee} each"</p>
     <FitBadge outlook={outlook}/>
   </div>
 }

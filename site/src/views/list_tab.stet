@@ -7,11 +7,11 @@ import ../rules/fixtures { Fixture }
 
 const columns = [
   column("number", "#", sortable: false, width: 56),
-  column("day", "Day", sortable: false, width: 110),
-  column("time", "Time", sortable: false, width: 180),
+  column("day", "Day", sortable: false, width: 140),
+  column("time", "Time", sortable: false, width: 170),
   column("court", "Court", sortable: false, width: 80),
-  column("stage", "Stage", sortable: false, width: 130),
-  column("teams", "Teams", sortable: false),
+  column("stage", "Stage", sortable: false, width: 170),
+  column("teams", "Teams", sortable: false, width: 280),
 ]
 
 pub view ListTab(fixtures: [Fixture]) {

@@ -2,3 +2,7 @@
 .row:empty { display: none }
 button { border: 1px solid var(--input); background: var(--card) }
 button:hover { background: var(--accent) }
+
+@media print {
+  .row, b { display: none }
+}

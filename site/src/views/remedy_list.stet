@@ -1,5 +1,5 @@
 import ../rules/comparison { Outlook }
-import ../rules/remedies { Change, remedies }
+import ../rules/remedies { Remedy, remedies }
 import ../rules/weekend { Weekend }
 import ../words
 
@@ -20,21 +20,24 @@ pub view RemedyList(outlook: Outlook, on.apply: Weekend) {
       </b>
     </p>
     <div class="row">
-      for remedy in @found key describe(remedy.change) {
+      for remedy in @found key describe(remedy) {
         <button class="small" on.click={on.apply(remedy.outlook.weekend)}>
-          {describe(remedy.change)}
+          {describe(remedy)}
         </button>
       }
     </div>
   </div>
 }
 
-fn describe(change: Change) -> Text {
-  match change {
+fn describe(remedy: Remedy) -> Text {
+  match remedy.change {
     :close_at(day, time) => "Close at {words.clock(time)} on {day.title}"
     :shorten_to(minutes) => "Cut matches to {minutes} min"
     :use_courts(courts) => "Use {courts} courts"
-    :open_on(day) => "Play on {day.title} too"
+    :open_on(day) => {
+      hours = remedy.outlook.weekend.hours(day)
+      "Add {day.title}, {words.clock(hours.from)}–{words.clock(hours.to)}"
+    }
     :skip_lunch => "Play through lunch"
   }
 }

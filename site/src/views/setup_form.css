@@ -1,6 +1,6 @@
-.numbers { display: grid; grid-template-columns: 1fr 1fr; gap: 0.9rem 0.75rem }
+.numbers { display: grid; grid-template-columns: 1fr 1fr; gap: 1.1rem 0.75rem }
 
-.stepper { display: grid; grid-template-columns: auto minmax(0, 1fr) auto; gap: 0.3rem 0; align-items: center }
+.stepper { position: relative; display: grid; grid-template-columns: auto minmax(0, 1fr) auto; gap: 0.3rem 0; align-items: center }
 .stepper label { grid-column: 1 / -1; font-weight: 600 }
 .stepper button, .stepper input { height: 2.6rem; border: 1px solid var(--border); background: var(--paper) }
 .stepper button { border-radius: 10px 0 0 10px; border-right: 0 }
@@ -19,6 +19,9 @@
 }
 
 .stepper input:invalid { color: var(--destructive); background: var(--destructive-soft) }
+/* The message takes no room, so that nothing moves under the pointer when it goes. */
+.range { display: none; position: absolute; top: 100%; margin: 0; line-height: 1.2; color: var(--destructive) }
+.stepper:has(:invalid) .range { display: block }
 
 .hint { font-size: 0.8rem; line-height: 1.4; color: var(--muted-foreground) }
 
@@ -27,3 +30,10 @@
 .hours:last-child { padding-top: 0.6rem; margin-top: 0.1rem; border-top: 1px solid var(--border) }
 .hours select { width: 5.3rem; padding-inline: 0.5rem 1.6rem; font-variant-numeric: tabular-nums }
 .hours span { color: var(--muted-foreground) }
+
+/* Above the results on a tablet, the form has room for two columns. */
+@media (44rem <= width < 72rem) {
+  aside.panel { grid-template-columns: 1fr 1fr; column-gap: 2.5rem }
+  .eyebrow { display: none }
+  .week { grid-area: 1 / 2 / 3; margin: 0 }
+}

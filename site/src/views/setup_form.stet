@@ -12,6 +12,7 @@ pub view SetupForm(edit setup: Setup) {
       <Stepper
         id="teams"
         label="Teams"
+        range="2 to 64"
         less="One team fewer"
         more="One team more"
         down={Teams.of(@setup.teams - 1)}
@@ -28,6 +29,7 @@ pub view SetupForm(edit setup: Setup) {
       <Stepper
         id="courts"
         label="Courts"
+        range="1 to 12"
         less="One court fewer"
         more="One court more"
         down={Courts.of(@setup.weekend.courts - 1)}
@@ -44,6 +46,7 @@ pub view SetupForm(edit setup: Setup) {
       <Stepper
         id="match"
         label="Match (min)"
+        range="15 to 180"
         less="Shorter matches"
         more="Longer matches"
         down={MatchMinutes.of(five_below(@setup.weekend.match_minutes))}
@@ -60,6 +63,7 @@ pub view SetupForm(edit setup: Setup) {
       <Stepper
         id="rest"
         label="Rest (min)"
+        range="0 to 240"
         less="Less rest"
         more="More rest"
         down={RestMinutes.of(five_below(@setup.weekend.rest_minutes))}
@@ -99,6 +103,7 @@ fn five_above(minutes: Int) -> Int { (minutes / 5 + 1) * 5 }
 view Stepper(
   id: HtmlName,
   label: Str,
+  range: Str,
   less: Str,
   more: Str,
   down: Int?,
@@ -125,6 +130,7 @@ view Stepper(
     >
       <Icon name={icons.plus}/>
     </button>
+    <small class="range">"Enter {range}."</small>
   </div>
 }
 

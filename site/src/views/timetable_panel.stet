@@ -10,8 +10,8 @@ import ./list_tab { ListTab }
 import ./remedy_list { RemedyList }
 
 table Tab | title: Str {
-  courts  | "On the courts"
-  draw    | "Groups and bracket"
+  courts  | "On court"
+  draw    | "The draw"
   list    | "Order of play"
 }
 
