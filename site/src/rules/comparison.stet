@@ -88,21 +88,15 @@ pub fn Comparison.find(self, format: Format) -> read Outlook? {
   @outlooks.first_where(outlook => outlook.draw.format == format)
 }
 
-// Of the formats that guarantee more than the recommended one, the one that's closest to fitting.
-// If none is recommended, that's the closest of them all.
-pub fn Comparison.next_step(self) -> read Outlook? {
-  floor = @recommended()?.draw.guarantee else 0
-  position = List
-    .filled_by(@outlooks.size, at => at)
-    .filter(at => @outlooks[at].draw.guarantee > floor)
-    .min_by(at => @outlooks[at].shortfall())
-  @outlooks[try position]
+// The format that ends soonest, which is the nearest miss if none fits.
+pub fn Comparison.quickest(self) -> read Outlook {
+  @outlooks.min_by(outlook => outlook.shortfall()) else panic("a knockout is always on offer")
 }
 
 // The chosen format if it's on offer, or else the recommended one, or else the nearest miss.
 pub fn Comparison.find_or_suggest(self, chosen: Format?) -> read Outlook {
   if chosen is some(format) and @find(format) is some(found) { return found }
-  @recommended() else @next_step() else panic("a knockout is always on offer")
+  @recommended() else @quickest()
 }
 
 // Orders formats by how late they run, with those that have no timetable last.

@@ -18,7 +18,6 @@ test "a format that the hall holds doesn't fit if the rests make it late" {
   league = comparison.find(:groups(1, 0)) else panic("a league is always on offer")
   expect not league.is_overfull() and not league.fits()
   expect comparison.recommended()?.draw.guarantee == 3
-  expect comparison.next_step()?.draw.format == :groups(1, 0)
 }
 
 test "equal groups win a tie, even over more play" {
@@ -30,7 +29,7 @@ test "equal groups win a tie, even over more play" {
 test "nothing is recommended when even a knockout runs late" {
   comparison = Comparison(18, two_days(1, 60, 0))
   expect comparison.recommended() is none
-  expect comparison.next_step()?.draw.format == :knockout
+  expect comparison.quickest().draw.format == :knockout
 }
 
 test "nothing fits a hall whose hours are shorter than a match" {

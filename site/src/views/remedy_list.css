@@ -4,5 +4,6 @@ button { border: 1px solid var(--input); background: var(--card) }
 button:hover { background: var(--accent) }
 
 @media print {
+  .remedies { margin-bottom: 1rem }
   .row, b { display: none }
 }

@@ -7,8 +7,8 @@ pub view Verdict(comparison: Comparison, larger: Comparison) {
   <section class="verdict" class.refused={comparison.best is none} aria-label="Verdict">
     if comparison.recommended() is some(best) {
       <Recommendation best={best} larger={larger}/>
-    } else if comparison.next_step() is some(closest) {
-      <Refusal closest={closest}/>
+    } else {
+      <Refusal closest={comparison.quickest()}/>
     }
   </section>
 }
