@@ -16,19 +16,14 @@ import ./views/timetable_panel { TimetablePanel }
 import ./views/verdict { Verdict }
 
 var query_at_start = read_query()
-var setup = link.read_plan(@query_at_start)?.setup else example
+var plan = link.read_plan(@query_at_start) else Plan { setup: example }
 
-// The format that the organizer has picked. With none, the page follows its recommendation.
-var chosen: Format? = link.read_plan(@query_at_start)?.chosen
-
-// Whether the timetable is drawn with the late entry in it.
-var draws_late_entry = false
-
+live setup = @plan.setup
 live comparison = Comparison(@setup.teams, @setup.weekend)
 live larger = Comparison(@setup.teams + 1, @setup.weekend)
 
 // The chosen format stays while the fields change, so that she can see what makes it fit.
-live shown = @comparison.find_or_suggest(@chosen)
+live shown = @comparison.find_or_suggest(@plan.chosen)
 live late_entry = LateEntry(@shown)
 
 fn read_query() -> Map<Text, Text> {
@@ -48,30 +43,30 @@ task warn_of_damaged_link {
 }
 
 task keep_plan_in_address {
-  restart on @setup, @chosen
+  restart on @plan
 
-  router.replace(link.address(Plan { setup: @setup, chosen: @chosen }))
+  router.replace(link.address(@plan))
 }
 
 fn choose(format: Format?) {
-  @chosen = if format == @comparison.recommended()?.draw.format { none } else { format }
+  @plan.chosen = if format == @comparison.recommended()?.draw.format { none } else { format }
   Window.scroll_to("timetable")
 }
 
 // A roomier weekend may change the recommendation, but she asked about the format that's on show.
 fn apply_remedy(weekend: Weekend) {
-  @chosen = @shown.draw.format
-  @setup.weekend = weekend
+  @plan.chosen = @shown.draw.format
+  @plan.setup.weekend = weekend
 }
 
 fn draw_late_entry() {
-  @draws_late_entry = true
+  @plan.draws_late_entry = true
   Window.scroll_to("timetable")
 }
 
 fn accept_late_entry() {
-  @setup.teams = Teams.of(@setup.teams + 1) else return
-  @draws_late_entry = false
+  @plan.setup.teams = Teams.of(@plan.setup.teams + 1) else return
+  @plan.draws_late_entry = false
 }
 
 view Page() {
@@ -84,19 +79,20 @@ view Page() {
       </hgroup>
       <ShareButton/>
     </header>
-    <div class="setup"><SetupForm setup={edit @setup}/></div>
+    <div class="setup"><SetupForm setup={edit @plan.setup}/></div>
     <main>
       <Verdict comparison={@comparison} larger={@larger}/>
       <TimetablePanel
-        outlook={if @draws_late_entry { @late_entry.after } else { @shown }}
-        newcomer={if @draws_late_entry { @late_entry.team() } else { none }}
+        outlook={if @plan.draws_late_entry { @late_entry.after } else { @shown }}
+        newcomer={if @plan.draws_late_entry { @late_entry.team() } else { none }}
         on.apply={apply_remedy(value)}
       >
         if @comparison.recommended() is some(best) and best.draw.format != @shown.draw.format {
           <button class="small" on.click={choose(none)}>"Back to the recommended format"</button>
         }
         <label>
-          <input type="checkbox" role="switch" checked={edit @draws_late_entry}/>"With a late entry"
+          <input type="checkbox" role="switch" checked={edit @plan.draws_late_entry}/>
+          "With a late entry"
         </label>
       </TimetablePanel>
       <FormatTable
@@ -108,11 +104,11 @@ view Page() {
       <div class="pair">
         <LateEntryPanel entry={@late_entry} larger={@larger}>
           <button on.click={draw_late_entry()}>"Show it in the timetable"</button>
-          <button disabled={Teams.of(@setup.teams + 1) is none} on.click={accept_late_entry()}>
+          <button disabled={Teams.of(@plan.setup.teams + 1) is none} on.click={accept_late_entry()}>
             "Accept the entry"
           </button>
         </LateEntryPanel>
-        <EntriesChart setup={@setup} on.pick={@setup.teams = value}/>
+        <EntriesChart setup={@plan.setup} on.pick={@plan.setup.teams = value}/>
       </div>
     </main>
     <tooltips.Tooltips/>

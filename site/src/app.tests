@@ -312,8 +312,11 @@ test "a plan survives a reload, and its link opens the same timetable for someon
   tab.type("Teams", "13")
   tab.click("Lunch")
   tab.click("4 groups + semi-finals")
+  tab.click("With a late entry")
   matches = tab.texts(css(".match"))
-  expect matches.size == 18
+
+  // Fourteen teams make two groups of four and two of three.
+  expect matches.size == 2 * 6 + 2 * 3 + 3
   tab.reload()
   expect tab.texts(css(".match")) == matches
   tab.click("Copy link")

@@ -3,17 +3,23 @@ import ./rules/format { Format }
 import ./rules/setup { Setup, Teams, example }
 import ./rules/weekend { ClockTime, Courts, Hours, MatchMinutes, RestMinutes, Weekend }
 
-// With no `chosen` format, the page follows its recommendation.
-pub data Plan { setup: Setup, chosen: Format? = none }
+// `chosen` is the format that the organizer has picked. With none, the page follows its
+// recommendation.
+pub data Plan { setup: Setup, chosen: Format? = none, draws_late_entry: Bool = false }
 
 // The parameters of the query string.
-pub const names = ["teams", "courts", "match", "rest", "fri", "sat", "sun", "lunch", "format"]
+pub const names = [
+  "teams", "courts", "match", "rest", "fri", "sat", "sun", "lunch", "format", "late",
+]
 
 pub fn address(plan: Plan) -> Href {
   (teams, weekend) = (plan.setup.teams, plan.setup.weekend)
   (courts, length, rest) = (weekend.courts, weekend.match_minutes, weekend.rest_minutes)
-  [fri, sat, sun] = weekend.days
-  "?teams={teams}&courts={courts}&match={length}&rest={rest}&fri={write_hours(fri)}&sat={write_hours(sat)}&sun={write_hours(sun)}&lunch={write_hours(weekend.lunch)}&format={write_format(plan.chosen)}"
+  (fri, sat, sun) =
+    (write_hours(weekend.days[0]), write_hours(weekend.days[1]), write_hours(weekend.days[2]))
+  (lunch, format) = (write_hours(weekend.lunch), write_format(plan.chosen))
+  late = if plan.draws_late_entry { "yes" } else { "no" }
+  "?teams={teams}&courts={courts}&match={length}&rest={rest}&fri={fri}&sat={sat}&sun={sun}&lunch={lunch}&format={format}&late={late}"
 }
 
 // This is none unless the whole plan can be read, since half of one would give a wrong answer.
@@ -34,7 +40,11 @@ pub fn read_plan(query: Map<Text, Text>) -> Plan? {
   }
 
   teams = try Teams.of(try query.get("teams")?.to_int())
-  Plan { setup: Setup { teams, weekend }, chosen: read_format(query.get("format") else "") }
+  Plan {
+    setup: Setup { teams, weekend },
+    chosen: read_format(query.get("format") else ""),
+    draws_late_entry: query.get("late") == "yes",
+  }
 }
 
 // As in "0900-1800".

@@ -12,6 +12,7 @@ test "a link gives back the plan, apart from hours that are switched off" (plan:
   found = read_plan(query_of("{address(plan)}")) else panic("its own link wasn't read")
   (before, after) = (plan.setup.weekend, found.setup.weekend)
   expect (found.setup.teams, found.chosen) == (plan.setup.teams, plan.chosen)
+  expect found.draws_late_entry == plan.draws_late_entry
   expect Weekend { ..after, days: before.days, lunch: before.lunch } == before
   expect after.sessions() == before.sessions() and after.closing() == before.closing()
 }
