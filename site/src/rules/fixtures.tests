@@ -1,4 +1,5 @@
 import ./draw { Draw }
+import ./format { formats_for }
 import ./samples { closed, open, two_days }
 import ./scheduler { schedule }
 import ./weekend { Weekend }
@@ -24,4 +25,29 @@ test "overtime that passes midnight stays on the last day" {
   weekend = Weekend { ..two_days(1, 60, 0), days: [closed, open(22, 23), closed] }
   expect fixtures_for(Draw(4, :knockout), weekend).map(it => (it.day, it.start / 60, it.is_late))
     == [(:saturday, 22, false), (:saturday, 23, true), (:saturday, 24, true)]
+}
+
+type FieldSize = Int where 2 <= it <= 20
+
+test "the order of play has each match once, at the timetable's time and court" (
+  teams: FieldSize,
+  weekend: Weekend,
+  pick: u8,
+) {
+  formats = formats_for(teams)
+  timetable = schedule(Draw(teams, formats[pick % formats.size]), weekend) else return
+  fixtures = order_of_play(timetable)
+  at_slot = timetable.slots.map(slot => {
+    fixtures.find_where(it => (it.day.midnight + it.start, it.court) == (slot.start, slot.court))
+      else panic("a match is missing")
+  })
+
+  expect fixtures.size == timetable.slots.size
+  for at, game in timetable.draw.matches {
+    fixture = fixtures[at_slot[at]]
+    expect fixture.game.stage == game.stage and fixture.end == fixture.start + weekend.match_minutes
+    for (side, listed) in [(game.home, fixture.game.home), (game.away, fixture.game.away)] {
+      expect listed == (if side is :winner(of) { Side.winner(at_slot[of]) } else { side })
+    }
+  }
 }

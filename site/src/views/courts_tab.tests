@@ -1,0 +1,52 @@
+import test_tabs { css, open_tab }
+import ./helpers { open_small_hall }
+
+with test_tabs
+
+test "the chart names each match, and marks the one that's late" {
+  tab = open_small_hall()
+  expect tab.texts(css(".match b")) == ["4 v 5", "2 v 3", "1 v W1", "W3 v W2"]
+  expect tab.attribute(css(".match.late"), "aria-label")
+    == "#4, Final: Winner of #3 v Winner of #2. Sat 12:30–13:30, court 1"
+  expect tab.texts(css("#timetable header .badge")) == ["30 min late"]
+  expect tab.has_text(css(".verdict"), "no timetable was found")
+}
+
+test "the chart draws matches and closing time to scale" {
+  tab = open_small_hall()
+  lane = tab.bounding_box(css(".lane"))
+  (final, closed) = (tab.bounding_box(css(".match.final")), tab.bounding_box(css(".closed")))
+
+  // The lane runs from 09:00 to 14:00.
+  hour = lane.width / 5.0
+  expect (final.x - lane.x - 3.5 * hour).abs() < 1.0 and (final.width - hour).abs() < 1.0
+  expect (closed.x - lane.x - 4.0 * hour).abs() < 1.0
+}
+
+test "the chart has a lane for each court, and no match at lunch" {
+  tab = open_tab("/")
+  expect tab.count(css(".lane")) == 4 and tab.count(css(".match")) == 31
+  tab.click("Lunch")
+  expect tab.texts(css(".day:first-child .lane:nth-child(4) .match small span:first-child"))
+    == ["09:00", "09:50", "10:40", "13:00", "13:50", "14:40", "15:30", "16:20", "17:10"]
+}
+
+test "following a team shows its sure matches and its possible ones" {
+  tab = open_tab("/")
+  tab.type("Follow a team", "Team 5")
+  expect tab.texts(css(".match:not(.faded, .possible) b")).sorted() == ["1 v 5", "5 v 13", "5 v 9"]
+  expect tab.texts(css(".match.possible b")).sorted()
+    == ["A1 v C2", "C1 v A2", "W25 v W28", "W27 v W26", "W29 v W30"]
+  expect tab.has_text(
+    css(".follow p"),
+    "Team 5 is sure of 3 matches. Its shortest rest between them is 50 min.",
+  )
+}
+
+test "a team that withdraws is no longer followed" {
+  tab = open_tab("/")
+  tab.type("Follow a team", "Team 16")
+  expect tab.count(css(".match.faded")) == 23
+  tab.click("One team fewer")
+  expect tab.count(css(".match.faded")) == 0 and tab.value("Follow a team") == ""
+}

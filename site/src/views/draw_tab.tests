@@ -1,0 +1,33 @@
+import test_tabs { css, open_tab }
+import ./helpers { open_small_hall }
+
+with test_tabs
+
+test "the groups list their teams and their matches" {
+  tab = open_tab("/")
+  tab.click("With a late entry")
+  tab.click("The draw")
+  expect tab.texts(css(".group:first-child li")) == ["1", "5", "9", "13", "17"]
+  expect tab.texts(css(".group small")) == ["10 matches", "6 matches", "6 matches", "6 matches"]
+  expect tab.count(css(".tie")) == 7 and tab.count(css(".bye")) == 0
+}
+
+test "the bracket has no box for a bye, and says who had one" {
+  tab = open_small_hall()
+  tab.click("The draw")
+  expect tab.texts(css(".tie > small")) == [
+    "#1 · Sat 09:00 · Court 1",
+    "#3 · Sat 11:00 · Court 1",
+    "#2 · Sat 10:00 · Court 1",
+    "#4 · Sat 12:30 · Court 1",
+  ]
+  expect tab.texts(css(".tie p:has(.bye) span")) == ["Team 1", "Team 2", "Team 3"]
+}
+
+test "a league has no bracket" {
+  tab = open_tab("/")
+  tab.type("Teams", "5")
+  tab.click("League")
+  tab.click("The draw")
+  expect tab.texts(css(".group small")) == ["10 matches"] and tab.count(css(".tie")) == 0
+}

@@ -1,0 +1,19 @@
+import test_tabs { css, open_tab, wait }
+
+with test_tabs
+
+test "the bars give the guarantee for each number of teams, and follow the fields" {
+  tab = open_tab("/?teams=6&courts=1&match=60&rest=0&fri=no&sat=0900-1900&sun=no&lunch=no")
+  wait(1s)
+
+  // The hall holds ten matches. That's a league of five, two groups of three or of four and three
+  // with their final, or a knockout of eleven.
+  expect tab.texts(css(".bars small"))[0] == "3"
+  expect tab.texts(css(".bars b")) == ["2", "3", "4", "2", "2", "1", "1", "1", "1", "✕", "✕", "✕"]
+  tab.click("5 teams: 4 matches each")
+  expect tab.value("Teams") == "5" and tab.texts(css(".verdict h2")) == ["League"]
+  tab.type("Saturday until", "10:00")
+  expect not tab.is_visible("5 teams: 4 matches each")
+  wait(1s)
+  expect tab.texts(css(".bars b"))[..3] == ["1", "✕", "✕"]
+}

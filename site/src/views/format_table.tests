@@ -1,0 +1,66 @@
+import test_tabs { css, open_tab }
+import ./helpers { open_small_hall, table_column }
+
+with test_tabs
+
+test "the table compares guarantees, counts and finishing times" {
+  tab = open_tab("/")
+  expect tab.texts(css("#formats .row-link")) == [
+    "Straight knockout",
+    "5 groups + knockout of 5",
+    "5 groups + knockout of 10",
+    "4 groups + semi-finals",
+    "4 groups + quarter-finals",
+    "3 groups + knockout of 3",
+    "3 groups + knockout of 6",
+  ]
+  expect table_column(tab, 2) == ["1", "2", "2", "3", "3", "4", "4"]
+
+  // Five groups have 6 + 4 × 3 matches, four have 4 × 6, and three have 15 + 2 × 10.
+  expect table_column(tab, 3) == ["15", "22", "27", "27", "31", "37", "40"]
+
+  // The knockout has six turns on the courts, a rest, the semi-finals, a rest and the final.
+  expect table_column(tab, 4)[0] == "Sat 16:40"
+
+  expect table_column(tab, 5).map(it => it.starts_with("Fits"))
+    == [true, true, true, true, true, false, false]
+  expect tab.texts(css("tr:has(.best) .row-link")) == ["4 groups + quarter-finals"]
+  expect tab.has_text(css("#formats"), "The hall has room for 36 matches.")
+
+  // The knockout leaves 80 minutes of Saturday and seven hours of Sunday, but not the night
+  // between.
+  tab.click("Straight knockout")
+  expect tab.texts(css("#timetable header .badge")) == ["Fits, 8 h 20 min to spare"]
+}
+
+test "the full list has the formats that are far too long" {
+  tab = open_tab("/")
+  tab.click("Show all 13 formats")
+  expect table_column(tab, 3)[7..] == ["57", "59", "63", "120", "121", "123"]
+  tab.click("League")
+  expect tab.texts(css("#timetable header .badge")) == ["Over 6 h late"]
+  expect tab.count(css(".match")) == 0
+  tab.click("Show the short list")
+  expect tab.texts(css("#formats [aria-current]")) == ["League"]
+}
+
+test "a chosen format stays as the fields change, for as long as it's on offer" {
+  tab = open_tab("/")
+  tab.click("5 groups + knockout of 10")
+  tab.click("One court more")
+  expect tab.is_visible("Timetable: 5 groups + knockout of 10") and tab.count(css(".match")) == 27
+  tab.type("Teams", "2")
+  expect tab.is_visible("Timetable: Straight knockout") and tab.count(css(".match")) == 1
+  tab.type("Teams", "16")
+  tab.click("Back to the recommended format")
+  expect tab.is_visible("Timetable: 3 groups + knockout of 6")
+}
+
+test "a finish is drawn against the hall's hours" {
+  tab = open_small_hall()
+  track = tab.bounding_boxes(css(".track"))[0]
+
+  // The track is four hours and six of overtime, and the knockout takes four and a half.
+  expect (tab.bounding_boxes(css(".used"))[0].width - 0.45 * track.width).abs() < 1.0
+  expect (tab.bounding_boxes(css(".closing"))[0].x - track.x - 0.4 * track.width).abs() < 1.0
+}

@@ -1,0 +1,21 @@
+// Helpers for the page tests.
+//
+// The page opens on 16 teams and 2 courts, with matches of 50 minutes and rests of 30. A court
+// holds 10 matches on Saturday and 8 on Sunday, so the hall holds 36.
+import test_tabs { BrowserTab, css, open_tab }
+
+// Five teams on one court, with matches of an hour, from 09:00 to 13:00 on Saturday alone. That's
+// room for just the four matches of a knockout, but the rest before the final makes it late.
+pub fn open_small_hall() -> BrowserTab {
+  tab = open_tab("/")
+  tab.type("Teams", "5")
+  tab.type("Courts", "1")
+  tab.type("Match (min)", "60")
+  tab.click("Sunday")
+  tab.type("Saturday until", "13:00")
+  tab
+}
+
+pub fn table_column(tab: BrowserTab, position: Int) -> List<Text> {
+  tab.texts(css("#formats tbody tr > :nth-child({position})"))
+}

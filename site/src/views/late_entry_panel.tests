@@ -1,0 +1,52 @@
+import test_tabs { css, open_tab }
+import ./helpers { table_column }
+
+with test_tabs
+
+test "a late entry breaks the recommended format, and the page names the one to play instead" {
+  tab = open_tab("/")
+  expect tab.has_text(
+    css("#late-entry"),
+    "team 17 would bring group A up to 5, which adds 4 matches.",
+  )
+
+  // Four more matches take two more turns on the courts, which is 100 minutes.
+  expect tab.texts(css(".summary b")) == ["Sun 15:00", "Sun 16:40"]
+  expect tab.texts(css(".summary .badge")) == ["Fits, 1 h to spare", "40 min late"]
+  expect tab.texts(css(".summary p"))[3..] == ["17 teams", "35 matches", "At least 3 each"]
+  expect tab.texts(css(".advice")) == [
+    "With 17 teams, the format to play is 4 groups + semi-finals, which fits and guarantees 3 matches.",
+  ]
+  expect table_column(tab, 6)[..5] == ["Fits", "Fits", "Fits", "Fits", "40 min late"]
+}
+
+test "a late entry can be drawn without being accepted" {
+  tab = open_tab("/")
+  tab.click("Show it in the timetable")
+  tab.click("Show it in the timetable")
+  expect tab.count(css(".match")) == 35 and tab.value("Teams") == "16"
+  expect tab.texts(css(".match.added b")).sorted() == ["1 v 17", "13 v 17", "5 v 17", "9 v 17"]
+  tab.click("With a late entry")
+  expect tab.count(css(".match")) == 31 and tab.count(css(".match.added")) == 0
+}
+
+test "accepting a late entry gives what the page said it would" {
+  tab = open_tab("/")
+  tab.click("With a late entry")
+  tab.click("Accept the entry")
+  expect tab.value("Teams") == "17" and not tab.is_checked("With a late entry")
+  expect tab.texts(css(".verdict h2")) == ["4 groups + semi-finals"]
+  expect tab.count(css(".match")) == 31
+}
+
+test "a late entry is worked out for the format that's picked, and for the largest field" {
+  tab = open_tab("/")
+  tab.click("Straight knockout")
+  expect tab.has_text(
+    css("#late-entry"),
+    "team 17 would be the bottom seed, which adds 1 match and a new first round.",
+  )
+  tab.type("Teams", "64")
+  expect tab.texts(css(".advice")) == ["No format fits 65 teams."]
+  expect tab.is_disabled("Accept the entry")
+}

@@ -1,0 +1,31 @@
+import test_tabs { css, open_tab }
+
+with test_tabs
+
+const remedies_for_17: List<Text> = [
+  "Close at 16:45 on Sunday",
+  "Cut matches to 45 min",
+  "Use 3 courts",
+  "Add Friday, 17:00–21:00",
+]
+
+test "each remedy makes the format on show fit" {
+  tab = open_tab("/")
+  expect tab.count(css(".remedies")) == 0
+  tab.click("With a late entry")
+  expect tab.texts(css(".remedies button")) == remedies_for_17
+  tab.click(remedies_for_17[each(0..4)])
+  expect tab.is_visible("Timetable: 4 groups + quarter-finals") and tab.count(css(".match")) == 35
+  expect tab.texts(css("#timetable header .badge"))[0].starts_with("Fits")
+  expect tab.count(css(".remedies")) == 0 and tab.count(css(".match.late")) == 0
+}
+
+test "a hopeless format gets a reason and no remedy" {
+  tab = open_tab("/")
+  tab.type("Teams", "40")
+  tab.click("Show all 29 formats")
+  tab.click("League")
+  expect tab.texts(css(".remedies")) == [
+    "It needs 780 matches, and the hall has room for 36. No single small change was found that makes it fit.",
+  ]
+}

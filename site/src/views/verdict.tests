@@ -1,0 +1,29 @@
+import test_tabs { css, open_tab }
+
+with test_tabs
+
+test "the first screen recommends a format" {
+  tab = open_tab("/")
+  expect tab.texts(css(".verdict h2")) == ["4 groups + quarter-finals"]
+
+  // Saturday has 20 group matches. Sunday has 4 more, 4 quarter-finals, 2 semi-finals and a final.
+  expect tab.texts(css(".verdict dd")) == ["3 matches", "31 matches", "Sun 15:00", "40 min late"]
+  expect tab.is_visible("It ends with 1 h to spare")
+}
+
+test "more courts buy more play" {
+  tab = open_tab("/")
+  tab.type("Courts", "4")
+  expect tab.texts(css(".verdict dd"))[0] == "7 matches"
+  tab.click("One court fewer")
+  expect tab.value("Courts") == "3"
+  expect tab.texts(css(".verdict dd"))[0] == "4 matches"
+}
+
+test "when nothing fits, the page says why" {
+  tab = open_tab("/")
+  tab.type("Courts", "1")
+  tab.type("Teams", "20")
+  expect tab.texts(css(".verdict h2")) == ["No format fits 20 teams"]
+  expect tab.has_text(css(".verdict"), "It needs 19 matches, and the hall has room for 18.")
+}
