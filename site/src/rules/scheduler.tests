@@ -35,6 +35,12 @@ test "a timetable may run six hours late, and no more" {
   expect finish(9, :knockout, weekend) is none
 }
 
+test "a near miss is searched harder" {
+  // The first few orders finish this league at 18:30.
+  weekend = Weekend { ..two_days(3, 30, 30), days: [closed, open(8, 18), closed] }
+  expect finish(10, :groups(1, 0), weekend) == at(:saturday, 18)
+}
+
 // Plays the tournament with random results, and gives the two real teams of each match.
 fn play_out(draw: Draw, seed: Int) -> List<(Int, Int)> {
   var rng = random.new(seed)

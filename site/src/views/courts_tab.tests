@@ -50,3 +50,20 @@ test "a team that withdraws is no longer followed" {
   tab.click("One team fewer")
   expect tab.count(css(".match.faded")) == 0 and tab.value("Follow a team") == ""
 }
+
+test "each court's lane has that court's matches" {
+  tab = open_tab(
+    "/?teams=4&courts=2&match=60&rest=0&fri=no&sat=0900-1300&sun=no&lunch=no&format=knockout"
+  )
+  expect tab.attribute(css(".lane:last-child .match"), "aria-label")
+    == "#2, Semi-final: Team 2 v Team 3. Sat 09:00–10:00, court 2"
+}
+
+test "lunch is shaded" {
+  tab = open_tab(
+    "/?teams=4&courts=1&match=60&rest=0&fri=no&sat=0900-1400&sun=no&lunch=1100-1200&format=knockout"
+  )
+  (lane, lunch) = (tab.bounding_box(css(".lane")), tab.bounding_box(css(".closed")))
+  hour = lane.width / 5.0
+  expect (lunch.x - lane.x - 2.0 * hour).abs() < 1.0 and (lunch.width - hour).abs() < 1.0
+}

@@ -17,3 +17,11 @@ test "the bars give the guarantee for each number of teams, and follow the field
   wait(1s)
   expect tab.texts(css(".bars b"))[..3] == ["1", "✕", "✕"]
 }
+
+test "a bar is as tall as its guarantee" {
+  tab = open_tab("/?teams=6&courts=1&match=60&rest=0&fri=no&sat=0900-1900&sun=no&lunch=no")
+  wait(1s)
+  heights =
+    [1, 3].map(at => tab.attribute(css(".bars button:nth-child({at}) .bar"), "style") else "")
+  expect heights[0].contains("height: 65px") and heights[1].contains("height: 130px")
+}

@@ -1,4 +1,4 @@
-import test_tabs { css }
+import test_tabs { css, open_tab, wait }
 import ./helpers { open_small_hall }
 
 with test_tabs
@@ -17,4 +17,13 @@ test "the order of play lists every match, and downloads as it's listed" {
     "3,Saturday,11:00–12:00,1,Semi-final,Team 1 v Winner of #1,",
     "4,Saturday,12:30–13:30,1,Final,Winner of #3 v Winner of #2,Ends after closing",
   ]
+}
+
+test "the order of play gives each match its day and court, and can be searched" {
+  tab = open_tab("/")
+  tab.click("Order of play")
+  tab.type("Search the matches", "semi")
+  wait(1s)
+  expect tab.texts(css(".order tbody tr > :nth-child(2)")) == ["Sunday", "Sunday"]
+  expect tab.texts(css(".order tbody tr > :nth-child(4)")) == ["1", "2"]
 }

@@ -27,3 +27,9 @@ test "when nothing fits, the page says why" {
   expect tab.texts(css(".verdict h2")) == ["No format fits 20 teams"]
   expect tab.has_text(css(".verdict"), "It needs 19 matches, and the hall has room for 18.")
 }
+
+test "the verdict says when there's room for a late entry" {
+  tab = open_tab("/")
+  tab.type("Sunday until", "16:45")
+  expect tab.texts(css(".verdict dd")) == ["3 matches", "31 matches", "Sun 15:00", "Still fits"]
+}
