@@ -46,8 +46,8 @@ guarantees more, and that there is one whenever any format fits.
 ## What's only tested
 
 - **How early the scheduler finishes.** It searches, and can miss the best timetable, so it may
-  call a format late that could just be made to fit. The page says "no timetable was found" for
-  those, and gives a count where there are more matches than the hall holds. On the tests' draws of
+  call a format late that could just be made to fit. Above such a timetable it says that none "was
+  found", and gives a count where there are more matches than the hall holds. On the tests' draws of
   up to eight matches, it finishes as early as an exhaustive search does.
 - Which formats are offered, how ties between them are broken, and the seeding.
 - The hall's capacity, the time to spare, and the numbering of matches in the order of play.

@@ -44,6 +44,7 @@ pub fn bracket(seeds: [Side], first: Size) -> List<Match> {
   var games = List<Match>()
   var left: List<Side> = copy seeds
   while left.size > 1 {
+    // A match takes two sides off the list and puts one back, which is why the count is exact.
     invariant games.size + left.size == seeds.size and (seeds.is_empty() or not left.is_empty())
     invariant is_bracket(games, seeds, first) and are_distinct(left)
     invariant every side in left { is_entrant(side, seeds, first, first + games.size) }
@@ -75,12 +76,9 @@ pub fn seed_qualifiers(groups: Size, advance: Size) -> List<Side> {
 
   var seeds = List<Side>()
   for place in 0..advance {
-    invariant seeds.size == groups * place and are_distinct(seeds)
     invariant every seed in seeds { is_qualifier(seed, groups, place) }
 
     for at in 0..groups {
-      invariant seeds.size == groups * place + at and are_distinct(seeds)
-      invariant every seed in seeds { is_qualifier(seed, groups, place + 1) }
       invariant every later in at..groups { not seeds.has(qualifier_at(later, place, groups)) }
 
       seeds.push(qualifier_at(at, place, groups))

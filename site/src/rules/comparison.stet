@@ -72,8 +72,6 @@ fn pick_best(outlooks: [Outlook]) -> Size? {
 
   var best: Size? = none
   for at, outlook in outlooks {
-    invariant is_best(outlooks[..at], best)
-
     if not outlook.fits() { continue }
     if best is some(kept) and outlook.merit() <= outlooks[kept].merit() { continue }
     best = at

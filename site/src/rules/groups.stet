@@ -50,8 +50,6 @@ pub fn group_stage(teams: Size, groups: Int) -> List<Match> {
 
   var games = List<Match>()
   for away in 0..teams {
-    invariant is_group_stage(games, away, groups)
-
     for home in 0..away {
       invariant every game in games { is_pairing(game, away + 1, groups) }
       invariant every later in home..away { not games.has(pairing(later, away, groups)) }
