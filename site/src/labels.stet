@@ -43,7 +43,7 @@ pub fn short_stage(which: Stage) -> Text {
   }
 }
 
-pub fn start(fixture: Fixture) -> Text { "{fixture.day.short} {words.clock(fixture.start)}" }
+pub fn start(fixture: Fixture) -> Text { words.starting(fixture.day.midnight + fixture.start) }
 
 pub fn summary(fixture: Fixture) -> Text {
   when = "{start(fixture)}–{words.clock(fixture.end)}"

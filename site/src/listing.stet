@@ -3,6 +3,7 @@ import csv
 import fields
 import ./labels
 import ./rules/fixtures { Fixture }
+import ./rules/weekend { minutes_per_day }
 import ./words
 
 pub data Line {
@@ -20,8 +21,8 @@ pub Line is fields.Fields
 pub fn Line.new(fixture: Fixture) -> Line {
   Line {
     number: fixture.number + 1,
-    day: fixture.day.title,
-    time: "{words.clock(fixture.start)}–{words.clock(fixture.end)}",
+    day: words.day_of(fixture.day.midnight + fixture.start),
+    time: "{words.clock(fixture.start % minutes_per_day)}–{words.clock(fixture.end)}",
     court: fixture.court + 1,
     stage: labels.stage(fixture.game.stage),
     teams: labels.sides(fixture.game),

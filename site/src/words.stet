@@ -11,10 +11,17 @@ pub fn clock(minutes: Int) -> Text {
   "{(in_day / 60).zero_pad(2)}:{(in_day % 60).zero_pad(2)}"
 }
 
-// The moment at which something ends, as in "Sun 15:20". Overtime can reach into Monday.
+// The calendar's name for the day of `moment`. Overtime can reach into Monday.
+pub fn day_of(moment: Int) -> Str { Day.all.get(moment / minutes_per_day)?.title else "Monday" }
+
+// The moment at which something starts, as in "Sun 00:00".
+pub fn starting(moment: Int) -> Text {
+  "{day_of(moment).first_bytes(3)} {clock(moment % minutes_per_day)}"
+}
+
+// The moment at which something ends, as in "Sat 24:00".
 pub fn ending(moment: Int) -> Text {
-  day = Day.all.get((moment - 1) / minutes_per_day)
-  "{day?.short else "Mon"} {clock((moment - 1) % minutes_per_day + 1)}"
+  "{day_of(moment - 1).first_bytes(3)} {clock((moment - 1) % minutes_per_day + 1)}"
 }
 
 pub fn duration(minutes: Int) -> Text {
@@ -78,6 +85,7 @@ pub fn why_not(outlook: Outlook) -> Text {
 
 expect ending(2 * minutes_per_day + 15 * 60 + 20) == "Sun 15:20"
 expect ending(2 * minutes_per_day) == "Sat 24:00"
+expect starting(2 * minutes_per_day) == "Sun 00:00"
 expect ending(3 * minutes_per_day + 5) == "Mon 00:05"
 expect [45, 60, 135].map(duration) == ["45 min", "1 h", "2 h 15 min"]
 expect [10, 0, -70].map(margin) == ["10 min to spare", "no time to spare", "1 h 10 min late"]

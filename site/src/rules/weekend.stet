@@ -14,10 +14,10 @@ pub type RestMinutes = Int where 0 <= it <= 240, "Enter a rest from 0 to 240 min
 // Minutes since midnight.
 pub type ClockTime = Int where 0 <= it <= minutes_per_day and it % clock_step == 0
 
-pub table Day | title: Str | short: Str | midnight: Int {
-  friday      | "Friday"   | "Fri"      | 0
-  saturday    | "Saturday" | "Sat"      | 1440
-  sunday      | "Sunday"   | "Sun"      | 2880
+pub table Day | title: Str | midnight: Int {
+  friday      | "Friday"   | 0
+  saturday    | "Saturday" | 1440
+  sunday      | "Sunday"   | 2880
 }
 
 // A part of a day. One that's switched off keeps its times, for when it's switched on again.

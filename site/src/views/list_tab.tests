@@ -27,3 +27,13 @@ test "the order of play gives each match its day and court, and can be searched"
   expect tab.texts(css(".order tbody tr > :nth-child(2)")) == ["Sunday", "Sunday"]
   expect tab.texts(css(".order tbody tr > :nth-child(4)")) == ["1", "2"]
 }
+
+test "a match that starts after midnight is given the next day" {
+  tab = open_tab("/?teams=4&courts=1&match=60&rest=0&fri=no&sat=2300-2400&sun=no&lunch=no")
+  expect tab.attribute(css(".match.final"), "aria-label")
+    == "#3, Final: Winner of #1 v Winner of #2. Sun 01:00–02:00, court 1"
+  tab.click("Order of play")
+  expect tab.texts(css(".order tbody tr > :nth-child(2)")) == ["Saturday", "Sunday", "Sunday"]
+  expect tab.texts(css(".order tbody tr > :nth-child(3)"))[..2]
+    == ["23:00–24:00", "00:00–01:00 Late"]
+}
