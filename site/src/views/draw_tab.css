@@ -46,3 +46,9 @@
 .tie.final { border: 2px solid var(--rattan) }
 .tie p { display: flex; justify-content: space-between; align-items: baseline; font-weight: 600; line-height: 1.4 }
 .tie small { font-size: 0.72rem; font-weight: 400; color: var(--muted-foreground); white-space: nowrap }
+
+/* Paper doesn't scroll, and is wide enough for three and a half rounds at their full size. */
+@media print {
+  .bracket { zoom: min(1, 3.5 / var(--rounds)) }
+  .tie { break-inside: avoid }
+}

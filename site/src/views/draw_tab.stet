@@ -13,7 +13,13 @@ pub view DrawTab(draw: Draw, fixtures: [Fixture]) {
     for group in 0..draw.format.group_count() { <Group draw={draw} group={group}/> }
   </div>
   if fixtures.first_where(it => it.game.stage == :knockout(2)) is some(final) {
-    <div class="bracket" tabindex="0" role="group" aria-label="Bracket">
+    <div
+      class="bracket"
+      tabindex="0"
+      role="group"
+      aria-label="Bracket"
+      style.--rounds="{rounds.size}"
+    >
       <div class="rounds">
         for places in rounds {
           <span class="eyebrow">{labels.stage(:knockout(places))}</span>

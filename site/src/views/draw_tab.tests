@@ -1,5 +1,5 @@
 import test_tabs { css, open_tab }
-import ./helpers { open_small_hall }
+import ./helpers { open_small_hall, print_on_a4 }
 
 with test_tabs
 
@@ -30,4 +30,15 @@ test "a league has no bracket" {
   tab.click("League")
   tab.click("The draw")
   expect tab.texts(css(".group small")) == ["10 matches"] and tab.count(css(".tie")) == 0
+}
+
+test "a printed bracket has its final on the paper" {
+  tab = open_tab(
+    "/?teams={each(8, 16, 64)}&courts=8&match=30&rest=0&fri=no&sat=0800-2000&sun=no&lunch=no&format=knockout&late=yes"
+  )
+  tab.click("The draw")
+  print_on_a4(tab)
+  final = tab.bounding_box(css(".tie.final"))
+  expect final.width > 0.0 and final.x + final.width <= 718.0
+  expect not tab.overflows_horizontally(css(".bracket"))
 }

@@ -19,3 +19,9 @@ pub fn open_small_hall() -> BrowserTab {
 pub fn table_column(tab: BrowserTab, position: Int) -> List<Text> {
   tab.texts(css("#formats tbody tr > :nth-child({position})"))
 }
+
+// Lays the page out as it's printed on A4, inside margins of a centimeter.
+pub fn print_on_a4(tab: BrowserTab) {
+  tab.resize(718, 1047)
+  tab.set_printing(true)
+}

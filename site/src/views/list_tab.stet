@@ -4,6 +4,7 @@ import icons { Icon }
 import extra/data_table { column }
 import ../listing { Line, to_csv }
 import ../rules/fixtures { Fixture }
+import ../words
 
 const columns = [
   column("number", "#", sortable: false, width: 56),
@@ -25,6 +26,13 @@ pub view ListTab(fixtures: [Fixture]) {
     </button>
     <button on.click={Window.print()}><Icon name={icons.printer}/>"Print"</button>
   </div>
+
+  // The search box isn't printed, so without this a part of the list would pass for all of it.
+  if @table.total is some(found) and found < @lines.size {
+    <p class="partial muted">
+      "The search for “{@table.shown_query.search}” leaves {found} of {words.matches(@lines.size)}."
+    </p>
+  }
   <data_table.Table table={@table} label="Order of play" class="order" cards={false}>
     view cell(line, field) {
       "{@table.cell_text(line, field)}"

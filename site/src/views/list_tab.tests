@@ -1,5 +1,5 @@
 import test_tabs { css, open_tab, wait }
-import ./helpers { open_small_hall }
+import ./helpers { open_small_hall, print_on_a4 }
 
 with test_tabs
 
@@ -36,4 +36,39 @@ test "a match that starts after midnight is given the next day" {
   expect tab.texts(css(".order tbody tr > :nth-child(2)")) == ["Saturday", "Sunday", "Sunday"]
   expect tab.texts(css(".order tbody tr > :nth-child(3)"))[..2]
     == ["23:00–24:00", "00:00–01:00 Late"]
+}
+
+test "a long order of play is printed whole, wherever the screen is scrolled to" {
+  set_time_limit(120s)
+
+  // A league of twenty has 190 matches, and then there are semi-finals and a final.
+  tab = open_tab("/?teams=20&courts=8&match=45&rest=0&fri=no&sat=0800-2000&sun=0800-2000&lunch=no")
+  tab.click("Order of play")
+  tab.click("Download CSV")
+  lines = tab.downloads()[0].body.utf8_lossy().lines()[1..].map(line => Text(line))
+  expect lines.size == 193
+  tab.scroll_by(css(".order"), 0.0, each(0.0, 3000.0))
+  expect 0 < tab.count(css(".order tbody tr")) < 50
+
+  print_on_a4(tab)
+  for column in 0..6 {
+    expect tab.texts(css(".order tbody tr > :nth-child({column + 1})"))
+      == lines.map(line => Text(line.split(',').list()[column]))
+  }
+
+  // Paper doesn't scroll, so the last row has to lie inside the list's box.
+  (list, final) = (tab.bounding_box(css(".order")), tab.bounding_boxes(css(".order tbody tr"))[192])
+  expect final.height > 0.0 and final.y + final.height <= list.y + list.height + 1.0
+  expect not tab.overflows_horizontally(css(".order"))
+}
+
+test "a printout of a search says that it isn't the whole order of play" {
+  tab = open_tab("/")
+  tab.click("Order of play")
+  expect tab.count(css(".partial")) == 0
+  tab.type("Search the matches", "semi")
+  wait(1s)
+  print_on_a4(tab)
+  expect tab.count(css(".order tbody tr")) == 2
+  expect tab.is_visible(css(".partial", text: "The search for “semi” leaves 2 of 31 matches."))
 }
