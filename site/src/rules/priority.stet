@@ -33,12 +33,12 @@ pub fn order_of_urgency(draw: Draw, attempt: Int) -> List<Int> {
 }
 
 // The rounds that are left, counting the one that has this many places.
-fn rounds_from(places: Int) -> Int {
+pub fn rounds_from(places: Int) -> Int {
   if places <= 1 { 0 } else { 1 + rounds_from(places / 2) }
 }
 
 // The longest road from a group to the title, which a bye shortens.
-fn knockout_rounds_after(draw: Draw, group: Int) -> Int {
+pub fn knockout_rounds_after(draw: Draw, group: Int) -> Int {
   for game in draw.matches[draw.first_knockout..] {
     :knockout(places) = game.stage else continue
     if [game.home, game.away].any(side => side is :qualifier(from, _) and from == group) {

@@ -1,9 +1,10 @@
 // Builds timetables. Nothing here is trusted, since `Timetable.checked` judges what it proposes.
 import ./draw { Draw }
+import ./lower_bound { earliest_finish }
 import ./matches { Match, Side }
 import ./priority { order_of_urgency }
 import ./timetable { Slot, Timetable, max_overtime }
-import ./weekend { Session, Weekend }
+import ./weekend { Weekend, next_start }
 
 // The search tries fewer orders for a large draw, so that the page keeps up with the typing.
 const matches_to_place = 1500
@@ -22,6 +23,7 @@ pub fn schedule(draw: Draw, weekend: Weekend) -> Timetable? {
 
 fn search(draw: Draw, weekend: Weekend) -> List<Slot>? {
   if draw.matches.size > weekend.capacity(overtime: max_overtime) { return none }
+  unbeatable = try earliest_finish(draw, weekend)
   attempts = (matches_to_place / max(draw.matches.size, 1)).clamp(2, max_attempts)
   var best: List<Slot>? = none
   for attempt in 0..attempts * near_miss_effort {
@@ -29,6 +31,7 @@ fn search(draw: Draw, weekend: Weekend) -> List<Slot>? {
     slots = fill_courts(draw, weekend, order_of_urgency(draw, attempt)) else continue
     if best is some(kept) and last_start(kept) <= last_start(slots) { continue }
     best = slots
+    if last_start(slots) + weekend.match_minutes == unbeatable { break }
   }
 
   best
@@ -64,16 +67,6 @@ fn fill_courts(draw: Draw, weekend: Weekend, take waiting: List<Int>) -> List<Sl
   }
 
   slots
-}
-
-// The first moment, from `earliest` on, at which the hall has time for a whole match.
-fn next_start(sessions: [Session], earliest: Int, minutes: Int) -> Int? {
-  for session in sessions {
-    start = max(earliest, session.from)
-    if start + minutes <= session.to { return start }
-  }
-
-  none
 }
 
 // A moment that's later than any weekend, for a side that isn't known yet.

@@ -149,3 +149,16 @@ test "no order of a small tournament's matches finishes sooner than the schedule
     expect can_start_before(draw, weekend, last_start(timetable.slots) + 1, edit placed)
   }
 }
+
+test "no order of the matches beats the lower bound" (
+  teams: FieldSize,
+  weekend: Weekend,
+  seed: u8,
+) {
+  for format in formats_for(teams) {
+    draw = Draw(teams, format)
+    slots = fill_courts(draw, weekend, order_of_urgency(draw, seed)) else continue
+    expect earliest_finish(draw, weekend) is some(bound)
+      and bound <= last_start(slots) + weekend.match_minutes
+  }
+}

@@ -88,6 +88,16 @@ pub fn Weekend.sessions(self, overtime: Int = 0) -> List<Session> {
   sessions.filter(session => session.from < session.to)
 }
 
+// The first moment, from `earliest` on, at which the hall has time for a whole match.
+pub fn next_start(sessions: [Session], earliest: Int, minutes: Int) -> Int? {
+  for session in sessions {
+    start = max(earliest, session.from)
+    if start + minutes <= session.to { return start }
+  }
+
+  none
+}
+
 // How many matches the hall holds if no court ever waits.
 pub fn Weekend.capacity(self, overtime: Int = 0) -> Int {
   @courts * @sessions(overtime).sum(session => (session.to - session.from) / @match_minutes)
