@@ -1,10 +1,11 @@
 // Builds timetables. Nothing here is trusted, since `Timetable.checked` judges what it proposes.
+import random
 import ./draw { Draw }
 import ./lower_bound { earliest_finish }
-import ./matches { Match, Side }
+import ./placing { Placer }
 import ./priority { order_of_urgency }
 import ./timetable { Slot, Timetable, max_overtime }
-import ./weekend { Weekend, next_start }
+import ./weekend { Weekend }
 
 // The search tries fewer orders for a large draw, so that the page keeps up with the typing.
 const matches_to_place = 1500
@@ -12,6 +13,11 @@ const max_attempts = 24
 
 // It tries this many times as hard when a little luck would change the verdict.
 const near_miss_effort = 12
+
+// Squeezing a late timetable places about this many matches each way, and starts from a new order
+// after this many passes.
+const matches_to_squeeze = 30_000
+const passes_per_order = 16
 
 // The earliest-finishing timetable that the search finds, or none if they all run out of overtime.
 pub fn schedule(draw: Draw, weekend: Weekend) -> Timetable? {
@@ -24,11 +30,19 @@ pub fn schedule(draw: Draw, weekend: Weekend) -> Timetable? {
 fn search(draw: Draw, weekend: Weekend) -> List<Slot>? {
   if draw.matches.size > weekend.capacity(overtime: max_overtime) { return none }
   unbeatable = try earliest_finish(draw, weekend)
+  best = best_of_orders(draw, weekend, unbeatable)
+  is_on_time = best is some(slots) and late_by(slots, weekend) <= 0
+  if is_on_time or unbeatable > weekend.closing() { return best }
+  squeeze(draw, weekend) else return best
+}
+
+fn best_of_orders(draw: Draw, weekend: Weekend, unbeatable: Int) -> List<Slot>? {
+  placer = Placer.forward(draw, weekend)
   attempts = (matches_to_place / max(draw.matches.size, 1)).clamp(2, max_attempts)
   var best: List<Slot>? = none
   for attempt in 0..attempts * near_miss_effort {
     if attempt >= attempts and not is_near_miss(try best, weekend) { break }
-    slots = fill_courts(draw, weekend, order_of_urgency(draw, attempt)) else continue
+    slots = placer.fill_courts(order_of_urgency(draw, attempt)) else continue
     if best is some(kept) and last_start(kept) <= last_start(slots) { continue }
     best = slots
     if last_start(slots) + weekend.match_minutes == unbeatable { break }
@@ -37,75 +51,37 @@ fn search(draw: Draw, weekend: Weekend) -> List<Slot>? {
   best
 }
 
+// Looks for a timetable that's on time by going back and forth. Packing a late one against closing
+// time shows which matches can't wait, and those go first in the next.
+fn squeeze(draw: Draw, weekend: Weekend) -> List<Slot>? {
+  (forward, backward) = (Placer.forward(draw, weekend), Placer.backward(draw, weekend))
+  var rng = random.new(0), order = List<Int>()
+  for pass in 0..matches_to_squeeze / max(draw.matches.size, 1) {
+    if pass % passes_per_order == 0 { order = order_of_urgency(draw, pass / passes_per_order) }
+
+    // Some timetables only fit if a court stands empty while an urgent match's teams rest.
+    patience = if pass % 2 == 0 { 0 } else { rng.below(weekend.match_minutes) }
+    slots = forward.fill_courts(order, patience: patience) else continue
+    if late_by(slots, weekend) <= 0 { return slots }
+    mirrored = backward.fill_courts(latest_first(slots, edit rng)) else continue
+    order = latest_first(mirrored, edit rng)
+  }
+
+  none
+}
+
+// Matches that start within a few minutes of each other come in any order.
+fn latest_first(slots: [Slot], edit rng: random.Rng) -> List<Int> {
+  starts = slots.map(slot => slot.start + rng.below(10))
+  List.filled_by(slots.size, number => Int(number)).sorted_by(number => -starts[number])
+}
+
 fn last_start(slots: [Slot]) -> Int { slots.map(slot => slot.start).max() else 0 }
 
+fn late_by(slots: [Slot], weekend: Weekend) -> Int {
+  last_start(slots) + weekend.match_minutes - weekend.closing()
+}
+
 fn is_near_miss(slots: [Slot], weekend: Weekend) -> Bool {
-  late_by = last_start(slots) + weekend.match_minutes - weekend.closing()
-  0 < late_by <= weekend.turnaround() and slots.size <= weekend.capacity()
-}
-
-// Runs through the weekend, and gives each court that comes free the first match in `waiting` whose
-// sides are both known and rested.
-fn fill_courts(draw: Draw, weekend: Weekend, take waiting: List<Int>) -> List<Slot>? {
-  sessions = weekend.sessions(overtime: max_overtime)
-  var slots = List.filled(draw.matches.size, Slot { start: 0, court: 0 })
-  var court_free_at = List.filled(weekend.courts, 0)
-  var rests = Rests(draw)
-  var now = 0
-  while not waiting.is_empty() {
-    now = try next_start(sessions, max(now, court_free_at.min() else now), weekend.match_minutes)
-    position = waiting.find_where(number => rests.ready_at(draw.matches[number]) <= now) else {
-      now = waiting.map(number => rests.ready_at(draw.matches[number])).min() else now
-      continue
-    }
-
-    number = waiting.remove(position)
-    court = court_free_at.find_where(free_at => free_at <= now) else panic("a court is free by now")
-    slots[number] = Slot { start: now, court }
-    court_free_at[court] = now + weekend.match_minutes
-    rests.record(number, draw.matches[number], now + weekend.turnaround())
-  }
-
-  slots
-}
-
-// A moment that's later than any weekend, for a side that isn't known yet.
-const not_yet = 1_000_000
-
-// When each side will have had its rest, given the matches that have been placed so far.
-type Rests { teams: List<Int>, groups: List<Int>, winners: List<Int>, left_in_group: List<Int> }
-
-fn Rests.new(draw: Draw) -> Rests {
-  var left_in_group = List.filled(draw.format.group_count(), 0)
-  for game in draw.matches {
-    if game.stage is :group(group) { left_in_group[group] += 1 }
-  }
-
-  Rests {
-    teams: List.filled(draw.teams, 0),
-    groups: left_in_group.map(left => if left == 0 { 0 } else { not_yet }),
-    winners: List.filled(draw.matches.size, not_yet),
-    left_in_group,
-  }
-}
-
-fn Rests.ready_at(self, game: Match) -> Int { max(@rested_at(game.home), @rested_at(game.away)) }
-
-fn Rests.rested_at(self, side: Side) -> Int {
-  match side {
-    :team(team) => @teams[team]
-    :qualifier(group, _) => @groups[group]
-    :winner(of) => @winners[of]
-  }
-}
-
-// Matches have to be recorded in order of time, so that a group's last is also its latest.
-fn Rests.record(edit self, number: Int, game: Match, rested_at: Int) {
-  @winners[number] = rested_at
-  if game.home is :team(team) { @teams[team] = rested_at }
-  if game.away is :team(team) { @teams[team] = rested_at }
-  if game.stage is :group(group) {
-    @left_in_group[group] -= 1
-    if @left_in_group[group] == 0 { @groups[group] = rested_at }
-  }
+  0 < late_by(slots, weekend) <= weekend.turnaround() and slots.size <= weekend.capacity()
 }

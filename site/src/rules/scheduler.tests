@@ -41,6 +41,11 @@ test "a near miss is searched harder" {
   expect finish(10, :groups(1, 0), weekend) == at(:saturday, 18)
 }
 
+test "twenty teams in three groups are squeezed in, though the first orders are half an hour late" {
+  weekend = Weekend { ..two_days(4, 45, 60), days: [closed, open(8, 16), open(9, 16)] }
+  expect finish(20, :groups(3, 1), weekend) is some(end) and end <= at(:sunday, 16)
+}
+
 // Plays the tournament with random results, and gives the two real teams of each match.
 fn play_out(draw: Draw, seed: Int) -> List<(Int, Int)> {
   var rng = random.new(seed)
@@ -157,7 +162,7 @@ test "no order of the matches beats the lower bound" (
 ) {
   for format in formats_for(teams) {
     draw = Draw(teams, format)
-    slots = fill_courts(draw, weekend, order_of_urgency(draw, seed)) else continue
+    slots = Placer.forward(draw, weekend).fill_courts(order_of_urgency(draw, seed)) else continue
     expect earliest_finish(draw, weekend) is some(bound)
       and bound <= last_start(slots) + weekend.match_minutes
   }

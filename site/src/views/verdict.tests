@@ -33,3 +33,9 @@ test "the verdict says when there's room for a late entry" {
   tab.type("Sunday until", "16:45")
   expect tab.texts(css(".verdict dd")) == ["3 matches", "31 matches", "Sun 15:00", "Still fits"]
 }
+
+test "twenty teams on four courts get five matches each, which only just fits" {
+  tab = open_tab("/?teams=20&courts=4&match=45&rest=60&fri=no&sat=0800-1600&sun=0900-1600&lunch=no")
+  expect tab.texts(css(".verdict h2")) == ["3 groups + knockout of 3"]
+  expect tab.texts(css(".verdict dd"))[..2] == ["5 matches", "59 matches"]
+}
