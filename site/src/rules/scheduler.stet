@@ -61,7 +61,7 @@ fn squeeze(draw: Draw, weekend: Weekend) -> List<Slot>? {
 
     // Some timetables only fit if a court stands empty while an urgent match's teams rest.
     patience = if pass % 2 == 0 { 0 } else { rng.below(weekend.match_minutes) }
-    slots = forward.fill_courts(order, patience: patience) else continue
+    slots = forward.fill_courts(copy order, patience: patience) else continue
     if late_by(slots, weekend) <= 0 { return slots }
     mirrored = backward.fill_courts(latest_first(slots, edit rng)) else continue
     order = latest_first(mirrored, edit rng)

@@ -167,3 +167,20 @@ test "no order of the matches beats the lower bound" (
       and bound <= last_start(slots) + weekend.match_minutes
   }
 }
+
+test "a draw fits if the hall has time to play it one match at a time, with a rest after each" (
+  teams: FieldSize,
+  weekend: Weekend,
+) {
+  var room = 0, start = 0
+  while start < weekend.closing() {
+    is_open = weekend.is_open_for(start)
+    room += Int(is_open)
+    start += if is_open { weekend.match_minutes + weekend.rest_minutes } else { 1 }
+  }
+
+  for format in formats_for(teams) {
+    draw = Draw(teams, format)
+    if draw.matches.size <= room { expect schedule(draw, weekend)?.is_on_time() == true }
+  }
+}
