@@ -3,7 +3,7 @@ import ./draw { Draw }
 import ./format { Format, formats_for }
 import ./scheduler { schedule }
 import ./timetable { Timetable }
-import ./weekend { Weekend }
+import ./weekend { Weekend, is_inside_hours }
 
 // How one format would go. It has no timetable if it would run too far past closing to be built.
 pub type Outlook {
@@ -24,7 +24,7 @@ pub fn Outlook.fits(self) -> Bool {
   claim result
     == (@timetable is some(built)
       and built.slots.size == @draw.matches.size
-      and (every slot in built.slots { @weekend.is_open_for(slot.start) }))
+      and (every slot in built.slots { is_inside_hours(@weekend, slot.start, 0) }))
 
   @timetable is some(built) and built.is_on_time()
 }

@@ -2,7 +2,7 @@
 // whatever the scheduler proposes, the page never sees a timetable that breaks a rule.
 import ./draw { Draw }
 import ./matches { Match, Side }
-import ./weekend { Weekend }
+import ./weekend { Weekend, is_inside_hours }
 
 // A timetable may run this long past closing, so that a near miss can be drawn. It doesn't fit.
 pub const max_overtime = 360
@@ -20,7 +20,7 @@ pub type Timetable {
 pub spec fn keeps_the_rules(games: [Match], weekend: Weekend, slots: [Slot]) -> Bool {
   slots.size == games.size
     and (every slot in slots {
-      0 <= slot.court < weekend.courts and weekend.is_open_for(slot.start, overtime: max_overtime)
+      0 <= slot.court < weekend.courts and is_inside_hours(weekend, slot.start, max_overtime)
     })
     and (every later in 0..games.size {
       every earlier in 0..later { can_both_be_played(games, weekend, slots, earlier, later) }
@@ -119,7 +119,7 @@ pub fn Timetable.spare(self) -> Int {
 }
 
 pub fn Timetable.is_on_time(self) -> Bool {
-  claim result == (every slot in @slots { @weekend.is_open_for(slot.start) })
+  claim result == (every slot in @slots { is_inside_hours(@weekend, slot.start, 0) })
 
   @finish() <= @weekend.closing()
 }

@@ -54,21 +54,58 @@ pub fn Weekend.closing(self) -> Int { @last_day().midnight + @hours(@last_day())
 // The least time from the start of a team's match to the start of its next.
 pub fn Weekend.turnaround(self) -> Int { @match_minutes + @rest_minutes }
 
+// What the claims mean by "inside the opening hours": every minute of the match is in the playing
+// time of one day. It's written from the organizer's fields alone, and shares nothing with the
+// code.
+pub spec fn is_inside_hours(weekend: Weekend, start: Int, overtime: Int) -> Bool {
+  any day in 0..3 {
+    every minute in start..start + weekend.match_minutes {
+      is_playing_time(weekend, day, minute, overtime)
+    }
+  }
+}
+
+spec fn is_playing_time(weekend: Weekend, day: Int, minute: Int, overtime: Int) -> Bool {
+  require 0 <= day < 3
+
+  (hours, lunch, clock) = (weekend.days[day], weekend.lunch, minute - day * 24 * 60)
+  is_last_day = every later in day + 1..3 { not weekend.days[later].is_on }
+  hours.is_on
+    and hours.from <= clock < hours.to + (if is_last_day { overtime } else { 0 })
+    and not (lunch.is_on and lunch.from <= clock < lunch.to)
+}
+
 // Whether a whole match can be played from `start`, if the hall stays open for `overtime` more
 // minutes on its last day.
 pub fn Weekend.is_open_for(self, start: Int, overtime: Int = 0) -> Bool {
+  claim result == is_inside_hours(self, start, overtime)
+
   @is_open_on(:friday, start, overtime)
     or @is_open_on(:saturday, start, overtime)
     or @is_open_on(:sunday, start, overtime)
 }
 
 fn Weekend.is_open_on(self, day: Day, start: Int, overtime: Int) -> Bool {
+  claim result == (every minute in start..start + @match_minutes {
+    is_playing_time(self, Int(day), minute, overtime)
+  })
+
   hours = @hours(day)
   from = start - day.midnight
   to = from + @match_minutes
   closes = hours.to + (if day == @last_day() { overtime } else { 0 })
   misses_lunch = not @lunch.is_on or to <= @lunch.from or from >= @lunch.to
-  hours.is_on and hours.from <= from and to <= closes and misses_lunch
+  is_open = hours.is_on and hours.from <= from and to <= closes and misses_lunch
+
+  // If any minute is closed, then so is the match's first, its last or the first of lunch.
+  prove is_open
+    == (is_playing_time(self, Int(day), start, overtime)
+      and is_playing_time(self, Int(day), start + @match_minutes - 1, overtime)
+      and (if from <= @lunch.from < to {
+        is_playing_time(self, Int(day), day.midnight + @lunch.from, overtime)
+      }))
+
+  is_open
 }
 
 // The stretches in which matches can be played, in order.
