@@ -2,7 +2,7 @@
 // never offered as something to give up.
 import ./comparison { Outlook }
 import ./draw { Draw }
-import ./weekend { ClockTime, Courts, Day, MatchMinutes, Weekend, clock_step }
+import ./weekend { ClockTime, Courts, Day, Hours, MatchMinutes, Weekend, clock_step }
 
 pub type Change =
   | close_at(Day, ClockTime)
@@ -15,9 +15,37 @@ pub type Change =
 pub type Remedy { pub readonly change: Change, pub readonly outlook: Outlook }
   claim @outlook.fits()
 
+// Whether `after` has what `change` names, and is otherwise `before`.
+spec fn differs_by(before: Weekend, change: Change, after: Weekend) -> Bool {
+  match change {
+    :close_at(day, time) => after.hours(day).to == time
+      and after.hours(day).from == before.hours(day).from
+      and after.hours(day).is_on == before.hours(day).is_on
+      and differs_only_on(before, day, after)
+    :shorten_to(minutes) => after == Weekend { ..before, match_minutes: minutes }
+    :use_courts(courts) => after == Weekend { ..before, courts }
+    :open_on(day) => after.hours(day) == Hours { ..before.hours(day), is_on: true }
+      and differs_only_on(before, day, after)
+    :skip_lunch => after == Weekend { ..before, lunch: Hours { ..before.lunch, is_on: false } }
+  }
+}
+
+spec fn differs_only_on(before: Weekend, day: Day, after: Weekend) -> Bool {
+  after == Weekend { ..before, days: after.days }
+    and (every other: Day { other == day or after.hours(other) == before.hours(other) })
+}
+
 // For each kind of change, the mildest that was found to work.
 pub fn remedies(outlook: Outlook) -> List<Remedy> {
   claim every remedy in result { remedy.outlook.draw == outlook.draw }
+  claim every remedy in result {
+    differs_by(outlook.weekend, remedy.change, remedy.outlook.weekend)
+  }
+
+  // No remedy buys its time with the teams' rest.
+  claim every remedy in result {
+    remedy.outlook.weekend.rest_minutes == outlook.weekend.rest_minutes
+  }
 
   var found = List<Remedy>()
   if outlook.fits() { return found }
@@ -37,6 +65,7 @@ pub fn remedies(outlook: Outlook) -> List<Remedy> {
 
 fn first_that_fits(draw: Draw, weekend: Weekend, changes: [Change]) -> Remedy? {
   claim if result is some(remedy) { remedy.outlook.draw == draw }
+  claim if result is some(remedy) { differs_by(weekend, remedy.change, remedy.outlook.weekend) }
 
   for change in changes {
     changed = apply(change, weekend)
@@ -50,6 +79,7 @@ fn first_that_fits(draw: Draw, weekend: Weekend, changes: [Change]) -> Remedy? {
 
 fn apply(change: Change, take weekend: Weekend) -> Weekend {
   claim result.rest_minutes == weekend.rest_minutes
+  claim differs_by(weekend, change, result)
 
   var changed = weekend
   match change {

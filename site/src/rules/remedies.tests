@@ -1,3 +1,4 @@
+import ./format { formats_for }
 import ./samples { closed, open, two_days }
 
 fn changes_for(teams: Size, weekend: Weekend) -> List<Change> {
@@ -28,4 +29,18 @@ test "playing through lunch is offered, and closing after midnight isn't" {
   // The two hours after the break have to hold three of the four matches.
   expect changes_for(5, weekend)
     == [:shorten_to(40), :use_courts(2), :open_on(:sunday), :skip_lunch]
+}
+
+type FieldSize = Int where 2 <= it <= 14
+
+test "closing later is offered for every late timetable that ends by midnight" (
+  teams: FieldSize,
+  weekend: Weekend,
+) {
+  for format in formats_for(teams) {
+    outlook = Outlook(Draw(teams, format), weekend)
+    finish = outlook.timetable?.finish() else continue
+    if outlook.fits() or finish > weekend.last_day().midnight + 24 * 60 { continue }
+    expect first_that_fits(outlook.draw, weekend, later_closings(outlook)) is not none
+  }
 }

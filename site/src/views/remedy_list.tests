@@ -29,3 +29,20 @@ test "a hopeless format gets a reason and no remedy" {
     "It needs 780 matches, and the hall has room for 36. No single small change was found that makes it fit.",
   ]
 }
+
+test "a remedy changes the field that its button names, and no other" {
+  tab = open_tab(
+    "/?teams=9&courts=1&match=60&rest=0&fri=no&sat=0900-1700&sun=no&lunch=1200-1300&format=knockout"
+  )
+  before = tab.address()
+  (button, from, to) = each(
+    ("Close at 18:00 on Saturday", "sat=0900-1700", "sat=0900-1800"),
+    ("Cut matches to 45 min", "match=60", "match=45"),
+    ("Use 2 courts", "courts=1", "courts=2"),
+    ("Add Sunday, 09:00–16:00", "sun=no", "sun=0900-1600"),
+    ("Play through lunch", "lunch=1200-1300", "lunch=no"),
+  )
+  tab.click(button)
+  expect before.contains(from) and tab.address() == before.replace(from, to)
+  expect tab.texts(css("#timetable header .badge"))[0].starts_with("Fits")
+}
