@@ -1,6 +1,6 @@
 // Tries every format against the weekend, and recommends one.
 import ./draw { Draw }
-import ./format { Format, formats_for }
+import ./format { Format, formats_for, is_on_offer }
 import ./scheduler { schedule }
 import ./timetable { Timetable }
 import ./weekend { Weekend, is_inside_hours }
@@ -15,6 +15,7 @@ pub type Outlook {
 
 pub fn Outlook.new(take draw: Draw, take weekend: Weekend) -> Outlook {
   claim result.draw == draw and result.weekend == weekend
+  claim result.timetable == schedule(draw, weekend)
 
   Outlook { timetable: schedule(draw, weekend), draw, weekend }
 }
@@ -59,6 +60,10 @@ spec fn is_best(outlooks: [Outlook], best: Size?) -> Bool {
 
 pub fn Comparison.new(teams: Size, weekend: Weekend) -> Comparison {
   claim result.outlooks.map(outlook => outlook.draw.format) == formats_for(teams)
+  claim every format: Format {
+    is_on_offer(format, teams) == (any outlook in result.outlooks { outlook.draw.format == format })
+  }
+
   claim every outlook in result.outlooks {
     outlook.draw.teams == teams and outlook.weekend == weekend
   }
@@ -80,9 +85,23 @@ fn pick_best(outlooks: [Outlook]) -> Size? {
   best
 }
 
-pub fn Comparison.recommended(self) -> read Outlook? { @outlooks[try @best] }
+pub fn Comparison.recommended(self) -> read Outlook? {
+  claim (result is none) == (every outlook in @outlooks { not outlook.fits() })
+  claim if result is some(best) {
+    @outlooks.has(best)
+      and best.fits()
+      and (every other in @outlooks {
+        if other.fits() { other.draw.guarantee <= best.draw.guarantee }
+      })
+  }
+
+  @outlooks[try @best]
+}
 
 pub fn Comparison.find(self, format: Format) -> read Outlook? {
+  claim (result is none) == (every outlook in @outlooks { outlook.draw.format != format })
+  claim if result is some(found) { @outlooks.has(found) and found.draw.format == format }
+
   @outlooks.first_where(outlook => outlook.draw.format == format)
 }
 

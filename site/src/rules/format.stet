@@ -1,5 +1,6 @@
 // The ways to run a tournament.
 import ./bracket { places_for }
+import ./matches { are_distinct }
 
 // With `groups`, the top `advance` of each group go on to a knockout. One group from which nobody
 // advances is a league.
@@ -8,12 +9,32 @@ pub type Format = knockout | groups(count: Size, advance: Size)
 // A group of two would guarantee no more play than a knockout does.
 const smallest_group = 3
 
+// Which formats the page compares, as README.md puts it.
+pub spec fn is_on_offer(format: Format, teams: Int) -> Bool {
+  :groups(count, advance) = format else return true
+  count >= 1 and teams >= 3 * count and match advance {
+    0 => count == 1
+    1 => count >= 2
+    2 => true
+    4 => count <= 2 and teams >= 6 * count
+    else => false
+  }
+}
+
 // The formats that are worth comparing for this many teams, from the least play to the most.
 pub fn formats_for(teams: Size) -> List<Format> {
   claim result.has(:knockout)
+  claim every format: Format { result.has(format) == is_on_offer(format, teams) }
+  claim are_distinct(result)
 
   var formats: List<Format> = [:knockout]
-  for count in reverse 1..=teams / smallest_group {
+  for count in reverse 1..teams / smallest_group + 1 {
+    invariant are_distinct(formats)
+    invariant every format: Format {
+      formats.has(format)
+        == (is_on_offer(format, teams) and (format is :knockout or format.group_count() >= count))
+    }
+
     formats.push(:groups(count, if count == 1 { 0 } else { 1 }))
     formats.push(:groups(count, 2))
 
