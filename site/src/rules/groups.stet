@@ -9,9 +9,40 @@ pub fn group_of(team: Int, groups: Int) -> Int {
   team % groups
 }
 
+// Each group gets an equal share, and the teams that are left over go one each to the first groups.
+pub spec fn group_size(group: Int, teams: Int, groups: Int) -> Int {
+  require groups > 0
+
+  teams / groups + (if group < teams % groups { 1 } else { 0 })
+}
+
+proof fn one_more_team(group: Int, teams: Int, groups: Int) {
+  require 0 <= group < groups and teams >= 0
+  claim group_size(group, teams + 1, groups)
+    == group_size(group, teams, groups) + Int(teams % groups == group)
+
+  prove (teams + 1) / groups == teams / groups + Int(teams % groups == groups - 1)
+}
+
 pub fn members(group: Int, teams: Int, groups: Int) -> List<Int> {
+  require 0 <= group < groups and teams >= 0
+  claim every team: Int {
+    result.has(team) == (0 <= team < teams and group_of(team, groups) == group)
+  }
+
+  claim are_distinct(result)
+
+  // The groups are as even as they can be.
+  claim result.size == group_size(group, teams, groups)
+
   var found = List<Int>()
   for team in 0..teams {
+    invariant found.size == group_size(group, team, groups) and are_distinct(found)
+    invariant every other: Int {
+      found.has(other) == (0 <= other < team and group_of(other, groups) == group)
+    }
+
+    proof one_more_team(group, team, groups)
     if group_of(team, groups) == group { found.push(team) }
   }
 

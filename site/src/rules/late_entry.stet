@@ -1,7 +1,7 @@
 // What one more team would do to a format.
 import ./comparison { Outlook }
 import ./draw { Draw }
-import ./groups { group_of, members }
+import ./groups { group_of, group_size, members }
 
 pub type LateEntry { pub readonly before: Outlook, pub readonly after: Outlook }
   claim @after.draw.teams == @before.draw.teams + 1
@@ -21,6 +21,18 @@ pub fn LateEntry.extra_matches(self) -> Int { @after.draw.matches.size - @before
 
 // The group that the newcomer joins and its new size, or none in a straight knockout.
 pub fn LateEntry.group(self) -> (Int, Int)? {
+  spec groups = @before.draw.format.group_count()
+  claim (result is none) == (groups == 0)
+
+  // No group was smaller than the one that it joins.
+  claim if result is some((joined, _)) and groups > 0 {
+    joined == group_of(@team(), groups)
+      and (every other in 0..groups {
+        group_size(joined, @before.draw.teams, groups)
+          <= group_size(other, @before.draw.teams, groups)
+      })
+  }
+
   :groups(count, _) = @before.draw.format else return none
   group = group_of(@team(), count)
   (group, members(group, @after.draw.teams, count).size)
