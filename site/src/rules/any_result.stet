@@ -1,5 +1,6 @@
 // A timetable's rules speak of "the winner of match 12", but it's real teams that need their rest.
 // This proves that they get it whoever wins, and that none of them is due on two courts at once.
+import ./bracket { feeds }
 import ./draw { Draw }
 import ./groups { group_of }
 import ./matches { Side }
@@ -98,5 +99,29 @@ proof fn takes_one_path(draw: Draw, team: Size, place: Int, earlier: Int, later:
   if before_earlier > before_later { takes_one_path(draw, team, place, before_earlier, later) }
   if before_earlier < before_later < earlier {
     takes_one_path(draw, team, place, before_later, earlier)
+  }
+}
+
+// A team that reaches the knockout and keeps winning plays in the last match, which is the final.
+pub proof fn every_entrant_can_reach_the_final(draw: Draw, team: Size, place: Size) {
+  require team < draw.teams and draw.format.entrants(draw.teams) >= 2
+  require draw.format is :knockout or place < draw.format.advance()
+  claim may_play(draw, team, place, draw.matches.size - 1)
+  claim draw.matches[draw.matches.size - 1].stage == :knockout(2)
+
+  seed = seed_of(draw, team, place)
+  prove draw.seeds.has(seed)
+  if draw.matches[draw.first_knockout..].find_where(game => game.has(seed)) is some(at) {
+    wins_through(draw, team, place, draw.first_knockout + at)
+  }
+}
+
+proof fn wins_through(draw: Draw, team: Size, place: Size, number: Int) {
+  require number >= draw.first_knockout and may_play(draw, team, place, number)
+  claim may_play(draw, team, place, draw.matches.size - 1)
+  decreases draw.matches.size - number
+
+  if draw.matches[draw.first_knockout..].find_where(game => feeds(number, game)) is some(at) {
+    wins_through(draw, team, place, draw.first_knockout + at)
   }
 }

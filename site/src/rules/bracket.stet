@@ -5,6 +5,7 @@ import ./matches { Match, Side, are_distinct }
 pub fn places_for(entrants: Int) -> Int {
   require entrants >= 1
   claim entrants <= result < 2 * entrants
+  claim if entrants == 2 { result == 2 }
 
   var places = 1
   while places < entrants { places *= 2 }
@@ -30,6 +31,24 @@ pub spec fn is_bracket(games: [Match], seeds: [Side], first: Int) -> Bool {
   }
 }
 
+// Every seed has a match, and every match's winner has another, up to the one final.
+pub spec fn leads_to_final(games: [Match], seeds: [Side], first: Int) -> Bool {
+  (games.is_empty() or (every seed in seeds { has_match(games, seed) }))
+    and (every number in first..first + games.size - 1 {
+      any game in games { feeds(number, game) }
+    })
+    and (every at, game in games { (game.stage == :knockout(2)) == (at == games.size - 1) })
+}
+
+pub spec fn has_match(games: [Match], side: Side) -> Bool {
+  any game in games { game.has(side) }
+}
+
+// Whether the winner of match `number` plays in `game`.
+pub spec fn feeds(number: Int, game: Match) -> Bool {
+  (game.home is :winner(home) and home == number) or (game.away is :winner(away) and away == number)
+}
+
 // The matches that take `seeds`, of which the best is first, down to one champion.
 //
 // The lowest seed that's left always plays next, against its mirror image in the bracket. A top
@@ -37,6 +56,7 @@ pub spec fn is_bracket(games: [Match], seeds: [Side], first: Int) -> Bool {
 pub fn bracket(seeds: [Side], first: Size) -> List<Match> {
   proved require are_distinct(seeds) and (every seed in seeds { seed is not :winner(_) })
   claim is_bracket(result, seeds, first)
+  claim leads_to_final(result, seeds, first)
 
   // Each match puts out one entrant, however many byes there are.
   claim result.size == max(seeds.size - 1, 0)
@@ -52,11 +72,28 @@ pub fn bracket(seeds: [Side], first: Size) -> List<Match> {
       every game in games { not game.has(side) }
     }
 
+    // Nobody is dropped: each seed and each winner is still waiting, or has been given a match.
+    invariant every seed in seeds { left.has(seed) or has_match(games, seed) }
+    invariant every number in first..first + games.size {
+      left.has(:winner(number)) or has_match(games, :winner(number))
+    }
+
+    invariant games.is_empty() or left.has(:winner(first + games.size - 1))
+    invariant every at, game in games { (game.stage == :knockout(2)) == (at == seeds.size - 2) }
+
+    spec waiting = left
+    spec played = games
     places = places_for(left.size)
     (high, low) = (places - left.size, left.size - 1)
     games.push(Match { stage: :knockout(places), home: left[high], away: left[low] })
     left[high] = :winner(first + games.size - 1)
     left.truncate(low)
+    prove every side in waiting { left.has(side) or games[games.size - 1].has(side) }
+    prove every side: Side {
+      if has_match(played, side) { has_match(games, side) }
+    }
+
+    prove left[high] == :winner(first + games.size - 1)
   }
 
   games
@@ -73,15 +110,37 @@ pub fn seed_teams(teams: Size) -> List<Side> {
 pub fn seed_qualifiers(groups: Size, advance: Size) -> List<Side> {
   claim result.size == groups * advance and are_distinct(result)
   claim every seed in result { is_qualifier(seed, groups, advance) }
+  claim every side: Side {
+    if is_qualifier(side, groups, advance) { result.has(side) }
+  }
 
   var seeds = List<Side>()
   for place in 0..advance {
     invariant every seed in seeds { is_qualifier(seed, groups, place) }
+    invariant every side: Side {
+      if is_qualifier(side, groups, place) { seeds.has(side) }
+    }
 
+    spec higher = seeds.size
     for at in 0..groups {
       invariant every later in at..groups { not seeds.has(qualifier_at(later, place, groups)) }
+      invariant seeds.size == higher + at
+      invariant every done in higher..higher + at {
+        seeds[done] == qualifier_at(done - higher, place, groups)
+      }
+
+      invariant every side: Side {
+        if is_qualifier(side, groups, place) { seeds.has(side) }
+      }
 
       seeds.push(qualifier_at(at, place, groups))
+    }
+
+    // The seeding only swaps groups in pairs, so it leaves none out.
+    prove every group in 0..groups { seeds.has(:qualifier(group, place)) } by {
+      prove 0 <= group_at(group, place, groups) < groups
+      prove group_at(group_at(group, place, groups), place, groups) == group
+      prove seeds[higher + group_at(group, place, groups)] == :qualifier(group, place)
     }
   }
 
@@ -96,7 +155,11 @@ pub spec fn is_qualifier(side: Side, groups: Int, advance: Int) -> Bool {
 // pattern top, bottom, bottom, top, and this puts each runner-up in the other half from the winner
 // of its group.
 fn qualifier_at(at: Int, place: Int, groups: Int) -> Side {
-  if place % 2 == 0 or groups % 4 == 2 { return :qualifier(at, place) }
-  if groups % 2 == 1 { return :qualifier(groups - 1 - at, place) }
-  :qualifier(if at % 2 == 0 { at + 1 } else { at - 1 }, place)
+  :qualifier(group_at(at, place, groups), place)
+}
+
+fn group_at(at: Int, place: Int, groups: Int) -> Int {
+  if place % 2 == 0 or groups % 4 == 2 { return at }
+  if groups % 2 == 1 { return groups - 1 - at }
+  if at % 2 == 0 { at + 1 } else { at - 1 }
 }

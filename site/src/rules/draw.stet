@@ -1,5 +1,5 @@
 // Every match that a format needs, before any of them has a time or a court.
-import ./bracket { bracket, is_bracket, is_qualifier, seed_qualifiers, seed_teams }
+import ./bracket { bracket, is_bracket, is_qualifier, leads_to_final, seed_qualifiers, seed_teams }
 import ./format { Format }
 import ./groups { group_stage, is_group_stage }
 import ./matches { Match, Side, appearances }
@@ -24,6 +24,10 @@ pub type Draw {
   }
   claim is_bracket(@matches[@first_knockout..], @seeds, @first_knockout)
   claim every seed in @seeds { is_seed(seed, @teams, @format) }
+  claim every side: Side {
+    if is_seed(side, @teams, @format) { @seeds.has(side) }
+  }
+  claim leads_to_final(@matches[@first_knockout..], @seeds, @first_knockout)
   // Every team is named in that many real matches, and some team in no more.
   claim every team in 0..@teams { appearances(@matches, :team(team)) >= @guarantee }
   claim any team in 0..@teams { appearances(@matches, :team(team)) == @guarantee }
