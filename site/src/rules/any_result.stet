@@ -22,7 +22,7 @@ pub spec fn may_play(draw: Draw, team: Int, place: Int, number: Int) -> Bool {
         and may_play(draw, team, place, b)))
 }
 
-spec fn enters_as(draw: Draw, team: Int, place: Int, side: Side) -> Bool {
+pub spec fn enters_as(draw: Draw, team: Int, place: Int, side: Side) -> Bool {
   side == :team(team) or side == seed_of(draw, team, place)
 }
 
