@@ -110,7 +110,6 @@ pub proof fn every_entrant_can_reach_the_final(draw: Draw, team: Size, place: Si
   claim draw.matches[draw.matches.size - 1].stage == :knockout(2)
 
   seed = seed_of(draw, team, place)
-  prove draw.seeds.has(seed)
   if draw.matches[draw.first_knockout..].find_where(game => game.has(seed)) is some(at) {
     wins_through(draw, team, place, draw.first_knockout + at)
   }

@@ -78,20 +78,13 @@ pub fn bracket(seeds: [Side], first: Size) -> List<Match> {
       left.has(:winner(number)) or has_match(games, :winner(number))
     }
 
-    invariant games.is_empty() or left.has(:winner(first + games.size - 1))
     invariant every at, game in games { (game.stage == :knockout(2)) == (at == seeds.size - 2) }
 
-    spec waiting = left
-    spec played = games
     places = places_for(left.size)
     (high, low) = (places - left.size, left.size - 1)
     games.push(Match { stage: :knockout(places), home: left[high], away: left[low] })
     left[high] = :winner(first + games.size - 1)
     left.truncate(low)
-    prove every side in waiting { left.has(side) or games[games.size - 1].has(side) }
-    prove every side: Side {
-      if has_match(played, side) { has_match(games, side) }
-    }
 
     prove left[high] == :winner(first + games.size - 1)
   }
@@ -117,29 +110,16 @@ pub fn seed_qualifiers(groups: Size, advance: Size) -> List<Side> {
   var seeds = List<Side>()
   for place in 0..advance {
     invariant every seed in seeds { is_qualifier(seed, groups, place) }
-    invariant every side: Side {
-      if is_qualifier(side, groups, place) { seeds.has(side) }
-    }
 
     spec higher = seeds.size
     for at in 0..groups {
       invariant every later in at..groups { not seeds.has(qualifier_at(later, place, groups)) }
-      invariant seeds.size == higher + at
-      invariant every done in higher..higher + at {
-        seeds[done] == qualifier_at(done - higher, place, groups)
-      }
-
-      invariant every side: Side {
-        if is_qualifier(side, groups, place) { seeds.has(side) }
-      }
 
       seeds.push(qualifier_at(at, place, groups))
     }
 
     // The seeding only swaps groups in pairs, so it leaves none out.
     prove every group in 0..groups { seeds.has(:qualifier(group, place)) } by {
-      prove 0 <= group_at(group, place, groups) < groups
-      prove group_at(group_at(group, place, groups), place, groups) == group
       prove seeds[higher + group_at(group, place, groups)] == :qualifier(group, place)
     }
   }

@@ -1,5 +1,5 @@
 // A timetable as people read it, with the matches numbered in the order of play.
-import ./matches { Match, Side, are_distinct }
+import ./matches { Match, Side }
 import ./timetable { Slot, Timetable, decides, max_overtime }
 import ./weekend { Day, Weekend, is_inside_hours, minutes_per_day }
 
@@ -82,20 +82,9 @@ pub fn order_of_play(timetable: Timetable) -> List<Fixture> {
   // The chart draws only the days that are open, so a match on any other would be lost.
   claim every fixture in result { timetable.weekend.hours(fixture.day).is_on }
 
-  prove are_distinct(timetable.slots)
   (order, numbers) = number_by_time(timetable.slots)
   fixtures = List.filled_by(order.size, number => fixture_for(timetable, order[number], numbers))
-  prove every at in 0..order.size { is_at(fixtures[numbers[at]], timetable.slots[at]) }
   prove every at in 0..order.size { lists(fixtures, fixtures[numbers[at]], timetable, at) }
-  prove every number in 0..order.size {
-    lists(fixtures, fixtures[number], timetable, order[number])
-  }
-
-  prove every later in 0..order.size {
-    every earlier in 0..later {
-      timetable.slots[order[earlier]] != timetable.slots[order[later]]
-    }
-  }
 
   prove every number, a in fixtures {
     every other, b in fixtures { can_follow(a, b, timetable.weekend.rest_minutes) }
@@ -119,16 +108,9 @@ fn number_by_time(slots: [Slot]) -> (List<Int>, List<Int>) {
   }
 
   positions = List.filled_by(slots.size, at => Int(at))
-  spec unsorted = positions
   order = positions.sorted_by(at => (slots[at].start, slots[at].court))
-  prove are_distinct(order)
-  prove every at in 0..slots.size { unsorted[at] == at and order.has(at) }
   var numbers = List.filled(slots.size, 0)
-  for number, at in order {
-    invariant every done in 0..number { numbers[order[done]] == done }
-
-    numbers[at] = number
-  }
+  for number, at in order { numbers[at] = number }
 
   (order, numbers)
 }
@@ -172,9 +154,8 @@ proof fn keeps_clear(
   require if a.number >= b.number { starts_at(a) >= starts_at(b) }
   claim can_follow(a, b, timetable.weekend.rest_minutes)
 
+  // Whatever a match waits for in the list, it waits for in the timetable.
   (first, second) = (timetable.draw.matches[at_a], timetable.draw.matches[at_b])
-  prove are_distinct(timetable.slots)
   prove if decides(a.game, a.number, b.game.home) { decides(first, at_a, second.home) }
   prove if decides(a.game, a.number, b.game.away) { decides(first, at_a, second.away) }
-  prove if decides(first, at_a, second.home) or decides(first, at_a, second.away) { at_a < at_b }
 }

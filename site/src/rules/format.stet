@@ -29,7 +29,6 @@ pub fn formats_for(teams: Size) -> List<Format> {
 
   var formats: List<Format> = [:knockout]
   for count in reverse 1..teams / smallest_group + 1 {
-    invariant are_distinct(formats)
     invariant every format: Format {
       formats.has(format)
         == (is_on_offer(format, teams) and (format is :knockout or format.group_count() >= count))

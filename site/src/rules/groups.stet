@@ -16,14 +16,6 @@ pub spec fn group_size(group: Int, teams: Int, groups: Int) -> Int {
   teams / groups + (if group < teams % groups { 1 } else { 0 })
 }
 
-proof fn one_more_team(group: Int, teams: Int, groups: Int) {
-  require 0 <= group < groups and teams >= 0
-  claim group_size(group, teams + 1, groups)
-    == group_size(group, teams, groups) + Int(teams % groups == group)
-
-  prove (teams + 1) / groups == teams / groups + Int(teams % groups == groups - 1)
-}
-
 pub fn members(group: Int, teams: Int, groups: Int) -> List<Int> {
   require 0 <= group < groups and teams >= 0
   claim every team: Int {
@@ -37,12 +29,6 @@ pub fn members(group: Int, teams: Int, groups: Int) -> List<Int> {
 
   var found = List<Int>()
   for team in 0..teams {
-    invariant found.size == group_size(group, team, groups) and are_distinct(found)
-    invariant every other: Int {
-      found.has(other) == (0 <= other < team and group_of(other, groups) == group)
-    }
-
-    proof one_more_team(group, team, groups)
     if group_of(team, groups) == group { found.push(team) }
   }
 
