@@ -23,48 +23,78 @@ site/src/app.stet holds the state.
 
 ## The rules, and what's proved
 
-**Match counts are exact, and a bye is never a match** (draw.stet). It's proved that each pair of
-teams in a group meets exactly once, and that a knockout has one match fewer than it has entrants,
-each between two real sides. The guarantee is proved to be the fewest matches that any team is
-named in before play begins. That the groups are as even as they can be, and that every entrant
-has a way to the final, are only tested.
+The proofs are about the values that the views are given, and about calls that return. None says
+that the page can't panic.
+
+**Match counts are exact, and a bye is never a match** (draw.stet, groups.stet). It's proved that
+each pair of teams in a group meets exactly once, that the groups differ by one team at most, and
+that a late entry joins a smallest one. A knockout has one match fewer than it has entrants, each
+between two real sides, and any entrant that keeps winning reaches the one final (any_result.stet).
+
+**The guarantee is the fewest matches that a team can end up playing** (guarantee.stet). It's proved
+that no team plays fewer, whatever the results, and that in each format on offer there's a team that
+plays just that many if it loses everything.
 
 **No team plays without its rest, or before its qualifying matches end** (timetable.stet). The
-scheduler isn't proved, so this is checked on every timetable that it proposes. The check is proved
-to accept just those in which every match has a court, no court has two at once, and every match
-waits for the rests and the results that it needs. From that it's proved that each real team gets
-its rest, whoever wins and however the groups end (any_result.stet).
+scheduler isn't proved, so this is checked at run time, on every timetable that it proposes. The
+check is proved to accept just those in which every match has a court while the hall is open or in
+overtime, no court has two at once, and every match waits for the rests and the results that it
+needs. From that it's proved that each real team gets its rest, whoever wins and however the groups
+end (any_result.stet).
+
+**The order of play says what the timetable does** (fixtures.stet). It's proved to list each match
+once, with its time, court, stage and sides, numbered by time and then by court. "Winner of #12"
+names the right match, which comes earlier and ends a full rest before. A match is marked late just
+when it's outside the hours. Turning that list into words, a chart or a file is only tested.
 
 **A format fits only when a complete timetable has been built for it** (comparison.stet). It's
-proved that a format fits just when it has such a timetable with every match inside the opening
-hours. What counts as inside the hours is one short function, which is only tested. A change that's
-offered as a remedy is proved to come with a timetable that fits.
+proved that a format fits just when it has such a timetable, with every minute of each match inside
+one day's hours and outside lunch. The claims say that in their own terms, which share no code with
+the check (weekend.stet).
 
-**The recommendation guarantees the most.** It's proved that it fits, that no format that fits
-guarantees more, and that there is one whenever any format fits.
+**A remedy does what it says** (remedies.stet). It's proved to come with a timetable that fits the
+same draw, in a weekend that has the change that it names and no other. It never cuts the rest.
+
+**The recommendation guarantees the most** (comparison.stet, format.stet). It's proved that the
+formats compared are just those listed below, that the recommended one fits, that none that fits
+guarantees more, and that there is one whenever any fits. Here too "fits" means that the scheduler
+found a timetable. That it finds one where one exists isn't proved, and isn't always so.
 
 ## What's only tested
 
-- **How early the scheduler finishes.** It searches, and can miss the best timetable, so it may
-  call a format late that could just be made to fit. Above such a timetable it says that none "was
-  found", and gives a count where there are more matches than the hall holds. On the tests' draws of
-  up to eight matches, it finishes as early as an exhaustive search does.
-- Which formats are offered, how ties between them are broken, and the seeding.
-- The hall's capacity, the time to spare, and the numbering of matches in the order of play.
-- All that the page draws, words, downloads or puts in a link. Page tests read those back. The
-  layout for paper has no test.
+- **How early the scheduler finishes.** It tries several orders, and stops if one reaches a lower
+  bound that it gets by counting. If they're all late and the bound isn't, it squeezes them by
+  planning backward from closing time and forward again. The tests show that:
+  - On draws of up to eight matches, it finishes as early as an exhaustive search.
+  - A draw fits if there's time to play it one match after another, with a rest after each.
+  - Of 620 cases with 20 to 90 matches that the bound leaves a chance, 600 fit, and 440 end on the
+    bound. In three halls, a second search ends no such draw sooner. 22 tight cases that it used to
+    call late now fit.
+
+  **It can still call a format late that could be made to fit.** In a one-off survey of 35,037 draws
+  and halls, it called 8,952 late, and a search that's too slow for the page fitted 33 of those. So
+  the page says that no timetable "was found", unless there are more matches than the hall holds.
+- How ties between formats are broken, which are on the short list, and the seeding.
+- Which remedies are tried, the hall's capacity, the time to spare, and following one team.
+- All that the page draws, words, downloads or puts in a link. Page tests read those back.
+- Printing. With the print styles on, at the width of A4, a list of 193 matches has every row, and
+  a bracket of up to 65 teams has its final. Where the sheets break isn't tested, and nor is the
+  printed chart.
 
 ## What was decided where the brief is silent
 
 - It takes 2 to 64 teams and up to 12 courts. Friday and a daily lunch break are optional.
 - Every match is the same length, which includes the warm-up and the change of court.
-- Groups have at least three teams. One or two go through from each, or four from one or two large
-  groups. There's no match for third place.
+- The formats are a straight knockout, and each number of groups that leaves at least three teams
+  in a group. Two go through from each, or else the winners alone, which for one group is a plain
+  league. Four can go through from one or two groups of at least six. There's no match for third
+  place.
 - A qualifier waits for its whole group to end, and then for a full rest.
 - Between equal guarantees, equal groups win, then more matches in all, then the earlier finish.
 - A late entry is the bottom seed and joins a smallest group. The timetable is then built afresh.
 - A timetable that runs late carries on past the last day's closing, for up to six hours. Beyond
   that the format gets exact counts but no timetable.
+- A search narrows the printed order of play, which then says so. The download always has it all.
 
 ## Stet's parts
 
