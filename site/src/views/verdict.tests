@@ -39,3 +39,9 @@ test "twenty teams on four courts get five matches each, which only just fits" {
   expect tab.texts(css(".verdict h2")) == ["3 groups + knockout of 3"]
   expect tab.texts(css(".verdict dd"))[..2] == ["5 matches", "59 matches"]
 }
+
+test "22 teams get the ten matches each that 23 would" {
+  tab = open_tab("/?teams=22&courts=7&match=30&rest=45&fri=no&sat=0800-1900&sun=1000-1400&lunch=no")
+  expect tab.texts(css(".verdict h2")) == ["2 groups + final"]
+  expect tab.texts(css(".verdict dd"))[..2] == ["10 matches", "111 matches"]
+}
