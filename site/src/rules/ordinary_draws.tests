@@ -4,9 +4,10 @@ import random
 import ./comparison { Outlook }
 import ./draw { Draw }
 import ./format { Format, formats_for }
+import ./groups { members }
 import ./lower_bound { earliest_finish }
 import ./matches { Match }
-import ./samples { closed, open, two_days }
+import ./samples { at, closed, open, two_days }
 import ./scheduler { schedule }
 import ./timetable { Slot, Timetable }
 import ./weekend { Weekend }
@@ -43,14 +44,14 @@ fn is_known(game: Match, group_left: [Int], slots: [Slot]) -> Bool {
   [game.home, game.away].all(side => match side {
     :team(_) => true
     :qualifier(group, _) => group_left[group] == 0
-    :winner(of) => slots[of].start > 0
+    :winner(of) => slots[of].start >= 0
   })
 }
 
 // Gives each match in turn the first start that it can have, and skips those whose sides aren't
 // known yet. Unlike the scheduler, it never lets a rested match jump the queue.
 fn play_in_order(draw: Draw, weekend: Weekend, take order: List<Int>) -> List<Slot> {
-  var slots = List.filled(order.size, Slot { start: 0, court: 0 }), starts = List<Int>()
+  var slots = List.filled(order.size, Slot { start: -1, court: 0 }), starts = List<Int>()
   var team_start = List.filled(draw.teams, -1000)
   var group_start = List.filled(draw.format.group_count(), 0)
   var group_left = List.filled(group_start.size, 0)
@@ -63,7 +64,7 @@ fn play_in_order(draw: Draw, weekend: Weekend, take order: List<Int>) -> List<Sl
       else panic("some match can always be played")
     number = order.remove(position)
     game = draw.matches[number]
-    var start = starts.last() else weekend.sessions()[0].from
+    var start = starts.last() else weekend.sessions(overtime: 100_000)[0].from
     if starts.size >= weekend.courts {
       start = max(start, starts[starts.size - weekend.courts] + weekend.match_minutes)
     }
@@ -112,6 +113,75 @@ test "another search finishes no ordinary draw sooner" {
   for draw in ordinary_draws(teams).filter(it => it.matches.size <= weekend.capacity()) {
     other = climb(draw, weekend) else panic("the other search found no timetable")
     expect schedule(draw, weekend) is some(found) and found.finish() <= other.finish()
+  }
+}
+
+// The timetable that an organizer would write by hand. Each group plays its first round in turn,
+// then each plays its second, and so on, and then comes the knockout.
+fn by_hand(draw: Draw, weekend: Weekend) -> Timetable? {
+  groups = draw.format.group_count()
+  var order = List<Int>()
+  for round in 0..draw.teams {
+    for group in 0..groups {
+      pairs = round_of(members(group, draw.teams, groups), round)
+      for number, game in draw.matches {
+        if pairs.any(((a, b)) => game.has(:team(a)) and game.has(:team(b))) { order.push(number) }
+      }
+    }
+  }
+
+  for number in draw.first_knockout..draw.matches.size { order.push(number) }
+  Timetable.checked(draw, weekend, play_in_order(draw, weekend, order))
+}
+
+// The pairs that a Berger table gives. An even group's last team stays put while the others turn.
+fn round_of(teams: [Int], round: Int) -> List<(Int, Int)> {
+  turning = teams.size - 1 + teams.size % 2
+  var pairs = List<(Int, Int)>()
+  if round >= turning { return pairs }
+  if teams.get(turning) is some(fixed) { pairs.push((teams[round], fixed)) }
+  for step in 1..=turning / 2 {
+    pairs.push((teams[(round + step) % turning], teams[(round - step).floor_mod(turning)]))
+  }
+
+  pairs
+}
+
+test "a draw fits if the hall stays open just long enough to play it round by round" {
+  set_time_limit(120s)
+  roomy = Weekend {
+    ..each(two_days(8, 25, 60), two_days(7, 30, 45), two_days(6, 40, 90), two_days(4, 50, 30)),
+    days: [closed, open(9, 18), open(9, 24)],
+  }
+
+  var tried = 0
+  for teams in 8..=44 by 2 {
+    for format in formats_for(teams) {
+      draw = Draw(teams, format)
+      if draw.matches.size > roomy.capacity() { continue }
+      finish = by_hand(draw, roomy)?.finish() else continue
+      if not (at(:sunday, 9) < finish <= roomy.closing()) { continue }
+      var tight = copy roomy
+      tight.days[2].to = (finish - at(:sunday, 0)).ceil_div(15) * 15
+      expect Outlook(draw, tight).fits()
+      tried += 1
+    }
+  }
+
+  expect tried >= 40
+}
+
+type FieldSize = Int where 2 <= it <= 24
+
+test "no draw is said to run later than it would if it were played round by round" (
+  teams: FieldSize,
+  weekend: Weekend,
+) {
+  for format in formats_for(teams) {
+    draw = Draw(teams, format)
+    finish = by_hand(draw, weekend)?.finish() else continue
+    expect schedule(draw, weekend) is some(found)
+      and found.finish() <= max(finish, weekend.closing())
   }
 }
 
