@@ -64,16 +64,20 @@ found a timetable. That it finds one where one exists isn't proved, and isn't al
 
 - **How early the scheduler finishes.** It tries several orders, and stops if one reaches a lower
   bound that it gets by counting. If they're all late and the bound isn't, it squeezes them by
-  planning backward from closing time and forward again. The tests show that:
+  planning backward from closing time and forward again. Last, it tries playing the rounds strictly
+  in turn. The tests show that:
   - On draws of up to eight matches, it finishes as early as an exhaustive search.
   - A draw fits if there's time to play it one match after another, with a rest after each.
+  - A draw fits if there's time to play it round by round from a Berger table, and is never said
+    to run later than that would.
   - Of 620 cases with 20 to 90 matches that the bound leaves a chance, 600 fit, and 440 end on the
-    bound. In three halls, a second search ends no such draw sooner. 22 tight cases that it used to
-    call late now fit.
+    bound. In three halls, a second search ends no such draw sooner. 25 cases that only just fit
+    are found.
 
-  **It can still call a format late that could be made to fit.** In a one-off survey of 35,037 draws
-  and halls, it called 8,952 late, and a search that's too slow for the page fitted 33 of those. So
-  the page says that no timetable "was found", unless there are more matches than the hall holds.
+  **It can still call a format late that could be made to fit.** In a one-off survey of 6,000 setups,
+  with 116,675 formats between them, it called 690 late that the bound doesn't rule out. A search
+  that's too slow for the page fitted 27 of those, of which 10 guarantee more than was recommended.
+  So the page says that no timetable "was found", unless there are more matches than the hall holds.
 - How ties between formats are broken, which are on the short list, and the seeding.
 - Which remedies are tried, the hall's capacity, the time to spare, and following one team.
 - All that the page draws, words, downloads or puts in a link. Page tests read those back.

@@ -198,6 +198,8 @@ test fits {
   8, :groups(1, 2), two_days(3, 45, 60), [9, 19, 9, 14], true     => true
   10, :groups(1, 0), two_days(4, 30, 30), [10, 16, 10, 15], true  => true
   11, :groups(1, 4), two_days(4, 45, 30), [10, 18, 9, 18], false  => true
+  12, :groups(2, 1), two_days(5, 65, 45), [8, 19, 10, 13], true   => true
+  12, :groups(2, 4), two_days(5, 45, 45), [9, 19, 10, 14], true   => true
   16, :groups(2, 1), two_days(7, 35, 60), [10, 16, 9, 15], false  => true
   16, :groups(2, 1), two_days(7, 40, 90), [10, 20, 10, 16], false => true
   17, :groups(2, 4), two_days(6, 60, 15), [10, 16, 8, 18], false  => true

@@ -98,6 +98,11 @@ pub fn Placer.fill_courts(self, take waiting: List<Int>, patience: Int = 0) -> L
   slots
 }
 
+// Starts the matches in just this order, however long a court has to wait for the next one's rest.
+pub fn Placer.fill_in_turn(self, take order: List<Int>) -> List<Slot>? {
+  @fill_courts(order, patience: @weekend.turnaround())
+}
+
 fn Placer.next_start(self, earliest: Int) -> Int? {
   next_start(@sessions, earliest, @weekend.match_minutes)
 }

@@ -6,6 +6,9 @@ import ./matches { Match }
 // Urgency is counted in hundredths of a round.
 const one_round = 100
 
+// This many attempts come before any that's shuffled.
+pub const plain_attempts = 4
+
 // The draw's matches by number, with the most urgent first. Each `attempt` gives another order, and
 // always the same one, so the page's answers don't change between visits.
 pub fn order_of_urgency(draw: Draw, attempt: Int) -> List<Int> {
@@ -13,7 +16,7 @@ pub fn order_of_urgency(draw: Draw, attempt: Int) -> List<Int> {
 
   // Letting some groups get ahead lets their qualifiers play on while the others are finishing.
   head_start = [0, 100, 200, 50][attempt % 4]
-  jitter = if attempt < 4 { 1 } else { one_round * (1 + attempt % 3) }
+  jitter = if attempt < plain_attempts { 1 } else { one_round * (1 + attempt % 3) }
   groups = draw.format.group_count()
   rounds_after = List.filled_by(groups, group => knockout_rounds_after(draw, group))
 
@@ -30,6 +33,19 @@ pub fn order_of_urgency(draw: Draw, attempt: Int) -> List<Int> {
   }
 
   List.filled_by(urgencies.size, number => Int(number)).sorted_by(number => -urgencies[number])
+}
+
+// The order that an organizer would write by hand: each group's first round in turn, then each
+// one's second, and so on, and then the knockout.
+pub fn round_by_round(draw: Draw) -> List<Int> {
+  List.filled_by(draw.matches.size, number => Int(number)).sorted_by(number => {
+    game = draw.matches[number]
+    if game.stage is :group(group) {
+      (false, turn_of(draw, game, group).round, group)
+    } else {
+      (true, 0, 0)
+    }
+  })
 }
 
 // The rounds that are left, counting the one that has this many places.
@@ -49,10 +65,19 @@ pub fn knockout_rounds_after(draw: Draw, group: Int) -> Int {
   0
 }
 
+// Playing outward from the pivot keeps each team's matches about a round apart.
+fn urgency_in_group(draw: Draw, game: Match, group: Int) -> Int {
+  turn = turn_of(draw, game, group)
+  (turn.rounds - turn.round) * one_round - turn.distance * one_round / turn.rounds
+}
+
+// Which of its group's `rounds` a match is in, and how far its teams are from that round's pivot.
+data Turn { round: Int, rounds: Int, distance: Int }
+
 // The circle method puts an odd number of a group's teams round a circle. In each round one of them
 // is the pivot, and the teams at equal distances on either side of it meet. The pivot sits out, or
 // plays the team that's left over from an even group.
-fn urgency_in_group(draw: Draw, game: Match, group: Int) -> Int {
+fn turn_of(draw: Draw, game: Match, group: Int) -> Turn {
   (:team(home), :team(away)) = (game.home, game.away) else panic("a group match names its teams")
   groups = draw.format.group_count()
   size = (draw.teams - group).ceil_div(groups)
@@ -60,7 +85,5 @@ fn urgency_in_group(draw: Draw, game: Match, group: Int) -> Int {
   (a, b) = (home / groups, away / groups)
   pivot = if b == circle { a } else { (a + b) * (circle + 1) / 2 % circle }
   distance = min((a - pivot).floor_mod(circle), (pivot - a).floor_mod(circle))
-
-  // Playing outward from the pivot keeps each team's matches about a round apart.
-  (circle - pivot) * one_round - distance * one_round / circle
+  Turn { round: pivot, rounds: circle, distance }
 }

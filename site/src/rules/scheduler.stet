@@ -3,7 +3,7 @@ import random
 import ./draw { Draw }
 import ./lower_bound { earliest_finish }
 import ./placing { Placer }
-import ./priority { order_of_urgency }
+import ./priority { order_of_urgency, plain_attempts, round_by_round }
 import ./timetable { Slot, Timetable, max_overtime }
 import ./weekend { Weekend }
 
@@ -32,8 +32,11 @@ fn search(draw: Draw, weekend: Weekend) -> List<Slot>? {
   unbeatable = try earliest_finish(draw, weekend)
   best = best_of_orders(draw, weekend, unbeatable)
   is_on_time = best is some(slots) and late_by(slots, weekend) <= 0
-  if is_on_time or unbeatable > weekend.closing() { return best }
-  squeeze(draw, weekend) else return best
+  if is_on_time { return best }
+  if unbeatable <= weekend.closing() and squeeze(draw, weekend) is some(slots) { return slots }
+  var found = played_in_turn(draw, weekend)
+  if best is some(slots) { found.insert(0, slots) }
+  found.min_by(last_start)
 }
 
 fn best_of_orders(draw: Draw, weekend: Weekend, unbeatable: Int) -> List<Slot>? {
@@ -68,6 +71,15 @@ fn squeeze(draw: Draw, weekend: Weekend) -> List<Slot>? {
   }
 
   none
+}
+
+// Timetables in which no match jumps the queue. That leaves courts empty, but it keeps a group's
+// rounds whole, and a match that's played out of turn can cost its group a round at the end.
+fn played_in_turn(draw: Draw, weekend: Weekend) -> List<List<Slot>> {
+  placer = Placer.forward(draw, weekend)
+  var orders = List.filled_by(plain_attempts, attempt => order_of_urgency(draw, attempt))
+  orders.push(round_by_round(draw))
+  orders.filter_map(order => placer.fill_in_turn(order))
 }
 
 // Matches that start within a few minutes of each other come in any order.
