@@ -64,3 +64,14 @@ test "a finish is drawn against the hall's hours" {
   expect (tab.bounding_boxes(css(".used"))[0].width - 0.45 * track.width).abs() < 1.0
   expect (tab.bounding_boxes(css(".closing"))[0].x - track.x - 0.4 * track.width).abs() < 1.0
 }
+
+test "a format that fits if the hall closes six hours later isn't said to need more" {
+  tab = open_tab(
+    "/?teams=10&courts=4&match=65&rest=60&fri=no&sat=0800-1600&sun=0900-1600&lunch=no&format=1x0"
+  )
+  expect tab.texts(css("#timetable header .badge")) == ["No timetable found"]
+  expect tab.texts(css("#timetable .empty"))
+    == ["There's no timetable to draw, since none was found that ends within six hours of closing."]
+  tab.type("Sunday until", "22:00")
+  expect tab.texts(css("#timetable header .badge"))[0].starts_with("Fits")
+}
