@@ -78,6 +78,7 @@ found a timetable. That it finds one where one exists isn't proved, and isn't al
   with 116,675 formats between them, it called 690 late that the bound doesn't rule out. A search
   that's too slow for the page fitted 27 of those, of which 10 guarantee more than was recommended.
   So the page says that no timetable "was found", unless there are more matches than the hall holds.
+  "40 min late" is the best timetable that was found, and "Over 6 h late" comes from the bound.
 - How ties between formats are broken, which are on the short list, and the seeding.
 - Which remedies are tried, the hall's capacity, the time to spare, and following one team.
 - All that the page draws, words, downloads or puts in a link. Page tests read those back.

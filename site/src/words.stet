@@ -40,8 +40,12 @@ pub fn margin(spare: Int) -> Text {
 
 // How late a format that doesn't fit would run.
 pub fn lateness(outlook: Outlook) -> Text {
-  timetable = outlook.timetable else return "Over {duration(max_overtime)} late"
-  margin(timetable.spare())
+  if outlook.timetable is some(timetable) { return margin(timetable.spare()) }
+  if outlook.is_beyond_overtime() {
+    "Over {duration(max_overtime)} late"
+  } else {
+    "No timetable found"
+  }
 }
 
 pub fn matches(count: Int) -> Text { count.with_noun("match", "matches") }

@@ -1,11 +1,12 @@
 // Tries every format against the weekend, and recommends one.
 import ./draw { Draw }
 import ./format { Format, formats_for, is_on_offer }
+import ./lower_bound { earliest_finish }
 import ./scheduler { schedule }
 import ./timetable { Timetable }
 import ./weekend { Weekend, is_inside_hours }
 
-// How one format would go. It has no timetable if it would run too far past closing to be built.
+// How one format would go. It has no timetable if none was found that ends within the overtime.
 pub type Outlook {
   pub readonly draw: Draw,
   pub readonly weekend: Weekend,
@@ -32,6 +33,9 @@ pub fn Outlook.fits(self) -> Bool {
 
 // Whether there are more matches than the hall holds, so that no search could make them fit.
 pub fn Outlook.is_overfull(self) -> Bool { @draw.matches.size > @weekend.capacity() }
+
+// Whether counting shows that even the overtime is too short, so that no search could do better.
+pub fn Outlook.is_beyond_overtime(self) -> Bool { earliest_finish(@draw, @weekend) is none }
 
 // A greater merit is better. The guarantee comes first, and the rest only breaks ties: equal
 // groups, then more play in all, and then the earlier finish.

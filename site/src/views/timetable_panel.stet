@@ -35,7 +35,7 @@ pub view TimetablePanel(outlook: Outlook, newcomer: Int?, on.apply: Weekend, chi
     <RemedyList outlook={outlook} on.apply={on.apply(value)}/>
     if outlook.timetable is none {
       <p class="empty">
-        "There's no timetable to draw, since it would run more than six hours past closing."
+        "There's no timetable to draw, since none was found that ends within six hours of closing."
       </p>
     } else {
       <tabs.Tabs
