@@ -1,5 +1,5 @@
 import test_tabs { css, open_tab }
-import ./helpers { open_small_hall }
+import ./helpers { open_small_hall, print_on_a4 }
 
 with test_tabs
 
@@ -66,4 +66,11 @@ test "lunch is shaded" {
   (lane, lunch) = (tab.bounding_box(css(".lane")), tab.bounding_box(css(".closed")))
   hour = lane.width / 5.0
   expect (lunch.x - lane.x - 2.0 * hour).abs() < 1.0 and (lunch.width - hour).abs() < 1.0
+}
+
+test "the printed chart has the whole of the final's sides" {
+  tab = open_tab("/?teams=24&courts=4&match=30&rest=30&fri=no&sat=0800-2000&sun=0800-2000&lunch=no")
+  print_on_a4(tab)
+  expect tab.texts(css(".match.final b")) == ["W137 v W138"]
+  expect not tab.overflows_horizontally(css(".match.final"))
 }
