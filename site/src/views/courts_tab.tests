@@ -74,3 +74,35 @@ test "the printed chart has the whole of the final's sides" {
   expect tab.texts(css(".match.final b")) == ["W137 v W138"]
   expect not tab.overflows_horizontally(css(".match.final"))
 }
+
+test "nothing in the chart is cut off or overprinted, on a screen or on paper" {
+  set_time_limit(240s)
+  (teams, courts, minutes, hours) = each(
+    (16, 2, 50, "0900-1800"),
+    (24, 8, 45, "0800-2000"),
+    (24, 12, 60, "0800-1800"),
+    (20, 2, 20, "0000-2400"),
+    (46, 12, 15, "0800-2200"),
+  )
+  tab = open_tab(
+    "/?teams={teams}&courts={courts}&match={minutes}&rest=0&fri=no&sat={hours}&sun={hours}&lunch=no"
+  )
+  last = tab.count(css(".match"))
+  expect last >= 30
+  for width in [360, 1280, 1920, 0] {
+    if width == 0 { print_on_a4(tab) } else { tab.resize(width, 900) }
+
+    // The last matches have the longest numbers, and the longest names for their sides.
+    for number in last - 9..=last {
+      expect not tab.overflows_horizontally(css(".match[aria-label^='#{number},']"))
+    }
+
+    blocks = tab.bounding_boxes(css(".match"))
+    for at, sides in tab.bounding_boxes(css(".match b")) {
+      expect blocks[at].y <= sides.y and sides.y + sides.height <= blocks[at].y + blocks[at].height
+    }
+
+    marks = tab.bounding_boxes(css(".day:first-child .hours span"))
+    for next in 1..marks.size { expect not marks[next].overlaps(marks[next - 1]) }
+  }
+}
