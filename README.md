@@ -83,8 +83,8 @@ found a timetable. That it finds one where one exists isn't proved, and isn't al
 - Which remedies are tried, the hall's capacity, the time to spare, and following one team.
 - All that the page draws, words, downloads or puts in a link. Page tests read those back.
 - Printing. With the print styles on, at the width of A4, a list of 193 matches has every row, and
-  a bracket of up to 65 teams has its final. Where the sheets break isn't tested, and nor is the
-  printed chart.
+  a bracket of up to 65 teams has its final. No text in the chart is cut off, though it's tiny for
+  short matches on a long day, where the list prints better. Where the sheets break isn't tested.
 
 ## What was decided where the brief is silent
 

@@ -7,8 +7,8 @@ h3, .court { position: sticky; left: 0; z-index: 2; background: var(--card) }
 h3 { width: 4.1rem; font-size: 0.85rem }
 .court { display: flex; align-items: center; font-size: 0.8rem; color: var(--muted-foreground) }
 
-.hours { position: relative; height: 1.3rem; font-size: 0.7rem; color: var(--muted-foreground) }
-.hours span { position: absolute; top: 0.2rem; translate: -50% }
+.hours { position: relative; height: 1.3rem; container-type: inline-size; color: var(--muted-foreground) }
+.hours span { position: absolute; top: 0.2rem; translate: -50%; font-size: min(0.7rem, 32cqi / var(--hours)) }
 
 .lane {
   position: relative;
@@ -34,7 +34,6 @@ h3 { width: 4.1rem; font-size: 0.85rem }
   align-content: center;
   overflow: hidden;
   container-type: inline-size;
-  padding: 0 0.25rem;
   border: 1px solid var(--card);
   border-radius: 7px;
   line-height: 1.2;
@@ -42,13 +41,22 @@ h3 { width: 4.1rem; font-size: 0.85rem }
   cursor: default;
 }
 
-.match b { font-size: min(0.8rem, 18.5cqi); letter-spacing: -0.02em }
-.match small { display: flex; justify-content: space-between; font-size: 0.65rem; color: inherit }
+/* Text shrinks by its number of letters sooner than lose one, since "W137" would pass for "W13". */
+.match > * { padding-inline: min(0.25rem, 6cqi) }
+.match b { font-size: min(0.8rem, 16cqi, 140cqi / (var(--home) + 1 + var(--away))); letter-spacing: -0.02em }
+
+.match small {
+  display: flex;
+  justify-content: space-between;
+  font-size: min(0.65rem, 145cqi / (5 + var(--letters, 3)));
+  color: inherit;
+}
 
 /* A narrow match keeps its number and its sides. The rest is in its tooltip. */
-@container (width < 3.2rem) {
+@container (width < 3.7rem) {
   .match .roomy { display: none }
-  .match b { font-size: 0.68rem; white-space: normal }
+  .match b { font-size: min(0.68rem, 140cqi / max(4, var(--home), var(--away))); white-space: normal }
+  .match small { font-size: min(0.65rem, 140cqi / max(4, var(--letters))) }
 }
 
 .match.final { background: var(--rattan); color: #3a2500 }

@@ -52,7 +52,7 @@ pub view CourtChart(weekend: Weekend, fixtures: [Fixture], marks: Marks) {
 view DayLanes(day: Day, weekend: Weekend, axis: Axis, fixtures: [Fixture], marks: Marks) {
   <div class="day">
     <h3>{day.title}</h3>
-    <div class="hours" aria-hidden="true">
+    <div class="hours" aria-hidden="true" style.--hours="{axis.minutes() / 60}">
       for hour in axis.from..=axis.to by 60 {
         <span style.left="{axis.percent(hour - axis.from)}%">{words.clock(hour)}</span>
       }
@@ -96,6 +96,8 @@ view Shade(axis: Axis, from: Int, to: Int, is_deadline: Bool = false) {
 
 view Block(fixture: Fixture, axis: Axis, marks: Marks) {
   game = fixture.game
+  number = "#{fixture.number + 1}"
+  (home, away) = (labels.short_side(game.home), "v\u{a0}{labels.short_side(game.away)}")
 
   <div
     class="match tinted"
@@ -111,10 +113,10 @@ view Block(fixture: Fixture, axis: Axis, marks: Marks) {
     style.left="{axis.percent(fixture.start - axis.from)}%"
     style.width="{axis.percent(fixture.end - fixture.start)}%"
   >
-    <small>
-      <span class="roomy">{words.clock(fixture.start)}</span><span>"#{fixture.number + 1}"</span>
+    <small style.--letters="{number.size}">
+      <span class="roomy">{words.clock(fixture.start)}</span><span>{number}</span>
     </small>
-    <b>"{labels.short_side(game.home)} v\u{a0}{labels.short_side(game.away)}"</b>
+    <b style.--home="{home.char_count()}" style.--away="{away.char_count()}">"{home} {away}"</b>
     <small class="roomy">{labels.short_stage(game.stage)}</small>
   </div>
 }
