@@ -49,6 +49,6 @@
 
 /* Paper doesn't scroll, and is wide enough for three and a half rounds at their full size. */
 @media print {
-  .bracket { zoom: min(1, 3.5 / var(--rounds)) }
+  .bracket { zoom: min(1, 3.5 / var(--rounds)); overflow: visible }
   .tie { break-inside: avoid }
 }
