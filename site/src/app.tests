@@ -27,6 +27,13 @@ test "a damaged link is reported" {
   expect tab.is_visible(warning) and tab.value("Teams") == "16"
 }
 
+test "a link that has lost the end of its format is reported" {
+  tab = open_tab(
+    "/?teams=12&courts=2&match=50&rest=30&fri=no&sat=0900-1800&sun=0900-1600&lunch=no&format=4x"
+  )
+  expect tab.is_visible("That link couldn't be read, so this is the example instead.")
+}
+
 test "the largest tournament in the largest hall is worked out" {
   set_time_limit(120s)
   tab = open_tab(
