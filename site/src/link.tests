@@ -17,6 +17,17 @@ test "a link gives back the plan, apart from hours that are switched off" (plan:
   expect after.sessions() == before.sessions() and after.closing() == before.closing()
 }
 
+test "a link that's cut short anywhere isn't read" (plan: Plan) {
+  link = "{address(plan)}"
+  for end in 1..link.size { expect read_plan(query_of(link[..end])) is none }
+}
+
+test "nonsense in any one field spoils a link" {
+  var query = query_of("{address(Plan { setup: example })}")
+  query[each(names)] = each("", "x", "4x", "nope")
+  expect read_plan(query) is none
+}
+
 test "one bad value spoils a link" {
   var query = query_of("{address(Plan { setup: example })}")
   expect read_plan(query) == Plan { setup: example }
