@@ -12,6 +12,8 @@ pub const names = [
   "teams", "courts", "match", "rest", "fri", "sat", "sun", "lunch", "format", "late",
 ]
 
+// A link can leave out the format and the late entry, so they don't come last. That way, one that's
+// cut short always loses something that's missed.
 pub fn address(plan: Plan) -> Href {
   (teams, weekend) = (plan.setup.teams, plan.setup.weekend)
   (courts, length, rest) = (weekend.courts, weekend.match_minutes, weekend.rest_minutes)
@@ -19,7 +21,7 @@ pub fn address(plan: Plan) -> Href {
     (write_hours(weekend.days[0]), write_hours(weekend.days[1]), write_hours(weekend.days[2]))
   (lunch, format) = (write_hours(weekend.lunch), write_format(plan.chosen))
   late = if plan.draws_late_entry { "yes" } else { "no" }
-  "?teams={teams}&courts={courts}&match={length}&rest={rest}&fri={fri}&sat={sat}&sun={sun}&lunch={lunch}&format={format}&late={late}"
+  "?teams={teams}&courts={courts}&match={length}&rest={rest}&format={format}&late={late}&fri={fri}&sat={sat}&sun={sun}&lunch={lunch}"
 }
 
 // This is none unless the whole plan can be read, since half of one would give a wrong answer.
@@ -40,11 +42,16 @@ pub fn read_plan(query: Map<Text, Text>) -> Plan? {
   }
 
   teams = try Teams.of(try query.get("teams")?.to_int())
-  Plan {
-    setup: Setup { teams, weekend },
-    chosen: read_format(query.get("format") else ""),
-    draws_late_entry: query.get("late") == "yes",
-  }
+  var plan = Plan { setup: Setup { teams, weekend } }
+  if query.get("format") is some(text) and text != "best" { plan.chosen = try read_format(text) }
+  if query.get("late") is some(text) { plan.draws_late_entry = try read_yes_or_no(text) }
+  plan
+}
+
+table read_yes_or_no(text: Str) -> Bool? {
+  "yes" => true
+  "no"  => false
+  else  => none
 }
 
 // As in "0900-1800".
