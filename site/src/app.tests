@@ -20,6 +20,16 @@ test "a plan survives a reload, and its link opens the same timetable for someon
   expect open_tab(tab.address(), browser: "phone").texts(css(".match")) == matches
 }
 
+test "a day that's switched off still has its hours after a reload" {
+  tab = open_tab("/")
+  tab.type("Sunday until", "20:00")
+  tab.click("Sunday")
+  tab.reload()
+  expect not tab.is_checked("Sunday")
+  tab.click("Sunday")
+  expect tab.texts(css(".verdict dd"))[..2] == ["4 matches", "40 matches"]
+}
+
 test "a damaged link is reported" {
   warning = "That link couldn't be read, so this is the example instead."
   expect not open_tab("/").is_visible(warning)
