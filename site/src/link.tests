@@ -8,13 +8,8 @@ fn query_of(link: Str) -> Map<Text, Text> {
   query
 }
 
-test "a link gives back the plan, apart from hours that are switched off" (plan: Plan) {
-  found = read_plan(query_of("{address(plan)}")) else panic("its own link wasn't read")
-  (before, after) = (plan.setup.weekend, found.setup.weekend)
-  expect (found.setup.teams, found.chosen) == (plan.setup.teams, plan.chosen)
-  expect found.draws_late_entry == plan.draws_late_entry
-  expect Weekend { ..after, days: before.days, lunch: before.lunch } == before
-  expect after.sessions() == before.sessions() and after.closing() == before.closing()
+test "a link gives back the whole plan" (plan: Plan) {
+  expect read_plan(query_of("{address(plan)}")) == plan
 }
 
 test "a link that's cut short anywhere isn't read" (plan: Plan) {
