@@ -17,9 +17,11 @@ pub const names = [
 pub fn address(plan: Plan) -> Href {
   (teams, weekend) = (plan.setup.teams, plan.setup.weekend)
   (courts, length, rest) = (weekend.courts, weekend.match_minutes, weekend.rest_minutes)
-  (fri, sat, sun) =
-    (write_hours(weekend.days[0]), write_hours(weekend.days[1]), write_hours(weekend.days[2]))
-  (lunch, format) = (write_hours(weekend.lunch), write_format(plan.chosen))
+  usual = example.weekend
+  fri = write_hours(weekend.days[0], usual.days[0])
+  sat = write_hours(weekend.days[1], usual.days[1])
+  sun = write_hours(weekend.days[2], usual.days[2])
+  (lunch, format) = (write_hours(weekend.lunch, usual.lunch), write_format(plan.chosen))
   late = if plan.draws_late_entry { "yes" } else { "no" }
   "?teams={teams}&courts={courts}&match={length}&rest={rest}&format={format}&late={late}&fri={fri}&sat={sat}&sun={sun}&lunch={lunch}"
 }
@@ -54,18 +56,20 @@ table read_yes_or_no(text: Str) -> Bool? {
   else  => none
 }
 
-// As in "0900-1800".
-fn write_hours(hours: Hours) -> Text {
-  if hours.is_on { "{write_time(hours.from)}-{write_time(hours.to)}" } else { "no" }
+// As in "0900-1800". Hours that are switched off are "off0900-1800", or "no" if they're the usual.
+fn write_hours(hours: Hours, usual: Hours) -> Text {
+  times = "{write_time(hours.from)}-{write_time(hours.to)}"
+  if hours.is_on { return times }
+  if hours == Hours { ..usual, is_on: false } { "no" } else { "off{times}" }
 }
 
 fn write_time(time: ClockTime) -> Text { (time / 60 * 100 + time % 60).zero_pad(4) }
 
 fn read_hours(text: Str, usual: Hours) -> Hours? {
   if text == "no" { return Hours { ..usual, is_on: false } }
-  (first, second) = text.cut('-')
+  (first, second) = (text.strip_prefix("off") else text).cut('-')
   (from, to) = (try read_time(first), try read_time(try second))
-  if from < to { Hours { is_on: true, from, to } } else { none }
+  if from < to { Hours { is_on: not text.starts_with("off"), from, to } } else { none }
 }
 
 fn read_time(text: Str) -> ClockTime? {
