@@ -43,6 +43,17 @@ test "following a team shows its sure matches and its possible ones" {
   )
 }
 
+test "a team's shortest rest can be the one between two days" {
+  tab = open_tab(
+    "/?teams=4&courts=1&match=60&rest=0&fri=no&sat=2200-2400&sun=0000-0600&lunch=no&format=1x0"
+  )
+
+  // Team 2 plays at 23:00, 00:00 and 03:00.
+  tab.type("Follow a team", "Team 2")
+  expect tab.texts(css(".follow p"))
+    == ["Team 2 is sure of 3 matches. Its shortest rest between them is 0 min."]
+}
+
 test "a team that withdraws is no longer followed" {
   tab = open_tab("/")
   tab.type("Follow a team", "Team 16")
