@@ -28,8 +28,31 @@ fn could_be(side: Side, team: Int, format: Format, earlier: [Chance]) -> Bool {
   }
 }
 
+// Whether the team is sure of both matches, and `rest` is the time from the first to the second.
+spec fn is_rest(rest: Int, team: Int, first: Fixture, second: Fixture) -> Bool {
+  first.number < second.number
+    and first.game.has(:team(team))
+    and second.game.has(:team(team))
+    and first.day.midnight + first.end + rest == second.day.midnight + second.start
+}
+
 // The shortest gap between two of the team's sure matches on one day, if it has two on any day.
 pub fn shortest_rest(team: Int, fixtures: [Fixture]) -> Int? {
+  // The team really has that rest, and has none that's shorter.
+  claim if result is some(shortest) {
+    any first in fixtures {
+      any second in fixtures { is_rest(shortest, team, first, second) }
+    }
+  }
+
+  claim every first in fixtures {
+    every second in fixtures {
+      every rest: Int {
+        if is_rest(rest, team, first, second) { result is some(shortest) and shortest <= rest }
+      }
+    }
+  }
+
   own = fixtures.filter(fixture => fixture.game.has(:team(team)))
   var gaps = List<Int>()
   for next in 1..own.size {
