@@ -36,28 +36,39 @@ spec fn is_rest(rest: Int, team: Int, first: Fixture, second: Fixture) -> Bool {
     and first.day.midnight + first.end + rest == second.day.midnight + second.start
 }
 
-// The shortest gap between two of the team's sure matches on one day, if it has two on any day.
+spec fn has_none_shorter(shortest: Int?, team: Int, first: Fixture, others: [Fixture]) -> Bool {
+  every second in others {
+    every rest: Int {
+      if is_rest(rest, team, first, second) { shortest is some(least) and least <= rest }
+    }
+  }
+}
+
+// The shortest gap between two of the team's sure matches, if it has two.
 pub fn shortest_rest(team: Int, fixtures: [Fixture]) -> Int? {
   // The team really has that rest, and has none that's shorter.
-  claim if result is some(shortest) {
+  claim if result is some(least) {
     any first in fixtures {
-      any second in fixtures { is_rest(shortest, team, first, second) }
+      any second in fixtures { is_rest(least, team, first, second) }
     }
   }
 
-  claim every first in fixtures {
-    every second in fixtures {
-      every rest: Int {
-        if is_rest(rest, team, first, second) { result is some(shortest) and shortest <= rest }
-      }
+  claim every first in fixtures { has_none_shorter(result, team, first, fixtures) }
+
+  var shortest: Int? = none
+  for at, first in fixtures {
+    invariant every seen in fixtures[..at] { has_none_shorter(shortest, team, seen, fixtures) }
+
+    if not first.game.has(:team(team)) { continue }
+    for next, second in fixtures {
+      invariant every seen in fixtures[..at] { has_none_shorter(shortest, team, seen, fixtures) }
+      invariant has_none_shorter(shortest, team, first, fixtures[..next])
+
+      if first.number >= second.number or not second.game.has(:team(team)) { continue }
+      rest = second.day.midnight + second.start - (first.day.midnight + first.end)
+      shortest = min(rest, shortest else rest)
     }
   }
 
-  own = fixtures.filter(fixture => fixture.game.has(:team(team)))
-  var gaps = List<Int>()
-  for next in 1..own.size {
-    if own[next].day == own[next - 1].day { gaps.push(own[next].start - own[next - 1].end) }
-  }
-
-  gaps.min()
+  shortest
 }
