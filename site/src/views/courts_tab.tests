@@ -117,3 +117,9 @@ test "nothing in the chart is cut off or overprinted, on a screen or on paper" {
     for next in 1..marks.size { expect not marks[next].overlaps(marks[next - 1]) }
   }
 }
+
+test "a short day that's drawn to the scale of a long one has real hours" {
+  tab = open_tab("/?teams=30&courts=1&match=60&rest=0&fri=2300-2400&sat=no&sun=0000-2400&lunch=no")
+  expect tab.texts(css(".day:first-child .hours span"))[25..]
+    == ["24:00", "01:00", "02:00", "03:00"]
+}
