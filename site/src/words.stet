@@ -7,7 +7,7 @@ import ./rules/weekend { Day, minutes_per_day }
 
 // Minutes since midnight, as in "09:30". The midnight that ends a day is "24:00".
 pub fn clock(minutes: Int) -> Text {
-  in_day = if minutes > minutes_per_day { minutes - minutes_per_day } else { minutes }
+  in_day = if minutes == 0 { 0 } else { (minutes - 1) % minutes_per_day + 1 }
   "{(in_day / 60).zero_pad(2)}:{(in_day % 60).zero_pad(2)}"
 }
 
@@ -20,9 +20,7 @@ pub fn starting(moment: Int) -> Text {
 }
 
 // The moment at which something ends, as in "Sat 24:00".
-pub fn ending(moment: Int) -> Text {
-  "{day_of(moment - 1).first_bytes(3)} {clock((moment - 1) % minutes_per_day + 1)}"
-}
+pub fn ending(moment: Int) -> Text { "{day_of(moment - 1).first_bytes(3)} {clock(moment)}" }
 
 pub fn duration(minutes: Int) -> Text {
   match (minutes / 60, minutes % 60) {
