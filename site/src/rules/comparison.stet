@@ -72,6 +72,9 @@ pub fn Comparison.new(teams: Size, weekend: Weekend) -> Comparison {
     outlook.draw.teams == teams and outlook.weekend == weekend
   }
 
+  // No format is written off without the scheduler having tried it.
+  claim every outlook in result.outlooks { outlook.timetable == schedule(outlook.draw, weekend) }
+
   outlooks = formats_for(teams).map(format => Outlook(Draw(teams, format), weekend))
   Comparison { best: pick_best(outlooks), outlooks }
 }
