@@ -21,6 +21,18 @@ It's written in Stet, whose pages are experimental, and it has only been tried i
 site/src/rules has the rules, with no vars or views. site/src/views draws them, and
 site/src/app.stet holds the state.
 
+## Open questions
+
+- **Is a rare missed format acceptable?** In about one setup in 600, a format that guarantees more
+  could be made to fit, but the scheduler finds no way (see "What's only tested"). The page could
+  have a button that searches for longer, or say when a better format hasn't been ruled out.
+- **Should the groups be seeded in a snake?** Teams are dealt in turn, so the top seed's group is
+  the strongest: 1, 5, 9 and 13, against 4, 8, 12 and 16. A snake would even them out.
+- **May a match run across midnight** if the hall stays open? It can't, even where one day closes at
+  24:00 and the next opens at 00:00.
+- **Should the order of play have a filter by team?** Its search looks for each word anywhere in a
+  row, so "Team 5" also finds Team 15, and every match that starts at 09:50.
+
 ## The rules, and what's proved
 
 The proofs are about the values that the views are given, and about calls that return. None says
@@ -56,9 +68,13 @@ the check (weekend.stet).
 same draw, in a weekend that has the change that it names and no other. It never cuts the rest.
 
 **The recommendation guarantees the most** (comparison.stet, format.stet). It's proved that the
-formats compared are just those listed below, that the recommended one fits, that none that fits
-guarantees more, and that there is one whenever any fits. Here too "fits" means that the scheduler
-found a timetable. That it finds one where one exists isn't proved, and isn't always so.
+formats compared are just those listed below, that the scheduler tries each, that the recommended
+one fits, that none that fits guarantees more, and that there is one whenever any fits. Here too
+"fits" means that the scheduler found a timetable. That it finds one where one exists isn't proved,
+and isn't always so.
+
+**A team's shortest rest is its shortest** (route.stet). It's proved to be the least gap between any
+two matches that the team is sure of, even on different days.
 
 ## What's only tested
 
@@ -74,14 +90,18 @@ found a timetable. That it finds one where one exists isn't proved, and isn't al
     bound. In three halls, a second search ends no such draw sooner. 25 cases that only just fit
     are found.
 
-  **It can still call a format late that could be made to fit.** In a one-off survey of 6,000 setups,
-  with 116,675 formats between them, it called 690 late that the bound doesn't rule out. A search
-  that's too slow for the page fitted 27 of those, of which 10 guarantee more than was recommended.
-  So the page says that no timetable "was found", unless there are more matches than the hall holds.
-  "40 min late" is the best timetable that was found, and "Over 6 h late" comes from the bound.
-- How ties between formats are broken, which are on the short list, and the seeding.
-- Which remedies are tried, the hall's capacity, the time to spare, and following one team.
-- All that the page draws, words, downloads or puts in a link. Page tests read those back.
+  **It can still call a format late that could be made to fit.** In a one-off survey of 6,000
+  setups, with 116,675 formats between them, it called 690 late that the bound doesn't rule out.
+  A search that's too slow for the page fitted 27 of those, and 10 of them guarantee more than was
+  recommended. So the page gives its reason as no timetable "was found", unless there are more
+  matches than the hall holds. "40 min late" is the best timetable that was found, and only the
+  bound can say "Over 6 h late".
+- How ties between formats are broken, which are on the short list, the seeding, the number of byes
+  and the names of the rounds.
+- Which remedies are tried, the hall's capacity, the time to spare, and which matches a followed
+  team may reach.
+- All that the page draws, words, downloads or puts in a link. Page tests read those back. A link
+  gives back the whole plan, and one that's cut short is refused.
 - Printing. With the print styles on, at the width of A4, a list of 193 matches has every row, and
   a bracket of up to 65 teams has its final. No text in the chart is cut off, though it's tiny for
   short matches on a long day, where the list prints better. Where the sheets break isn't tested.
