@@ -26,10 +26,6 @@ site/src/app.stet holds the state.
 - **Is a rare missed format acceptable?** In about one setup in 600, a format that guarantees more
   could be made to fit, but the scheduler finds no way (see "What's only tested"). The page could
   have a button that searches for longer, or say when a better format hasn't been ruled out.
-- **Should the groups be seeded in a snake?** Teams are dealt in turn, so the top seed's group is
-  the strongest: 1, 5, 9 and 13, against 4, 8, 12 and 16. A snake would even them out.
-- **May a match run across midnight** if the hall stays open? It can't, even where one day closes at
-  24:00 and the next opens at 00:00.
 - **Should the order of play have a filter by team?** Its search looks for each word anywhere in a
   row, so "Team 5" also finds Team 15, and every match that starts at 09:50.
 
@@ -114,9 +110,14 @@ two matches that the team is sure of, even on different days.
   in a group. Two go through from each, or else the winners alone, which for one group is a plain
   league. Four can go through from one or two groups of at least six. There's no match for third
   place.
+- Groups are seeded in a snake: from A to the last group, then from the last back to A, and so on.
+  An unfinished row carries on the same way, so the larger groups may be the last ones.
+- A match may not run across midnight, even where one day closes at 24:00 and the next opens at
+  00:00. Only the overtime of a late timetable, which doesn't fit, is drawn straight through it.
 - A qualifier waits for its whole group to end, and then for a full rest.
 - Between equal guarantees, equal groups win, then more matches in all, then the earlier finish.
-- A late entry is the bottom seed and joins a smallest group. The timetable is then built afresh.
+- A late entry is the bottom seed, and takes the snake's next place. The timetable is then built
+  afresh.
 - A timetable that runs late carries on past the last day's closing, for up to six hours. Beyond
   that the format gets exact counts but no timetable.
 - A search narrows the printed order of play, which then says so. The download always has it all.
