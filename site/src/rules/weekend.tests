@@ -9,6 +9,12 @@ test "a match has to start and end within one day's hours" {
   expect not weekend.is_open_for(at(:friday, 12))
 }
 
+test "a match can't run across midnight, even in a hall that stays open" {
+  weekend = Weekend { ..two_days(1, 50, 0), days: [closed, open(22, 24), open(0, 2)] }
+  expect weekend.is_open_for(at(:saturday, 23, minute: 10)) and weekend.is_open_for(at(:sunday, 0))
+  expect not weekend.is_open_for(at(:saturday, 23, minute: each(11..60)))
+}
+
 test "only the last day has overtime" {
   weekend = two_days(2, 45, 30)
   expect weekend.closing() == at(:sunday, 17)
