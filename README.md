@@ -35,9 +35,10 @@ The proofs are about the values that the views are given, and about calls that r
 that the page can't panic.
 
 **Match counts are exact, and a bye is never a match** (draw.stet, groups.stet). It's proved that
-each pair of teams in a group meets exactly once, that the groups differ by one team at most, and
-that a late entry joins a smallest one. A knockout has one match fewer than it has entrants, each
-between two real sides, and any entrant that keeps winning reaches the one final (any_result.stet).
+the seeds are dealt in a snake, that each pair of teams in a group meets exactly once, that the
+groups differ by one team at most, and that a late entry joins a smallest one and moves nobody else
+(late_entry.stet). A knockout has one match fewer than it has entrants, each between two real sides,
+and any entrant that keeps winning reaches the one final (any_result.stet).
 
 **The guarantee is the fewest matches that a team can end up playing** (guarantee.stet). It's proved
 that no team plays fewer, whatever the results, and that in each format on offer there's a team that
@@ -82,7 +83,7 @@ two matches that the team is sure of, even on different days.
   - A draw fits if there's time to play it one match after another, with a rest after each.
   - A draw fits if there's time to play it round by round from a Berger table, and is never said
     to run later than that would.
-  - Of 620 cases with 20 to 90 matches that the bound leaves a chance, 600 fit, and 440 end on the
+  - Of 620 cases with 20 to 90 matches that the bound leaves a chance, 599 fit, and 442 end on the
     bound. In three halls, a second search ends no such draw sooner. 25 cases that only just fit
     are found.
 
@@ -92,8 +93,8 @@ two matches that the team is sure of, even on different days.
   recommended. So the page gives its reason as no timetable "was found", unless there are more
   matches than the hall holds. "40 min late" is the best timetable that was found, and only the
   bound can say "Over 6 h late".
-- How ties between formats are broken, which are on the short list, the seeding, the number of byes
-  and the names of the rounds.
+- How ties between formats are broken, which are on the short list, the seeding of brackets, the
+  number of byes and the names of the rounds.
 - Which remedies are tried, the hall's capacity, the time to spare, and which matches a followed
   team may reach.
 - All that the page draws, words, downloads or puts in a link. Page tests read those back. A link

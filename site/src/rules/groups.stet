@@ -1,19 +1,33 @@
 // The group stage, in which each team plays every other team of its group.
 import ./matches { Match, are_distinct }
 
-// Teams are dealt to the groups in turn, so a late entry moves nobody else.
+// Teams are dealt in a snake: one row from the first group to the last, the next row back again,
+// and so on. The number of teams plays no part, so a late entry moves nobody else.
 pub fn group_of(team: Int, groups: Int) -> Int {
   require team >= 0 and groups > 0
   claim 0 <= result < groups
 
-  team % groups
+  along_row(team % groups, team / groups, groups)
 }
 
-// Each group gets an equal share, and the teams that are left over go one each to the first groups.
-pub spec fn group_size(group: Int, teams: Int, groups: Int) -> Int {
+// The first row is in order, and each later one is the mirror image of the row before.
+pub proof fn deals_in_a_snake(row_start: Size, at: Size, groups: Size) {
+  require at < groups and row_start % groups == 0
+  claim group_of(at, groups) == at
+  claim row_start == 0 or group_of(row_start + at, groups) == group_of(row_start - 1 - at, groups)
+}
+
+// Every other row runs backward, so this turns a position in a row into a group, and back again.
+fn along_row(at: Int, row: Int, groups: Int) -> Int {
+  if row % 2 == 0 { at } else { groups - 1 - at }
+}
+
+// Each group gets an equal share, and the teams that are left over make an unfinished row.
+pub fn group_size(group: Int, teams: Int, groups: Int) -> Int {
   require groups > 0
 
-  teams / groups + (if group < teams % groups { 1 } else { 0 })
+  rows = teams / groups
+  rows + (if along_row(group, rows, groups) < teams % groups { 1 } else { 0 })
 }
 
 pub fn members(group: Int, teams: Int, groups: Int) -> List<Int> {
@@ -26,6 +40,7 @@ pub fn members(group: Int, teams: Int, groups: Int) -> List<Int> {
 
   // The groups are as even as they can be.
   claim result.size == group_size(group, teams, groups)
+  claim teams / groups <= result.size <= teams / groups + 1
 
   var found = List<Int>()
   for team in 0..teams {

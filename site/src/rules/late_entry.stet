@@ -6,6 +6,10 @@ import ./groups { group_of, group_size, members }
 pub type LateEntry { pub readonly before: Outlook, pub readonly after: Outlook }
   claim @after.draw.teams == @before.draw.teams + 1
   claim @after.draw.format == @before.draw.format and @after.weekend == @before.weekend
+  // Nobody is moved, so each group match that was drawn still stands, in the same group.
+  claim every game in @before.draw.matches[..@before.draw.first_knockout] {
+    @after.draw.matches.has(game)
+  }
 
 pub fn LateEntry.new(take before: Outlook) -> LateEntry {
   claim result.before == before

@@ -8,7 +8,7 @@ fn late_entry(teams: Size, format: Format) -> LateEntry {
 test "a newcomer joins a smallest group, and plays everyone in it" {
   expect late_entry(16, :groups(4, 2)).group() == (0, 5)
   expect late_entry(16, :groups(4, 2)).extra_matches() == 4
-  expect late_entry(14, :groups(4, 2)).group() == (2, 4)
+  expect late_entry(14, :groups(4, 2)).group() == (1, 4)
   expect late_entry(14, :groups(4, 2)).extra_matches() == 3
 }
 

@@ -36,8 +36,8 @@ test "of the ordinary draws that the lower bound leaves a chance, nearly all fit
   expect minutes_behind.size == 620
 
   // The bound can't always be reached, so these limits are just what the scheduler achieves.
-  expect late <= 20 and minutes_behind.count(it => it > 0) <= 180
-  expect minutes_behind.sum() <= 13100 and minutes_behind.all(it => it <= 135)
+  expect late <= 21 and minutes_behind.count(it => it > 0) <= 178
+  expect minutes_behind.sum() <= 12870 and minutes_behind.all(it => it <= 135)
 }
 
 fn is_known(game: Match, group_left: [Int], slots: [Slot]) -> Bool {
@@ -208,12 +208,19 @@ test fits {
   24, :groups(4, 1), two_days(5, 40, 120), [10, 20, 8, 17], true  => true
   25, :groups(8, 2), two_days(3, 35, 120), [9, 20, 8, 16], true   => true
   27, :groups(4, 2), two_days(6, 55, 30), [10, 20, 10, 17], false => true
-  27, :groups(5, 1), two_days(8, 55, 45), [8, 19, 10, 14], true   => true
-  36, :groups(10, 2), two_days(5, 45, 60), [9, 18, 9, 15], false  => true
   38, :groups(9, 1), two_days(5, 35, 120), [8, 19, 10, 17], true  => true
   38, :groups(9, 2), two_days(6, 40, 45), [8, 19, 9, 14], true    => true
   38, :groups(9, 2), two_days(7, 40, 45), [8, 16, 8, 14], false   => true
   40, :groups(9, 1), two_days(7, 40, 60), [8, 17, 10, 16], true   => true
   40, :groups(9, 2), two_days(8, 40, 45), [8, 16, 10, 15], false  => true
   40, :groups(9, 2), two_days(8, 50, 30), [8, 17, 8, 16], true    => true
+}
+
+// Here the larger groups are the last ones, which get fewer byes. The first two fit only once
+// they're squeezed, and the others can't be played on time, though the bound doesn't show it.
+test fits {
+  32, :groups(6, 1), two_days(6, 50, 90), [8, 19, 10, 17], false   => true
+  35, :groups(10, 2), two_days(7, 30, 45), [10, 16, 10, 14], false => true
+  27, :groups(5, 1), two_days(8, 55, 45), [8, 19, 10, 14], true    => false
+  36, :groups(10, 2), two_days(5, 45, 60), [9, 18, 9, 15], false   => false
 }

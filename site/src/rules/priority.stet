@@ -1,6 +1,7 @@
 // Which matches should get a court first. This only decides how early a timetable finishes.
 import random
 import ./draw { Draw }
+import ./groups { group_size }
 import ./matches { Match }
 
 // Urgency is counted in hundredths of a round.
@@ -20,13 +21,19 @@ pub fn order_of_urgency(draw: Draw, attempt: Int) -> List<Int> {
   groups = draw.format.group_count()
   rounds_after = List.filled_by(groups, group => knockout_rounds_after(draw, group))
 
+  // The groups that have the furthest to go get the most of it. They may be the last ones.
+  queue = List
+    .filled_by(groups, group => Int(group))
+    .sorted_by(group => -(rounds_in(draw, group) + rounds_after[group]))
+  var head_starts = List.filled(groups, 0)
+  for at, group in queue { head_starts[group] = head_start * (groups - at) / groups }
+
   var urgencies = List<Int>()
   for game in draw.matches {
     urgency = match game.stage {
       :knockout(places) => rounds_from(places) * one_round
-      :group(group) => rounds_after[group] * one_round
-        + urgency_in_group(draw, game, group)
-        + head_start * (groups - group) / groups
+      :group(group) =>
+        rounds_after[group] * one_round + urgency_in_group(draw, game, group) + head_starts[group]
     }
 
     urgencies.push(urgency + rng.below(jitter))
@@ -65,6 +72,12 @@ pub fn knockout_rounds_after(draw: Draw, group: Int) -> Int {
   0
 }
 
+// In a group of an odd size, one team sits out each round.
+fn rounds_in(draw: Draw, group: Int) -> Int {
+  size = group_size(group, draw.teams, draw.format.group_count())
+  if size % 2 == 1 { size } else { size - 1 }
+}
+
 // Playing outward from the pivot keeps each team's matches about a round apart.
 fn urgency_in_group(draw: Draw, game: Match, group: Int) -> Int {
   turn = turn_of(draw, game, group)
@@ -80,8 +93,7 @@ data Turn { round: Int, rounds: Int, distance: Int }
 fn turn_of(draw: Draw, game: Match, group: Int) -> Turn {
   (:team(home), :team(away)) = (game.home, game.away) else panic("a group match names its teams")
   groups = draw.format.group_count()
-  size = (draw.teams - group).ceil_div(groups)
-  circle = if size % 2 == 1 { size } else { size - 1 }
+  circle = rounds_in(draw, group)
   (a, b) = (home / groups, away / groups)
   pivot = if b == circle { a } else { (a + b) * (circle + 1) / 2 % circle }
   distance = min((a - pivot).floor_mod(circle), (pivot - a).floor_mod(circle))

@@ -34,12 +34,14 @@ test "the chart has a lane for each court, and no match at lunch" {
 test "following a team shows its sure matches and its possible ones" {
   tab = open_tab("/")
   tab.type("Follow a team", "Team 5")
-  expect tab.texts(css(".match:not(.faded, .possible) b")).sorted() == ["1 v 5", "5 v 13", "5 v 9"]
+  expect tab.texts(css(".match:not(.faded, .possible) b")).sorted() == ["4 v 5", "5 v 12", "5 v 13"]
   expect tab.texts(css(".match.possible b")).sorted()
-    == ["A1 v C2", "C1 v A2", "W25 v W28", "W27 v W26", "W29 v W30"]
+    == ["B1 v D2", "D1 v B2", "W25 v W28", "W27 v W26", "W29 v W30"]
+
+  // It plays on Saturday at 13:10 and 15:40, and then on Sunday.
   expect tab.has_text(
     css(".follow p"),
-    "Team 5 is sure of 3 matches. Its shortest rest between them is 50 min.",
+    "Team 5 is sure of 3 matches. Its shortest rest between them is 1 h 40 min.",
   )
 }
 

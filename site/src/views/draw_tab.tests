@@ -7,9 +7,18 @@ test "the groups list their teams and their matches" {
   tab = open_tab("/")
   tab.click("With a late entry")
   tab.click("The draw")
-  expect tab.texts(css(".group:first-child li")) == ["1", "5", "9", "13", "17"]
+  expect tab.texts(css(".group:first-child li")) == ["1", "8", "9", "16", "17"]
   expect tab.texts(css(".group small")) == ["10 matches", "6 matches", "6 matches", "6 matches"]
   expect tab.count(css(".tie")) == 7 and tab.count(css(".bye")) == 0
+}
+
+test "a link opens with its groups in a snake, where the last ones may be the larger" {
+  tab = open_tab(
+    "/?teams=14&courts=2&match=50&rest=30&fri=no&sat=0900-1800&sun=0900-1600&lunch=no&format=4x2"
+  )
+  tab.click("The draw")
+  expect [1, 2, 3, 4].map(group => tab.texts(css(".group:nth-child({group}) li")).join(" "))
+    == ["1 8 9", "2 7 10", "3 6 11 14", "4 5 12 13"]
 }
 
 test "the bracket has no box for a bye, and says who had one" {

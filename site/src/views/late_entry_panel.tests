@@ -25,7 +25,7 @@ test "a late entry can be drawn without being accepted" {
   tab.click("Show it in the timetable")
   tab.click("Show it in the timetable")
   expect tab.count(css(".match")) == 35 and tab.value("Teams") == "16"
-  expect tab.texts(css(".match.added b")).sorted() == ["1 v 17", "13 v 17", "5 v 17", "9 v 17"]
+  expect tab.texts(css(".match.added b")).sorted() == ["1 v 17", "16 v 17", "8 v 17", "9 v 17"]
   tab.click("With a late entry")
   expect tab.count(css(".match")) == 31 and tab.count(css(".match.added")) == 0
 }
@@ -49,4 +49,16 @@ test "a late entry is worked out for the format that's picked, and for the large
   tab.type("Teams", "64")
   expect tab.texts(css(".advice")) == ["No format fits 65 teams."]
   expect tab.is_disabled("Accept the entry")
+}
+
+test "a late entry takes the snake's next place" {
+  tab = open_tab("/")
+  tab.type("Teams", "14")
+  tab.click("Show all 11 formats")
+  tab.click("4 groups + quarter-finals")
+  expect tab.is_visible("14 teams, 25 matches, at least 2 each")
+  expect tab.has_text(
+    css("#late-entry"),
+    "team 15 would bring group B up to 4, which adds 3 matches.",
+  )
 }
