@@ -1,4 +1,4 @@
-import test_tabs { css, open_tab }
+import test_tabs { BrowserTab, css, open_tab }
 
 with test_tabs
 
@@ -44,4 +44,20 @@ test "22 teams get the ten matches each that 23 would" {
   tab = open_tab("/?teams=22&courts=7&match=30&rest=45&fri=no&sat=0800-1900&sun=1000-1400&lunch=no")
   expect tab.texts(css(".verdict h2")) == ["2 groups + final"]
   expect tab.texts(css(".verdict dd"))[..2] == ["10 matches", "111 matches"]
+}
+
+// A league of these 17 teams can end on Sunday at 17:50, and no sooner.
+fn open_close_call(sunday_until: Str) -> BrowserTab {
+  open_tab(
+    "/?teams=17&courts=6&match=35&rest=20&fri=no&sat=0900-1800&sun=0800-{sunday_until}&lunch=1200-1300"
+  )
+}
+
+test "the verdict owns up to a better format that it may have missed" {
+  tab = open_close_call("1800")
+  expect tab.texts(css(".verdict h2")) == ["2 groups + quarter-finals"]
+  expect tab.texts(css(".verdict dd"))[0] == "7 matches"
+  expect tab.texts(css(".verdict .doubt")) == [
+    "Not ruled out: League, with 16 matches each. No timetable was found for it that ends on time.",
+  ]
 }
