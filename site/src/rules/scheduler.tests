@@ -155,6 +155,25 @@ test "no order of a small tournament's matches finishes sooner than the schedule
   }
 }
 
+test "no order of a small tournament's matches beats the lower bound, however the day is broken up" {
+  set_time_limit(120s)
+  (days, lunch) = each(
+    ([closed, open(9, 11), open(9, 17)], closed),
+    ([closed, open(9, 14), open(10, 17)], open(11, 12)),
+    ([closed, open(22, 24), open(0, 9)], open(2, 3)),
+    ([closed, open(9, 12), closed], open(13, 14)),
+  )
+  weekend = Weekend { ..two_days(each(1..=3), each(35, 60), each(0, 25, 90)), days, lunch }
+  teams = each(2..=8)
+  for format in formats_for(teams) {
+    draw = Draw(teams, format)
+    if draw.matches.size > 7 { continue }
+    bound = earliest_finish(draw, weekend) else weekend.closing() + max_overtime + 1
+    var placed = List<(Int, Int)>()
+    expect not can_start_before(draw, weekend, bound - weekend.match_minutes, edit placed)
+  }
+}
+
 test "no order of the matches beats the lower bound" (
   teams: FieldSize,
   weekend: Weekend,

@@ -1,4 +1,11 @@
 import test_tabs { BrowserTab, css, open_tab }
+import ../link { Plan }
+import ../rules/draw { Draw }
+import ../rules/format { formats_for }
+import ../rules/lower_bound { earliest_finish }
+import ../rules/samples { at, closed, open, two_days }
+import ../rules/setup { Setup }
+import ../rules/weekend { Weekend }
 
 with test_tabs
 
@@ -60,4 +67,36 @@ test "the verdict owns up to a better format that it may have missed" {
   expect tab.texts(css(".verdict .doubt")) == [
     "Not ruled out: League, with 16 matches each. No timetable was found for it that ends on time.",
   ]
+}
+
+test "the verdict speaks of the greatest guarantee that counting leaves a chance" {
+  set_time_limit(120s)
+  teams = each(7, 10, 14, 19)
+  roomy = Weekend {
+    ..each(two_days(1, 60, 45), two_days(2, 50, 30), two_days(4, 45, 60)),
+    days: [closed, open(9, 15), open(9, 24)],
+  }
+
+  // A search is likeliest to miss a format in a hall that closes just as counting says it could
+  // end.
+  draws = formats_for(teams).map(format => Draw(teams, format))
+  for close_call in draws {
+    bound = earliest_finish(close_call, roomy) else continue
+    if not (at(:sunday, 9) < bound <= roomy.closing()) { continue }
+    var weekend = copy roomy
+    weekend.days[2].to = (bound - at(:sunday, 0)).ceil_div(15) * 15
+    chances =
+      draws.filter(it => earliest_finish(it, weekend) is some(end) and end <= weekend.closing())
+    most = words.matches(chances.map(it => it.guarantee).max() else panic("one has a chance"))
+
+    tab = open_tab("/{link.address(Plan { setup: Setup { teams, weekend } })}")
+    doubts = tab.texts(css(".verdict .doubt"))
+    if tab.texts(css(".verdict dd")).first() == most {
+      expect doubts.is_empty()
+    } else {
+      expect doubts.size == 1 and doubts[0].contains(", with {most} each.")
+    }
+
+    tab.close()
+  }
 }
