@@ -6,6 +6,8 @@ Enter the teams, the courts, the opening hours, the match length and the rest th
 The page builds a timetable for a straight knockout, a league, and group stages and brackets of
 each size between them. It recommends the one that guarantees the most matches and ends on time.
 
+- The search is quick, and can miss a timetable. Where a better format might fit, the verdict names
+  it as "Not ruled out".
 - Pick any format to see it on the courts, as groups and a bracket, or as a list to print or download.
 - Turn on "With a late entry" to see what one more team would do.
 - Where a format runs late, the page offers single changes that make it fit, such as one more court.
@@ -23,9 +25,6 @@ site/src/app.stet holds the state.
 
 ## Open questions
 
-- **Is a rare missed format acceptable?** In about one setup in 600, a format that guarantees more
-  could be made to fit, but the scheduler finds no way (see "What's only tested"). The page could
-  have a button that searches for longer, or say when a better format hasn't been ruled out.
 - **Should the order of play have a filter by team?** Its search looks for each word anywhere in a
   row, so "Team 5" also finds Team 15, and every match that starts at 09:50.
 
@@ -70,15 +69,24 @@ one fits, that none that fits guarantees more, and that there is one whenever an
 "fits" means that the scheduler found a timetable. That it finds one where one exists isn't proved,
 and isn't always so.
 
+**The verdict says when it may have missed** (comparison.stet). A format is *not ruled out* if no
+on-time timetable was found for it, and the bound doesn't show that there's none. It's proved that
+one is named just when such a format guarantees more than the recommended one, or nothing is
+recommended. The one that's named has the greatest guarantee, is the first of its equals in the full
+table, and doesn't fit. So with no such line, the bound rules out every format that guarantees more.
+That no timetable can beat the bound is only tested.
+
 **A team's shortest rest is its shortest** (route.stet). It's proved to be the least gap between any
 two matches that the team is sure of, even on different days.
 
 ## What's only tested
 
-- **How early the scheduler finishes.** It tries several orders, and stops if one reaches a lower
-  bound that it gets by counting. If they're all late and the bound isn't, it squeezes them by
-  planning backward from closing time and forward again. Last, it tries playing the rounds strictly
-  in turn. The tests show that:
+- **The bound,** which is a finish that no timetable can beat, found by counting courts, rests and
+  rounds. No order of a draw of up to seven matches beats it, even with a lunch, a short day or a
+  midnight. On larger draws, neither the scheduler's orders nor a Berger table's do.
+- **How early the scheduler finishes.** It tries several orders, and stops if one reaches the bound.
+  If they're all late and the bound isn't, it squeezes them by planning backward from closing time
+  and forward again. Last, it tries playing the rounds strictly in turn. The tests show that:
   - On draws of up to eight matches, it finishes as early as an exhaustive search.
   - A draw fits if there's time to play it one match after another, with a rest after each.
   - A draw fits if there's time to play it round by round from a Berger table, and is never said
@@ -87,12 +95,15 @@ two matches that the team is sure of, even on different days.
     bound. In three halls, a second search ends no such draw sooner. 25 cases that only just fit
     are found.
 
-  **It can still call a format late that could be made to fit.** In a one-off survey of 6,000
-  setups, with 116,675 formats between them, it called 690 late that the bound doesn't rule out.
-  A search that's too slow for the page fitted 27 of those, and 10 of them guarantee more than was
-  recommended. So the page gives its reason as no timetable "was found", unless there are more
-  matches than the hall holds. "40 min late" is the best timetable that was found, and only the
-  bound can say "Over 6 h late".
+  **It can still call a format late that could be made to fit,** and the page doesn't search for
+  longer. Such a format isn't said to fit, and is never recommended. Nor does "Not ruled out" mean
+  that it can be played, since the bound can't always be reached. In a one-off survey of 3,000
+  setups, 205 had that line, and a search fifty times as long bettered the recommendation in 8.
+
+  The page gives its reason as no timetable "was found", unless there are more matches than the hall
+  holds. "40 min late" is the best timetable that was found, and only the bound can say "Over 6 h
+  late". Only the verdict says what's not ruled out. The late entry's panel and the chart of where to
+  close the entries go by the timetables that were found.
 - How ties between formats are broken, which are on the short list, the seeding of brackets, the
   number of byes and the names of the rounds.
 - Which remedies are tried, the hall's capacity, the time to spare, and which matches a followed

@@ -81,7 +81,7 @@ view Page() {
     </header>
     <div class="setup"><SetupForm setup={edit @plan.setup}/></div>
     <main>
-      <Verdict comparison={@comparison} larger={@larger}/>
+      <Verdict comparison={@comparison} larger={@larger} on.choose={choose(value)}/>
       <TimetablePanel
         outlook={if @plan.draws_late_entry { @late_entry.after } else { @shown }}
         newcomer={if @plan.draws_late_entry { @late_entry.team() } else { none }}

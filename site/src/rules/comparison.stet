@@ -37,6 +37,12 @@ pub fn Outlook.is_overfull(self) -> Bool { @draw.matches.size > @weekend.capacit
 // Whether counting shows that even the overtime is too short, so that no search could do better.
 pub fn Outlook.is_beyond_overtime(self) -> Bool { earliest_finish(@draw, @weekend) is none }
 
+// Whether counting shows that no timetable can end on time.
+fn Outlook.is_ruled_out(self) -> Bool {
+  bound = earliest_finish(@draw, @weekend) else return true
+  bound > @weekend.closing()
+}
+
 // A greater merit is better. The guarantee comes first, and the rest only breaks ties: equal
 // groups, then more play in all, and then the earlier finish.
 fn Outlook.merit(self) -> (Int, Bool, Int, Int) {
@@ -103,6 +109,55 @@ pub fn Comparison.recommended(self) -> read Outlook? {
   }
 
   @outlooks[try @best]
+}
+
+// Whether `outlook` guarantees more than any format that fits, and counting leaves it a chance.
+spec fn may_be_missed(outlook: Outlook, outlooks: [Outlook]) -> Bool {
+  earliest_finish(outlook.draw, outlook.weekend) is some(bound)
+    and bound <= outlook.weekend.closing()
+    and (every other in outlooks {
+      if other.fits() { other.draw.guarantee < outlook.draw.guarantee }
+    })
+}
+
+// Whether the format at `a` guarantees more than the one at `b`, or as much and comes no later.
+spec fn is_ahead(outlooks: [Outlook], a: Int, b: Int) -> Bool {
+  require 0 <= a < outlooks.size and 0 <= b < outlooks.size
+
+  (outlooks[b].draw.guarantee, a) <= (outlooks[a].draw.guarantee, b)
+}
+
+// The best format that the search may have missed, of those that would beat the recommendation.
+pub fn Comparison.not_ruled_out(self) -> read Outlook? {
+  claim (result is none) == (every outlook in @outlooks { not may_be_missed(outlook, @outlooks) })
+  claim if result is some(named) { may_be_missed(named, @outlooks) and not named.fits() }
+  claim if result is some(named) {
+    any at, outlook in @outlooks {
+      outlook == named
+        and (every other in 0..@outlooks.size {
+          if may_be_missed(@outlooks[other], @outlooks) { is_ahead(@outlooks, at, other) }
+        })
+    }
+  }
+
+  var named: Size? = none
+  for at, outlook in @outlooks {
+    invariant if named is some(kept) { kept < at and may_be_missed(@outlooks[kept], @outlooks) }
+    invariant every seen in 0..at {
+      if may_be_missed(@outlooks[seen], @outlooks) {
+        named is some(kept) and is_ahead(@outlooks, kept, seen)
+      }
+    }
+
+    to_beat = if named is none { @best } else { named }
+    if to_beat is some(kept) and outlook.draw.guarantee <= @outlooks[kept].draw.guarantee {
+      continue
+    }
+
+    if not outlook.is_ruled_out() { named = at }
+  }
+
+  @outlooks[try named]
 }
 
 pub fn Comparison.find(self, format: Format) -> read Outlook? {

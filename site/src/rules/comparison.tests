@@ -37,6 +37,24 @@ test "nothing fits a hall whose hours are shorter than a match" {
   expect recommended(2, weekend) is none
 }
 
+// The formats that don't fit on a Saturday, though counting leaves them a chance, and the one
+// named.
+fn doubts(teams: Size, weekend: Weekend, until: Int) -> (List<Format>, Format?) {
+  comparison = Comparison(teams, Weekend { ..weekend, days: [closed, open(9, until), closed] })
+  unsettled = comparison.outlooks.filter(it => not it.fits() and not it.is_ruled_out())
+  (unsettled.map(it => it.draw.format), comparison.not_ruled_out()?.draw.format)
+}
+
+test "of several formats that aren't ruled out, the first with the greatest guarantee is named" {
+  expect doubts(12, two_days(3, 60, 60), 18) == ([:groups(4, 1), :groups(3, 1)], :groups(3, 1))
+  expect doubts(6, two_days(1, 30, 60), 18) == ([:groups(1, 0), :groups(1, 2)], :groups(1, 0))
+}
+
+test "a format that isn't ruled out goes unnamed if it guarantees no more" {
+  // The same groups fit if only their winners go through.
+  expect doubts(12, two_days(3, 60, 30), 18) == ([:groups(4, 2)], none)
+}
+
 type FieldSize = Int where 2 <= it <= 12
 
 test "a format with more matches than the hall holds never fits" (

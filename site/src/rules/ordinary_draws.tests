@@ -1,7 +1,7 @@
 // How good the scheduler is on draws of 20 to 90 matches, which are too large to search in full.
 // No claim covers this, since a scheduler that found nothing would break no rule.
 import random
-import ./comparison { Outlook }
+import ./comparison { Comparison, Outlook }
 import ./draw { Draw }
 import ./format { Format, formats_for }
 import ./groups { members }
@@ -183,6 +183,27 @@ test "no draw is said to run later than it would if it were played round by roun
     expect schedule(draw, weekend) is some(found)
       and found.finish() <= max(finish, weekend.closing())
   }
+}
+
+test "no timetable that's on time guarantees more than the formats that the verdict names" (
+  teams: FieldSize,
+  weekend: Weekend,
+  seed: u8,
+) {
+  formats = formats_for(teams)
+  draw = Draw(teams, formats[seed % formats.size])
+  timetable = by_hand(draw, weekend) else return
+
+  // The hall closes as soon as it can after the last match.
+  var tight = copy weekend
+  day = weekend.last_day()
+  closes = (timetable.finish() - day.midnight).ceil_div(15) * 15
+  if weekend.hours(day).from < closes <= 24 * 60 { tight.days[Int(day)].to = closes }
+  if timetable.finish() > tight.closing() { return }
+
+  comparison = Comparison(teams, tight)
+  named = comparison.not_ruled_out() else comparison.recommended() else panic("nothing is named")
+  expect named.draw.guarantee >= draw.guarantee
 }
 
 fn fits(teams: Size, format: Format, weekend: Weekend, hours: [Int; 4], has_lunch: Bool) -> Bool {

@@ -15,6 +15,9 @@ dl { display: flex; flex-wrap: wrap; gap: 0.75rem 2rem; margin: 1.1rem 0 0 }
 dt { font-size: 0.85rem; font-weight: 400; color: #ffffffd0 }
 dd { margin: 0; font-size: 1.5rem; font-weight: 700; line-height: 1.25; color: var(--rattan) }
 
+.doubt { margin: 1rem 0 0; padding-top: 0.8rem; border-top: 1px solid #ffffff40 }
+.doubt button { font-weight: 700; color: var(--rattan); text-decoration: underline }
+
 @media (width < 40rem) {
   .verdict { padding: 1.2rem; background-image: none }
   h2, .detail { padding-right: 0 }

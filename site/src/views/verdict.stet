@@ -1,14 +1,24 @@
 // The answer to the page's question.
 import ../rules/comparison { Comparison, Outlook }
+import ../rules/format { Format }
 import ../words
 
 // `larger` compares the formats with one more team.
-pub view Verdict(comparison: Comparison, larger: Comparison) {
+pub view Verdict(comparison: Comparison, larger: Comparison, on.choose: Format) {
   <section class="verdict" class.refused={comparison.best is none} aria-label="Verdict">
     if comparison.recommended() is some(best) {
       <Recommendation best={best} larger={larger}/>
     } else {
       <Refusal closest={comparison.quickest()}/>
+    }
+    if comparison.not_ruled_out() is some(outlook) {
+      <p class="doubt">
+        "Not ruled out: "
+        <button class="link" on.click={on.choose(outlook.draw.format)}>
+          {words.format_name(outlook.draw.format)}
+        </button>
+        ", with {words.matches(outlook.draw.guarantee)} each. No timetable was found for it that ends on time."
+      </p>
     }
   </section>
 }

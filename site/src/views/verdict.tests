@@ -15,7 +15,7 @@ test "the first screen recommends a format" {
 
   // Saturday has 20 group matches. Sunday has 4 more, 4 quarter-finals, 2 semi-finals and a final.
   expect tab.texts(css(".verdict dd")) == ["3 matches", "31 matches", "Sun 15:00", "40 min late"]
-  expect tab.is_visible("It ends with 1 h to spare")
+  expect tab.is_visible("It ends with 1 h to spare") and tab.count(css(".doubt")) == 0
 }
 
 test "more courts buy more play" {
@@ -66,6 +66,31 @@ test "the verdict owns up to a better format that it may have missed" {
   expect tab.texts(css(".verdict dd"))[0] == "7 matches"
   expect tab.texts(css(".verdict .doubt")) == [
     "Not ruled out: League, with 16 matches each. No timetable was found for it that ends on time.",
+  ]
+}
+
+test "picking the format that isn't ruled out shows it as late, with its remedies" {
+  tab = open_close_call("1800")
+  tab.click(css(".verdict .doubt button"))
+  expect tab.is_visible("Timetable: League") and tab.count(css(".match")) == 136
+  expect tab.texts(css("#timetable header .badge")) == ["25 min late"]
+  expect tab.texts(css(".remedies button"))[0] == "Close at 18:30 on Sunday"
+  expect tab.texts(css(".verdict h2")) == ["2 groups + quarter-finals"]
+}
+
+test "the verdict has no doubt once counting rules the better format out, or it fits" {
+  (sunday_until, recommended) = each(("1745", "2 groups + quarter-finals"), ("1830", "League"))
+  tab = open_close_call(sunday_until)
+  expect tab.texts(css(".verdict h2")) == [recommended] and tab.count(css(".doubt")) == 0
+}
+
+test "a refusal names a format that isn't ruled out too" {
+  tab = open_tab(
+    "/?teams=20&courts=3&match=30&rest=120&fri=no&sat=0900-1100&sun=0900-1700&lunch=no"
+  )
+  expect tab.texts(css(".verdict h2")) == ["No format fits 20 teams"]
+  expect tab.texts(css(".verdict .doubt")) == [
+    "Not ruled out: Straight knockout, with 1 match each. No timetable was found for it that ends on time.",
   ]
 }
 
