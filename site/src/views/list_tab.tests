@@ -72,3 +72,11 @@ test "a printout of a search says that it isn't the whole order of play" {
   expect tab.count(css(".order tbody tr")) == 2
   expect tab.is_visible(css(".partial", text: "The search for “semi” leaves 2 of 31 matches."))
 }
+
+test "following a team lists its matches, and nobody else's" {
+  tab = open_tab("/")
+  tab.type("Follow a team", "Team 5")
+  tab.click("Order of play")
+  expect tab.texts(css(".order tbody tr > :nth-child(1)"))
+    == ["12", "17", "24", "27", "28", "29", "30", "31"]
+}
