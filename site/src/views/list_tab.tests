@@ -80,3 +80,42 @@ test "following a team lists its matches, and nobody else's" {
   expect tab.texts(css(".order tbody tr > :nth-child(1)"))
     == ["12", "17", "24", "27", "28", "29", "30", "31"]
 }
+
+// What a captain would pick out of the download: each match's number, and whether it names the
+// team.
+fn picked_by_hand(csv: Str, team: Int) -> List<(Text, Bool)> {
+  var names: List<Text> = ["Team {team}"], found = List<(Text, Bool)>()
+  for line in csv.lines()[1..] {
+    cells = line.split(',').list()
+    sides = cells[5].split_text(" v ").list()
+    if not sides.any(side => names.has(side)) { continue }
+    found.push((cells[0], sides.has("Team {team}")))
+    if cells[4].strip_prefix("Group ") is some(letter) {
+      for place in ["1st", "2nd", "3rd", "4th"] { names.push("{place} in {letter}") }
+    } else {
+      names.push("Winner of #{cells[0]}")
+    }
+  }
+
+  found
+}
+
+test "each team's list has the matches that it can play, and marks those that it isn't sure of" {
+  set_time_limit(120s)
+  (teams, format) = each((6, "knockout"), (4, "1x0"), (6, "1x4"), (10, "3x1"), (11, "3x2"))
+  tab = open_tab(
+    "/?teams={teams}&courts=3&match=40&rest=20&fri=no&sat=0900-1800&sun=0900-1600&lunch=no&format={format}"
+  )
+  tab.click("Order of play")
+  tab.click("Download CSV")
+  csv = tab.downloads()[0].body.utf8_lossy()
+  for team in 1..=teams {
+    tab.type("Follow a team", "Team {team}")
+    (numbers, rows) =
+      (tab.texts(css(".order tbody tr > :first-child")), tab.texts(css(".order tbody tr")))
+    expect List.filled_by(
+      rows.size,
+      at => (numbers[at], not rows[at].contains("Depends on results")),
+    ) == picked_by_hand(csv, team)
+  }
+}
