@@ -9,6 +9,7 @@ each size between them. It recommends the one that guarantees the most matches a
 - The search is quick, and can miss a timetable. Where a better format might fit, the verdict names
   it as "Not ruled out".
 - Pick any format to see it on the courts, as groups and a bracket, or as a list to print or download.
+- "Follow a team" picks out its matches in the chart, and narrows the list to them, for its captain.
 - Turn on "With a late entry" to see what one more team would do.
 - Where a format runs late, the page offers single changes that make it fit, such as one more court.
 - The plan is kept in the address, so bookmark it or use "Copy link". Nothing else is saved.
@@ -22,11 +23,6 @@ It's written in Stet, whose pages are experimental, and it has only been tried i
 
 site/src/rules has the rules, with no vars or views. site/src/views draws them, and
 site/src/app.stet holds the state.
-
-## Open questions
-
-- **Should the order of play have a filter by team?** Its search looks for each word anywhere in a
-  row, so "Team 5" also finds Team 15, and every match that starts at 09:50.
 
 ## The rules, and what's proved
 
@@ -132,7 +128,10 @@ two matches that the team is sure of, even on different days.
   afresh.
 - A timetable that runs late carries on past the last day's closing, for up to six hours. Beyond
   that the format gets exact counts but no timetable.
-- A search narrows the printed order of play, which then says so. The download always has it all.
+- Following a team or searching narrows the printed order of play, which then says so. The download
+  always has it all. The search looks for each word anywhere in a row, but not in its marks.
+- The followed team isn't kept in the link. If it leaves the plan and comes back, as a late entry
+  can, it's followed again.
 
 ## Stet's parts
 

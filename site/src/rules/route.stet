@@ -20,6 +20,12 @@ pub fn chances(team: Int, format: Format, fixtures: [Fixture]) -> List<Chance> {
   found
 }
 
+// The fixtures that the team is sure of or may reach, with their usual numbers and order.
+pub fn matches_of(team: Int, format: Format, fixtures: [Fixture]) -> List<Fixture> {
+  route = chances(team, format, fixtures)
+  fixtures.filter(fixture => route[fixture.number] != :impossible)
+}
+
 fn could_be(side: Side, team: Int, format: Format, earlier: [Chance]) -> Bool {
   match side {
     :team(named) => named == team

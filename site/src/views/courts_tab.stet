@@ -1,17 +1,19 @@
 // The chart of the courts, with a way to follow one team through it.
-import ../labels
 import ../rules/comparison { Outlook }
 import ../rules/fixtures { Fixture }
 import ../rules/route { Chance, chances, shortest_rest }
 import ../words
 import ./court_chart { CourtChart, Marks }
 
-pub view CourtsTab(outlook: Outlook, fixtures: [Fixture], newcomer: Int?) {
-  var picked: Int? = none
-
-  // The team that was picked may since have been taken off the list.
-  live followed = if @picked is some(team) and team < outlook.draw.teams { @picked } else { none }
-  live route = if @followed is some(team) {
+// `children` is the control that chooses the team.
+pub view CourtsTab(
+  outlook: Outlook,
+  fixtures: [Fixture],
+  newcomer: Int?,
+  followed: Int?,
+  children: view(),
+) {
+  live route = if followed is some(team) {
     chances(team, outlook.draw.format, fixtures)
   } else {
     List<Chance>()
@@ -23,12 +25,9 @@ pub view CourtsTab(outlook: Outlook, fixtures: [Fixture], newcomer: Int?) {
     marks={Marks { newcomer, route: @route }}
   />
   <div class="follow">
-    <select aria-label="Follow a team" value={@followed} on.change={@picked = value}>
-      <option value="">"Follow a team…"</option>
-      for team in 0..outlook.draw.teams { <option value={team}>{labels.side(:team(team))}</option> }
-    </select>
+    children()
     <p>
-      if @followed is some(team) {
+      if followed is some(team) {
         {describe_route(team, fixtures, @route)}
       } else {
         "Teams are numbered by seed. A1 is the winner of group A, and W12 is the winner of match #12."

@@ -1,4 +1,6 @@
 .tools { margin-bottom: 0.75rem }
+.whose { margin-bottom: 0.4rem; font-weight: 600 }
+.unsure { display: block; line-height: 1.1; font-style: italic; color: var(--muted-foreground) }
 
 @media screen {
   .order { max-height: 28rem }

@@ -4,6 +4,8 @@ import icons { Icon }
 import extra/data_table { column }
 import ../listing { Line, to_csv }
 import ../rules/fixtures { Fixture }
+import ../rules/format { Format }
+import ../rules/route { matches_of }
 import ../words
 
 const columns = [
@@ -15,19 +17,32 @@ const columns = [
   column("teams", "Teams", sortable: false, width: 280),
 ]
 
-pub view ListTab(fixtures: [Fixture]) {
-  live lines = fixtures.map(fixture => Line(fixture))
+// With a `followed` team, the list has just its matches. `children` is the control that chooses it.
+pub view ListTab(format: Format, fixtures: [Fixture], followed: Int?, children: view()) {
+  live listed = if followed is some(team) { matches_of(team, format, fixtures) } else { fixtures }
+  live lines = @listed.map(fixture => Line(fixture))
+  live unsure = @listed
+    .filter(it => followed is some(team) and not it.game.has(:team(team)))
+    .map(it => it.number + 1)
   live table = data_table.table(@lines, line => "{line.number}", columns, is_paged: false)
 
+  fn download() {
+    Files.download(File([to_csv(fixtures.map(fixture => Line(fixture)))], "timetable.csv"))
+  }
+
   <div class="row tools">
+    children()
     <data_table.Search table={@table} label="Search the matches"/>
-    <button class="end" on.click={Files.download(File([to_csv(@lines)], "timetable.csv"))}>
+    <button class="end" on.click={download()}>
       <Icon name={icons.download}/>"Download CSV"
     </button>
     <button on.click={Window.print()}><Icon name={icons.printer}/>"Print"</button>
   </div>
 
-  // The search box isn't printed, so without this a part of the list would pass for all of it.
+  // The tools aren't printed, so without these a part of the list would pass for all of it.
+  if followed is some(team) {
+    <p class="whose">{describe_list(team, @lines.size - @unsure.size, @unsure.size)}</p>
+  }
   if @table.total is some(found) and found < @lines.size {
     <p class="partial muted">
       "The search for “{@table.shown_query.search}” leaves {found} of {words.matches(@lines.size)}."
@@ -37,6 +52,14 @@ pub view ListTab(fixtures: [Fixture]) {
     view cell(line, field) {
       "{@table.cell_text(line, field)}"
       if field == "time" and line.is_late { " " <span class="badge danger">"Late"</span> }
+      if field == "teams" and @unsure.has(line.number) {
+        " " <small class="unsure">"Depends on results"</small>
+      }
     }
   </data_table.Table>
+}
+
+fn describe_list(team: Int, sure: Int, unsure: Int) -> Text {
+  rest = if unsure == 0 { "" } else { ", and {unsure.with_noun("depends", "depend")} on results" }
+  "Team {team + 1}'s matches: {sure.with_noun("is", "are")} sure{rest}."
 }

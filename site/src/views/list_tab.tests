@@ -119,3 +119,83 @@ test "each team's list has the matches that it can play, and marks those that it
     ) == picked_by_hand(csv, team)
   }
 }
+
+test "a team's list says whose it is, and can be searched, while the download keeps every match" {
+  tab = open_tab("/")
+  tab.click("Order of play")
+  expect tab.count(css(".whose")) == 0 and tab.count(css(".unsure")) == 0
+  tab.click("Download CSV")
+  tab.type("Follow a team", "Team 5")
+  expect tab.texts(css(".whose")) == ["Team 5's matches: 3 are sure, and 5 depend on results."]
+  expect tab.texts(css(".order tbody tr > :nth-child(6)")) == [
+    "Team 5 v Team 12",
+    "Team 5 v Team 13",
+    "Team 4 v Team 5",
+    "1st in B v 2nd in D Depends on results",
+    "1st in D v 2nd in B Depends on results",
+    "Winner of #25 v Winner of #28 Depends on results",
+    "Winner of #27 v Winner of #26 Depends on results",
+    "Winner of #29 v Winner of #30 Depends on results",
+  ]
+
+  tab.type("Search the matches", "semi")
+  wait(1s)
+  expect tab.texts(css(".order tbody tr > :first-child")) == ["29", "30"]
+  expect tab.texts(css(".partial")) == ["The search for “semi” leaves 2 of 8 matches."]
+  expect tab.texts(css(".whose")) == ["Team 5's matches: 3 are sure, and 5 depend on results."]
+  tab.click("Download CSV")
+  [before, after] = tab.downloads() else panic("two clicks are two files")
+  expect after.body == before.body and after.text().lines().size == 1 + 31
+
+  tab.click("On court")
+  expect tab.value("Follow a team") == "4" and tab.count(css(".match:not(.faded)")) == 8
+}
+
+test "a bye has no row in a team's list" {
+  tab = open_small_hall()
+  tab.click("Order of play")
+  tab.type("Follow a team", "Team 1")
+  expect tab.texts(css(".whose")) == ["Team 1's matches: 1 is sure, and 1 depends on results."]
+  expect tab.texts(css(".order tbody tr > :nth-child(6)"))
+    == ["Team 1 v Winner of #1", "Winner of #3 v Winner of #2 Depends on results"]
+  tab.type("Follow a team", "Team 5")
+  expect tab.texts(css(".order tbody tr > :nth-child(6)")) == [
+    "Team 4 v Team 5",
+    "Team 1 v Winner of #1 Depends on results",
+    "Winner of #3 v Winner of #2 Depends on results",
+  ]
+}
+
+test "the list has every match again once the team leaves the plan, or is no longer followed" {
+  tab = open_tab("/")
+  tab.click("With a late entry")
+  tab.click("Order of play")
+  tab.type("Follow a team", "Team 17")
+  expect tab.texts(css(".order tbody tr:not(:has(.unsure)) > :nth-child(6)")).sorted()
+    == ["Team 1 v Team 17", "Team 16 v Team 17", "Team 8 v Team 17", "Team 9 v Team 17"]
+  tab.click("With a late entry")
+  expect tab.count(css(".order tbody tr")) == 31 and tab.count(css(".whose")) == 0
+  expect tab.value("Follow a team") == ""
+
+  tab.type("Follow a team", "Team 1")
+  expect tab.count(css(".order tbody tr")) == 8
+  tab.type("Follow a team", "Follow a team…")
+  expect tab.count(css(".order tbody tr")) == 31 and tab.count(css(".unsure")) == 0
+}
+
+test "a team's list is whole on screen and on paper, wherever the long one was scrolled to" {
+  set_time_limit(120s)
+  tab = open_tab("/?teams=20&courts=8&match=45&rest=0&fri=no&sat=0800-2000&sun=0800-2000&lunch=no")
+  tab.resize(1280, 900)
+  tab.click("Order of play")
+  tab.scroll_by(css(".order"), 0.0, 6000.0)
+  tab.type("Follow a team", "Team 20")
+  for is_on_paper in [false, true] {
+    if is_on_paper { print_on_a4(tab) }
+    expect tab.is_visible("Team 20's matches: 19 are sure, and 3 depend on results.")
+    expect tab.is_visible("Follow a team") == not is_on_paper
+    expect tab.count(css(".order tbody tr")) == 22
+    expect tab.texts(css(".unsure")) == List.filled(3, Text("Depends on results"))
+    expect not tab.overflows_horizontally(css(".order td"))
+  }
+}

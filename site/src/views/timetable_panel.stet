@@ -8,6 +8,7 @@ import ./draw_tab { DrawTab }
 import ./fit_badge { FitBadge }
 import ./list_tab { ListTab }
 import ./remedy_list { RemedyList }
+import ./team_picker { TeamPicker }
 
 table Tab | title: Str {
   courts  | "On court"
@@ -19,7 +20,11 @@ table Tab | title: Str {
 // buttons for its header.
 pub view TimetablePanel(outlook: Outlook, newcomer: Int?, on.apply: Weekend, children: view()) {
   var tab = Tab.courts
+  var picked: Int? = none
   live fixtures = outlook.timetable.map(order_of_play) else []
+
+  // The team that was picked may since have been taken off the list.
+  live followed = if @picked is some(team) and team < outlook.draw.teams { @picked } else { none }
 
   <section id="timetable" class="panel" aria-label="Timetable" tabindex="-1">
     <header>
@@ -49,9 +54,13 @@ pub view TimetablePanel(outlook: Outlook, newcomer: Int?, on.apply: Weekend, chi
       </tabs.Tabs>
       <tabs.Panel id="views">
         match @tab {
-          :courts => <CourtsTab outlook={outlook} fixtures={@fixtures} newcomer={newcomer}/>
+          :courts => <CourtsTab outlook={outlook} fixtures={@fixtures} newcomer={newcomer} followed={@followed}>
+            <TeamPicker teams={outlook.draw.teams} followed={@followed} on.pick={@picked = value}/>
+          </CourtsTab>
           :draw => <DrawTab draw={outlook.draw} fixtures={@fixtures}/>
-          :list => <ListTab fixtures={@fixtures}/>
+          :list => <ListTab format={outlook.draw.format} fixtures={@fixtures} followed={@followed}>
+            <TeamPicker teams={outlook.draw.teams} followed={@followed} on.pick={@picked = value}/>
+          </ListTab>
         }
       </tabs.Panel>
     }

@@ -1,0 +1,5 @@
+select { width: auto }
+
+@media print {
+  select { display: none }
+}
