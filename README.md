@@ -72,6 +72,11 @@ recommended. The one that's named has the greatest guarantee, is the first of it
 table, and doesn't fit. So with no such line, the bound rules out every format that guarantees more.
 That no timetable can beat the bound is only tested.
 
+**A team's list has every match that it can play, and no other** (route.stet, team_list.stet). It's
+proved to keep the numbers and order of the order of play, to have each match that the team plays
+under any results, and to have only those that it would play by taking some qualifying place and
+winning on. Which of them are marked "Depends on results" is only tested.
+
 **A team's shortest rest is its shortest** (route.stet). It's proved to be the least gap between any
 two matches that the team is sure of, even on different days.
 
@@ -102,8 +107,7 @@ two matches that the team is sure of, even on different days.
   close the entries go by the timetables that were found.
 - How ties between formats are broken, which are on the short list, the seeding of brackets, the
   number of byes and the names of the rounds.
-- Which remedies are tried, the hall's capacity, the time to spare, and which matches a followed
-  team may reach.
+- Which remedies are tried, the hall's capacity and the time to spare.
 - All that the page draws, words, downloads or puts in a link. Page tests read those back. A link
   gives back the whole plan, and one that's cut short is refused.
 - Printing. With the print styles on, at the width of A4, a list of 193 matches has every row, and

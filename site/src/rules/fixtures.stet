@@ -21,7 +21,7 @@ spec fn is_at(fixture: Fixture, slot: Slot) -> Bool {
 }
 
 // Whether `fixture`, which is one of `fixtures`, says all that the timetable does of match `at`.
-spec fn lists(fixtures: [Fixture], fixture: Fixture, timetable: Timetable, at: Int) -> Bool {
+pub spec fn lists(fixtures: [Fixture], fixture: Fixture, timetable: Timetable, at: Int) -> Bool {
   require 0 <= at < timetable.slots.size
 
   (game, slot, weekend) = (timetable.draw.matches[at], timetable.slots[at], timetable.weekend)

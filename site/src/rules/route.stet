@@ -6,8 +6,34 @@ import ./matches { Side }
 
 pub type Chance = sure | possible | impossible
 
+// Whether some results lead the team to fixture `number`, going by the order of play alone.
+pub spec fn can_reach(team: Int, format: Format, fixtures: [Fixture], number: Int) -> Bool {
+  decreases number
+
+  if not (0 <= number < fixtures.size) { return false }
+  game = fixtures[number].game
+  starts_as(team, format, game.home)
+    or starts_as(team, format, game.away)
+    or (game.home is :winner(a) and 0 <= a < number and can_reach(team, format, fixtures, a))
+    or (game.away is :winner(b) and 0 <= b < number and can_reach(team, format, fixtures, b))
+}
+
+spec fn starts_as(team: Int, format: Format, side: Side) -> Bool {
+  side == :team(team)
+    or (side is :qualifier(group, _)
+      and format is :groups(count, _)
+      and count > 0
+      and team >= 0
+      and group == group_of(team, count))
+}
+
 // The team's chance of playing in each of `fixtures`, which are in the order of play.
 pub fn chances(team: Int, format: Format, fixtures: [Fixture]) -> List<Chance> {
+  claim result.size == fixtures.size
+  claim every number, chance in result {
+    (chance != :impossible) == can_reach(team, format, fixtures, number)
+  }
+
   var found = List<Chance>()
   for fixture in fixtures {
     game = fixture.game
@@ -22,6 +48,8 @@ pub fn chances(team: Int, format: Format, fixtures: [Fixture]) -> List<Chance> {
 
 // The fixtures that the team is sure of or may reach, with their usual numbers and order.
 pub fn matches_of(team: Int, format: Format, fixtures: [Fixture]) -> List<Fixture> {
+  claim result == fixtures.filter(fixture => can_reach(team, format, fixtures, fixture.number))
+
   route = chances(team, format, fixtures)
   fixtures.filter(fixture => route[fixture.number] != :impossible)
 }

@@ -54,7 +54,12 @@ pub view TimetablePanel(outlook: Outlook, newcomer: Int?, on.apply: Weekend, chi
       </tabs.Tabs>
       <tabs.Panel id="views">
         match @tab {
-          :courts => <CourtsTab outlook={outlook} fixtures={@fixtures} newcomer={newcomer} followed={@followed}>
+          :courts => <CourtsTab
+            outlook={outlook}
+            fixtures={@fixtures}
+            newcomer={newcomer}
+            followed={@followed}
+          >
             <TeamPicker teams={outlook.draw.teams} followed={@followed} on.pick={@picked = value}/>
           </CourtsTab>
           :draw => <DrawTab draw={outlook.draw} fixtures={@fixtures}/>
