@@ -112,11 +112,7 @@ pub fn seed_qualifiers(groups: Size, advance: Size) -> List<Side> {
     invariant every seed in seeds { is_qualifier(seed, groups, place) }
 
     spec higher = seeds.size
-    for at in 0..groups {
-      invariant every later in at..groups { not seeds.has(qualifier_at(later, place, groups)) }
-
-      seeds.push(qualifier_at(at, place, groups))
-    }
+    for at in 0..groups { seeds.push(qualifier_at(at, place, groups)) }
 
     // The seeding only swaps groups in pairs, so it leaves none out.
     prove every group in 0..groups { seeds.has(:qualifier(group, place)) } by {

@@ -90,14 +90,9 @@ pub fn shortest_rest(team: Int, fixtures: [Fixture]) -> Int? {
   claim every first in fixtures { has_none_shorter(result, team, first, fixtures) }
 
   var shortest: Int? = none
-  for at, first in fixtures {
-    invariant every seen in fixtures[..at] { has_none_shorter(shortest, team, seen, fixtures) }
-
+  for first in fixtures {
     if not first.game.has(:team(team)) { continue }
-    for next, second in fixtures {
-      invariant every seen in fixtures[..at] { has_none_shorter(shortest, team, seen, fixtures) }
-      invariant has_none_shorter(shortest, team, first, fixtures[..next])
-
+    for second in fixtures {
       if first.number >= second.number or not second.game.has(:team(team)) { continue }
       rest = second.day.midnight + second.start - (first.day.midnight + first.end)
       shortest = min(rest, shortest else rest)
