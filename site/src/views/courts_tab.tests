@@ -125,3 +125,11 @@ test "a short day that's drawn to the scale of a long one has real hours" {
   expect tab.texts(css(".day:first-child .hours span"))[25..]
     == ["24:00", "01:00", "02:00", "03:00"]
 }
+
+test "a narrow match keeps its group's letter" {
+  tab = open_tab(
+    "/?teams=20&courts=3&match=45&rest=30&fri=no&sat=0800-2100&sun=0900-1600&lunch=no&format=5x1"
+  )
+  tab.resize(1280, 900)
+  expect tab.texts(css(".match[aria-label*='Team 5 v Team 6.']"))[0].ends_with(" 5 v 6 E")
+}
