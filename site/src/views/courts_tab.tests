@@ -1,4 +1,5 @@
 import test_tabs { css, open_tab }
+import ../labels
 import ./helpers { open_small_hall, print_on_a4 }
 
 with test_tabs
@@ -132,4 +133,29 @@ test "a narrow match keeps its group's letter" {
   )
   tab.resize(1280, 900)
   expect tab.texts(css(".match[aria-label*='Team 5 v Team 6.']"))[0].ends_with(" 5 v 6 E")
+}
+
+test "every group match shows its letter whole, at any width and on paper" {
+  set_time_limit(120s)
+  (teams, groups, minutes, hours) =
+    each((20, 5, 45, "0800-2100"), (12, 3, 90, "0900-1800"), (63, 21, 15, "0000-2400"))
+  tab = open_tab(
+    "/?teams={teams}&courts=3&match={minutes}&rest=0&fri=no&sat={hours}&sun={hours}&lunch=no&format={groups}x1"
+  )
+  for width in [360, 800, 1280, 1920, 0] {
+    if width == 0 { print_on_a4(tab) } else { tab.resize(width, 900) }
+    for group in 0..groups {
+      letter = labels.group_letter(group)
+      shown = tab.texts(css(".match[aria-label*=', Group {letter}:']"))
+      expect shown.size >= 3 and shown.all(text => text.ends_with(" {letter}"))
+    }
+
+    expect not tab.overflows_horizontally(css(".match"))
+    blocks = tab.bounding_boxes(css(".match"))
+    for line in tab.bounding_boxes(css(".match > *")).filter(it => it.height > 0.0) {
+      expect blocks.any(
+        block => block.y <= line.y and line.y + line.height <= block.y + block.height
+      )
+    }
+  }
 }
