@@ -111,8 +111,9 @@ two matches that the team is sure of, even on different days.
 - All that the page draws, words, downloads or puts in a link. Page tests read those back. A link
   gives back the whole plan, and one that's cut short is refused.
 - Printing. With the print styles on, at the width of A4, a list of 193 matches has every row, and
-  a bracket of up to 65 teams has its final. No text in the chart is cut off, though it's tiny for
-  short matches on a long day, where the list prints better. Where the sheets break isn't tested.
+  a bracket of up to 65 teams has its final. No text in the chart is cut off, and a group match
+  keeps its letter, though it's tiny for short matches on a long day, where the list prints better.
+  Where the sheets break isn't tested.
 
 ## What was decided where the brief is silent
 

@@ -52,9 +52,12 @@ h3 { width: 4.1rem; font-size: 0.85rem }
   color: inherit;
 }
 
-/* A narrow match keeps its number and its sides. The rest is in its tooltip. */
+.match .letter { display: none; font-size: min(0.7rem, 85cqi); font-weight: 700 }
+
+/* A narrow match keeps its number, its sides and its group's letter. The rest is in its tooltip. */
 @container (width < 3.7rem) {
   .match .roomy { display: none }
+  .match .letter { display: block }
   .match b { font-size: min(0.68rem, 140cqi / max(4, var(--home), var(--away))); white-space: normal }
   .match small { font-size: min(0.65rem, 140cqi / max(4, var(--letters))) }
 }

@@ -118,5 +118,6 @@ view Block(fixture: Fixture, axis: Axis, marks: Marks) {
     </small>
     <b style.--home="{home.char_count()}" style.--away="{away.char_count()}">"{home} {away}"</b>
     <small class="roomy">{labels.short_stage(game.stage)}</small>
+    if game.stage is :group(group) { <small class="letter">{labels.group_letter(group)}</small> }
   </div>
 }
