@@ -133,6 +133,7 @@ two matches that the team is sure of, even on different days.
   afresh.
 - A timetable that runs late carries on past the last day's closing, for up to six hours. Beyond
   that the format gets exact counts but no timetable.
+- Nine groups have a color each. After that the colors repeat, and only the letters differ.
 - Following a team or searching narrows the printed order of play, which then says so. The download
   always has it all. The search looks for each word anywhere in a row, but not in its marks.
 - The followed team isn't kept in the link. If it leaves the plan and comes back, as a late entry

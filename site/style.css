@@ -37,9 +37,12 @@ html, body { background: var(--paper) }
   color: var(--muted-foreground);
 }
 
-/* Colors something by its stage, which sets --hue. */
+/* Colors something by its stage, which sets --hue and --shade. */
 .tinted {
-  background: light-dark(oklch(0.9 0.075 var(--hue)), oklch(0.37 0.07 var(--hue)));
+  background: light-dark(
+    oklch(calc(0.9 - 0.09 * var(--shade)) calc(0.075 + 0.025 * var(--shade)) var(--hue)),
+    oklch(calc(0.35 + 0.075 * var(--shade)) calc(0.07 + 0.02 * var(--shade)) var(--hue))
+  );
   color: light-dark(oklch(0.3 0.07 var(--hue)), oklch(0.94 0.04 var(--hue)));
   print-color-adjust: exact;
 }

@@ -50,12 +50,29 @@ pub fn summary(fixture: Fixture) -> Text {
   "#{fixture.number + 1}, {stage(fixture.game.stage)}: {sides(fixture.game)}. {when}, court {fixture.court + 1}"
 }
 
-// The hue that a stage is drawn in. Groups keep clear of the knockout's gold, and of overtime's
-// red.
+// Groups keep clear of the knockout's gold and of overtime's red. That leaves room for just three
+// hues that are easy to tell apart, so each three groups have a deeper shade than the last.
+const group_hues = [150, 245, 340, 195, 295, 135, 255, 345, 170]
+
+// The hue that a stage is drawn in.
 pub fn hue(which: Stage) -> Int {
-  if which is :group(group) { 150 + group * 59 % 195 } else { 85 }
+  if which is :group(group) { group_hues[group % group_hues.size] } else { 85 }
+}
+
+// How deep its color is, from 0 to 2.
+pub fn shade(which: Stage) -> Int {
+  if which is :group(group) { group % group_hues.size / 3 } else { 0 }
 }
 
 expect side(:qualifier(2, 1)) == "2nd in C" and short_side(:qualifier(2, 1)) == "C2"
 expect side(:winner(11)) == "Winner of #12" and short_side(:winner(11)) == "W12"
 expect stage(:knockout(32)) == "Round of 32"
+
+test "any two of nine groups differ in shade, or are far apart in hue" {
+  for later in 0..9 {
+    for earlier in 0..later {
+      (a, b) = (Stage.group(earlier), Stage.group(later))
+      expect shade(a) != shade(b) or (hue(a) - hue(b)).abs() >= 60
+    }
+  }
+}

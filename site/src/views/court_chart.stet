@@ -110,6 +110,7 @@ view Block(fixture: Fixture, axis: Axis, marks: Marks) {
     aria-label={labels.summary(fixture)}
     data-tip={labels.summary(fixture)}
     style.--hue="{labels.hue(game.stage)}"
+    style.--shade="{labels.shade(game.stage)}"
     style.left="{axis.percent(fixture.start - axis.from)}%"
     style.width="{axis.percent(fixture.end - fixture.start)}%"
   >

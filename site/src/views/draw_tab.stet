@@ -33,7 +33,11 @@ pub view DrawTab(draw: Draw, fixtures: [Fixture]) {
 view Group(draw: Draw, group: Int) {
   matches = draw.matches.count(game => game.stage == :group(group))
 
-  <div class="group tinted" style.--hue="{labels.hue(:group(group))}">
+  <div
+    class="group tinted"
+    style.--hue="{labels.hue(:group(group))}"
+    style.--shade="{labels.shade(:group(group))}"
+  >
     <p><b>{labels.stage(:group(group))}</b> <small>{words.matches(matches)}</small></p>
     <ul aria-label="Teams">
       for team in members(group, draw.teams, draw.format.group_count()) { <li>"{team + 1}"</li> }
