@@ -62,3 +62,13 @@ test "a late entry takes the snake's next place" {
     "team 15 would bring group B up to 4, which adds 3 matches.",
   )
 }
+
+test "a long time to spare stays on one line" {
+  tab = open_tab(
+    "/?teams=20&courts=3&match=45&rest=0&fri=no&sat=0800-2100&sun=0900-1600&lunch=no&format=5x1"
+  )
+  tab.resize(1280, 900)
+  expect tab.texts(css(".summary .badge"))[0] == "Fits, 10 h 15 min to spare"
+  one_line = tab.bounding_box(css("#formats .best")).height
+  expect tab.bounding_boxes(css(".summary .badge"))[0].height < 1.5 * one_line
+}
