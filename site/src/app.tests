@@ -62,6 +62,28 @@ test "nothing spills off the side of a phone" {
   }
 }
 
+test "every badge is one line, and the longest ones fit their cards at any width" {
+  set_time_limit(120s)
+  (query, longest) = each(
+    (
+      "teams=2&courts=1&match=20&rest=0&fri=0000-2400&sat=0000-2400&sun=0000-2400",
+      "Fits, 71 h 40 min to spare",
+    ),
+    (
+      "teams=10&courts=4&match=65&rest=60&fri=no&sat=0800-1600&sun=0900-1600&format=1x0",
+      "No timetable found",
+    ),
+  )
+  tab = open_tab("/?{query}&lunch=no")
+  expect tab.texts(css(".summary .badge"))[0] == longest
+  for width in [320, 360, 640, 900, 1152, 1280, 1920] {
+    tab.resize(width, 900)
+    one_line = tab.bounding_box(css("#formats .best")).height
+    expect tab.bounding_boxes(css(".badge")).all(badge => badge.height < 1.5 * one_line)
+    expect not tab.overflows_horizontally(css(".badge, .summary, #late-entry"))
+  }
+}
+
 test "clicking and typing at random never breaks the page" {
   set_time_limit(240s)
   open_tab("/").run_random_steps(60)
