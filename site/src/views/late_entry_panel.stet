@@ -17,7 +17,7 @@ pub view LateEntryPanel(entry: LateEntry, larger: Comparison, children: view()) 
     </header>
     <div class="change">
       <Summary outlook={entry.before}/>
-      <Icon name={icons.arrow_right}/>
+      <Icon name={icons.arrow_down}/>
       <Summary outlook={entry.after}/>
     </div>
     <p class="advice">{advice(entry, larger)}</p>
@@ -27,17 +27,21 @@ pub view LateEntryPanel(entry: LateEntry, larger: Comparison, children: view()) 
 
 view Summary(outlook: Outlook) {
   <div class="summary">
-    <p class="eyebrow">"{outlook.draw.teams} teams"</p>
-    <b>
-      if outlook.timetable is some(timetable) {
-        {words.ending(timetable.finish())}
-      } else {
-        "No timetable"
-      }
-    </b>
-    <p>{words.matches(outlook.draw.matches.size)}</p>
-    <p>"At least {outlook.draw.guarantee} each"</p>
-    <FitBadge outlook={outlook}/>
+    <div>
+      <p class="eyebrow">"{outlook.draw.teams} teams"</p>
+      <b>
+        if outlook.timetable is some(timetable) {
+          {words.ending(timetable.finish())}
+        } else {
+          "No timetable"
+        }
+      </b>
+    </div>
+    <div>
+      <p>{words.matches(outlook.draw.matches.size)}</p>
+      <p>"At least {outlook.draw.guarantee} each"</p>
+      <FitBadge outlook={outlook}/>
+    </div>
   </div>
 }
 
