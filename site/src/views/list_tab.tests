@@ -199,3 +199,15 @@ test "a team's list is whole on screen and on paper, wherever the long one was s
     expect not tab.overflows_horizontally(css(".order td"))
   }
 }
+
+test "no mark in the list covers any text, on screen or on paper" {
+  tab = open_small_hall()
+  tab.click("Order of play")
+  tab.type("Follow a team", "Team 5")
+  for is_on_paper in [false, true] {
+    if is_on_paper { print_on_a4(tab) }
+    expect tab.count(css(".order .badge")) == 1 and tab.count(css(".unsure")) == 2
+    parts = tab.bounding_boxes(css(".order td > *"))
+    for next in 1..parts.size { expect not parts[next].overlaps(parts[next - 1]) }
+  }
+}
