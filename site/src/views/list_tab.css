@@ -8,4 +8,7 @@
 
 @media print {
   .tools { display: none }
+
+  /* The teams' column gets only the width that's left, unless something in it asks for more. */
+  .unsure { min-width: 9rem }
 }

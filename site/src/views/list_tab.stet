@@ -50,6 +50,7 @@ pub view ListTab(format: Format, fixtures: [Fixture], followed: Int?, children: 
   }
   <data_table.Table table={@table} label="Order of play" class="order" cards={false}>
     view cell(line, field) {
+      // The look would pull a badge over this text if the badge were the cell's first element.
       <span>"{@table.cell_text(line, field)}"</span>
       if field == "time" and line.is_late { " " <span class="badge danger">"Late"</span> }
       if field == "teams" and @unsure.has(line.number) {
