@@ -21,7 +21,7 @@ pub fn order_of_urgency(draw: Draw, attempt: Int) -> List<Int> {
   groups = draw.format.group_count()
   rounds_after = List.filled_by(groups, group => knockout_rounds_after(draw, group))
 
-  // The groups that have the furthest to go get the most of it. They may be the last ones.
+  // The groups that have the furthest to go get the most head start. They may be the last ones.
   queue = List
     .filled_by(groups, group => Int(group))
     .sorted_by(group => -(rounds_in(draw, group) + rounds_after[group]))

@@ -211,3 +211,16 @@ test "no mark in the list covers any text, on screen or on paper" {
     for next in 1..parts.size { expect not parts[next].overlaps(parts[next - 1]) }
   }
 }
+
+test "a team's list follows the format that's on show, through one that has no timetable" {
+  tab = open_tab("/")
+  tab.click("Order of play")
+  tab.type("Follow a team", "Team 5")
+  tab.click("Show all 13 formats")
+  tab.click("Straight knockout")
+  expect tab.texts(css(".whose")) == ["Team 5's matches: 1 is sure, and 3 depend on results."]
+  tab.click("League")
+  expect tab.count(css(".whose")) == 0
+  tab.type("Teams", "5")
+  expect tab.texts(css(".whose")) == ["Team 5's matches: 4 are sure."]
+}
