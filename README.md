@@ -10,6 +10,8 @@ each size between them. It recommends the one that guarantees the most matches a
   it as "Not ruled out".
 - Pick any format to see it on the courts, as groups and a bracket, or as a list to print or download.
 - "Follow a team" picks out its matches in the chart, and narrows the list to them, for its captain.
+- "Most matches a day" limits what any team could play in one day. With or without it, the page
+  gives the busiest day, and a followed team's matches on each day.
 - Turn on "With a late entry" to see what one more team would do.
 - Where a format runs late, the page offers single changes that make it fit, such as one more court.
 - The plan is kept in the address, so bookmark it or use "Copy link". Nothing else is saved.
@@ -23,6 +25,20 @@ It's written in Stet, whose pages are experimental, and it has only been tried i
 
 site/src/rules has the rules, with no vars or views. site/src/views draws them, and
 site/src/app.stet holds the state.
+
+## The daily limit
+
+The limit is from 1 to 10, or none, and is the same for every team and day.
+
+- It counts a team's group matches that day, and the knockout matches that day on its way to the
+  final. Of the places in which it could qualify, the one with the most that day counts. A bye
+  counts for nothing.
+- A match counts for the day on which it starts, and overtime for the last open day.
+- Every timetable keeps it, even a late one. A timetable that keeps it anyway is left as it is.
+- A format that counting shows can't keep it is "Over the daily limit". It has no timetable, and is
+  ruled out.
+- No remedy changes it. With a limit, closing later on an earlier day is tried as a remedy too.
+- The link keeps it, and a link from before there was a limit opens with none.
 
 ## The rules, and what's proved
 
