@@ -1,6 +1,7 @@
 // A time and a court for every match of a draw. `Timetable.checked` is the only way to make one, so
 // whatever the scheduler proposes, the page never sees a timetable that breaks a rule.
 import ./draw { Draw }
+import ./load { heaviest_load }
 import ./matches { Match, Side }
 import ./weekend { Weekend, is_inside_hours }
 
@@ -123,3 +124,6 @@ pub fn Timetable.is_on_time(self) -> Bool {
 
   @finish() <= @weekend.closing()
 }
+
+// The most matches that any team could play in one day.
+pub fn Timetable.busiest_day(self) -> Int { heaviest_load(@draw, @weekend, @slots) }

@@ -54,6 +54,11 @@ pub fn Weekend.closing(self) -> Int { @last_day().midnight + @hours(@last_day())
 // The least time from the start of a team's match to the start of its next.
 pub fn Weekend.turnaround(self) -> Int { @match_minutes + @rest_minutes }
 
+// Whether a match from `start` is one of `day`'s. Overtime is the last day's, even past midnight.
+pub fn Weekend.counts_for(self, start: Int, day: Day) -> Bool {
+  min(start / minutes_per_day, Int(@last_day())) == Int(day)
+}
+
 // What the claims mean by "inside the opening hours": every minute of the match is in the playing
 // time of one day. It's written from the organizer's fields alone, and shares nothing with the
 // code.

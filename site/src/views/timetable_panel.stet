@@ -33,6 +33,9 @@ pub view TimetablePanel(outlook: Outlook, newcomer: Int?, on.apply: Weekend, chi
         <p>
           "{outlook.draw.teams} teams, {words.matches(outlook.draw.matches.size)}, at least {outlook.draw.guarantee} each"
         </p>
+        if outlook.timetable is some(timetable) {
+          <p class="busiest">"Busiest day: up to {words.matches(timetable.busiest_day())}"</p>
+        }
       </hgroup>
       children()
       <FitBadge outlook={outlook}/>

@@ -36,6 +36,7 @@ view Recommendation(best: Outlook, larger: Comparison) {
       <dt>"It ends with {words.margin(timetable.spare())}"</dt>
       <dd>{words.ending(timetable.finish())}</dd>
     </div>
+    <div><dt>"Busiest day"</dt><dd>"Up to {words.matches(timetable.busiest_day())}"</dd></div>
     if larger.find(best.draw.format) is some(with_late_entry) {
       <div><dt>"With one late entry"</dt><dd>{late_entry_verdict(with_late_entry)}</dd></div>
     }

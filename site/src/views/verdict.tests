@@ -14,7 +14,8 @@ test "the first screen recommends a format" {
   expect tab.texts(css(".verdict h2")) == ["4 groups + quarter-finals"]
 
   // Saturday has 20 group matches. Sunday has 4 more, 4 quarter-finals, 2 semi-finals and a final.
-  expect tab.texts(css(".verdict dd")) == ["3 matches", "31 matches", "Sun 15:00", "40 min late"]
+  expect tab.texts(css(".verdict dd"))
+    == ["3 matches", "31 matches", "Sun 15:00", "Up to 4 matches", "40 min late"]
   expect tab.is_visible("It ends with 1 h to spare") and tab.count(css(".doubt")) == 0
 }
 
@@ -38,7 +39,8 @@ test "when nothing fits, the page says why" {
 test "the verdict says when there's room for a late entry" {
   tab = open_tab("/")
   tab.type("Sunday until", "16:45")
-  expect tab.texts(css(".verdict dd")) == ["3 matches", "31 matches", "Sun 15:00", "Still fits"]
+  expect tab.texts(css(".verdict dd"))
+    == ["3 matches", "31 matches", "Sun 15:00", "Up to 4 matches", "Still fits"]
 }
 
 test "twenty teams on four courts get five matches each, which only just fits" {
@@ -124,4 +126,13 @@ test "the verdict speaks of the greatest guarantee that counting leaves a chance
 
     tab.close()
   }
+}
+
+test "the verdict gives the recommended format's busiest day, and the timetable gives its own" {
+  tab = open_close_call("1800")
+  expect tab.texts(css(".busiest")) == ["Busiest day: up to 8 matches"]
+  tab.click("Straight knockout")
+  expect tab.texts(css(".busiest")) == ["Busiest day: up to 5 matches"]
+  expect tab.texts(css(".verdict dt"))[3] == "Busiest day"
+  expect tab.texts(css(".verdict dd"))[3] == "Up to 8 matches"
 }

@@ -1,0 +1,68 @@
+import ./format { formats_for }
+import ./samples { at, closed, open, two_days }
+import ./scheduler { schedule }
+import ./timetable { Timetable }
+
+// What the organizer would count by hand: the team's group matches on `day`, and the longest chain
+// of that day's knockout matches that leads back to the team or its group.
+pub fn counted_by_hand(timetable: Timetable, team: Int, day: Day) -> Int {
+  draw = timetable.draw
+  var in_group = 0, group = -1, chains = List<Int?>()
+  for number, game in draw.matches {
+    calendar_day = timetable.slots[number].start / (24 * 60)
+    today = Int(min(calendar_day, Int(timetable.weekend.last_day())) == Int(day))
+    if game.stage is :group(its_group) {
+      if game.has(:team(team)) { (in_group, group) = (in_group + today, its_group) }
+      chains.push(none)
+      continue
+    }
+
+    before = [game.home, game.away].filter_map(side => match side {
+      :team(named) => if named == team { some(0) } else { none }
+      :qualifier(from, _) => if from == group { some(0) } else { none }
+      :winner(of) => chains[of]
+    })
+
+    chains.push(before.max().map(chain => chain + today))
+  }
+
+  in_group + (chains.filter_map(chain => chain).max() else 0)
+}
+
+type FieldSize = Int where 2 <= it <= 20
+
+test "each team's days, and the busiest of them, are what a count by hand gives" (
+  teams: FieldSize,
+  weekend: Weekend,
+  pick: u8,
+) {
+  formats = formats_for(teams)
+  timetable = schedule(Draw(teams, formats[pick % formats.size]), weekend) else return
+  var loads = List<Int>()
+  for team in 0..teams {
+    most = most_by_day(timetable.draw, weekend, timetable.slots, team)
+    for day in Day.all {
+      expect most[Int(day)] == counted_by_hand(timetable, team, day)
+    }
+
+    loads.extend(most)
+  }
+
+  expect loads.max() == timetable.busiest_day()
+}
+
+test "the ways from different places aren't added up, and each day takes its own worst" {
+  // Group A's winner has a bye, and its runner-up hasn't. The nine group matches are on Friday.
+  draw = Draw(9, :groups(3, 2))
+  weekend = Weekend { ..two_days(1, 60, 0), days: [open(9, 18), open(9, 18), open(9, 18)] }
+  expect way_of(draw, 0, 0)[2..] == [11, 13] and way_of(draw, 0, 1)[2..] == [9, 12, 13]
+  starts = List.filled_by(9, number => at(:friday, 9 + number))
+    + [at(:saturday, 9), at(:saturday, 10), at(:sunday, 9), at(:saturday, 11), at(:sunday, 10)]
+  expect most_by_day(draw, weekend, starts.map(start => Slot { start, court: 0 }), 0) == [2, 2, 2]
+}
+
+test "overtime counts for the last open day, even past midnight" {
+  weekend = Weekend { ..two_days(1, 60, 0), days: [closed, open(23, 24), closed] }
+  timetable = schedule(Draw(4, :knockout), weekend) else panic("it's only two hours late")
+  expect most_by_day(timetable.draw, weekend, timetable.slots, 0) == [0, 2, 0]
+}
