@@ -2,7 +2,8 @@
 import ./rules/comparison { Outlook }
 import ./rules/draw { Draw }
 import ./rules/format { Format }
-import ./rules/timetable { max_overtime }
+import ./rules/load { most_by_day, sure_on }
+import ./rules/timetable { Timetable, max_overtime }
 import ./rules/weekend { Day, minutes_per_day }
 
 // Minutes since midnight, as in "09:30". The midnight that ends a day is "24:00".
@@ -47,6 +48,20 @@ pub fn lateness(outlook: Outlook) -> Text {
 }
 
 pub fn matches(count: Int) -> Text { count.with_noun("match", "matches") }
+
+// As in "Saturday: 2 matches. Sunday: up to 4 matches."
+pub fn team_days(timetable: Timetable, team: Size) -> Text {
+  loads = most_by_day(timetable.draw, timetable.weekend, timetable.slots, team)
+  var days = List<Text>()
+  for day in Day.all {
+    most = loads[Int(day)]
+    if most == 0 { continue }
+    up_to = if most > sure_on(timetable, team, day) { "up to " } else { "" }
+    days.push("{day.title}: {up_to}{matches(most)}.")
+  }
+
+  days.join(" ")
+}
 
 pub fn format_name(format: Format) -> Text {
   :groups(count, advance) = format else return "Straight knockout"

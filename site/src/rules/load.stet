@@ -3,7 +3,7 @@ import ./any_result { may_play }
 import ./draw { Draw }
 import ./groups { group_of }
 import ./matches { Side }
-import ./timetable { Slot }
+import ./timetable { Slot, Timetable }
 import ./weekend { Day, Weekend }
 
 // The numbers of the matches that a team plays if it takes `place` in its group, and keeps winning.
@@ -43,4 +43,15 @@ pub fn heaviest_load(draw: Draw, weekend: Weekend, slots: [Slot]) -> Int {
   }
 
   heaviest
+}
+
+// The matches that a team plays on `day` even if it loses them all.
+pub fn sure_on(timetable: Timetable, team: Int, day: Day) -> Int {
+  var sure = 0
+  for number, game in timetable.draw.matches {
+    is_today = timetable.weekend.counts_for(timetable.slots[number].start, day)
+    if is_today and game.has(:team(team)) { sure += 1 }
+  }
+
+  sure
 }

@@ -1,7 +1,6 @@
 import ./format { formats_for }
 import ./samples { at, closed, open, two_days }
 import ./scheduler { schedule }
-import ./timetable { Timetable }
 
 // What the organizer would count by hand: the team's group matches on `day`, and the longest chain
 // of that day's knockout matches that leads back to the team or its group.

@@ -35,6 +35,9 @@ pub view CourtsTab(
       }
     </p>
   </div>
+  if followed is some(team) and outlook.timetable is some(timetable) {
+    <p class="load">{words.team_days(timetable, team)}</p>
+  }
 }
 
 fn describe_route(team: Int, fixtures: [Fixture], route: [Chance]) -> Text {

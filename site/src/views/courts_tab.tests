@@ -159,3 +159,18 @@ test "every group match shows its letter whole, at any width and on paper" {
     }
   }
 }
+
+test "a followed team's days say \"up to\" only where results decide, and leave out an empty one" {
+  hall = "courts=2&match=50&rest=30&sat=0900-1800"
+  (plan, team, line) = each(
+    ("teams=16&{hall}&sun=0900-1600", 5, "Saturday: 2 matches. Sunday: up to 4 matches."),
+    ("teams=4&{hall}&sun=0900-1600&format=1x0", 1, "Saturday: 3 matches."),
+    ("teams=2&{hall}&sun=0900-1600", 2, "Saturday: 1 match."),
+    ("teams=5&{hall}&sun=no&format=knockout", 1, "Saturday: up to 2 matches."),
+    ("teams=5&{hall}&sun=no&format=knockout", 5, "Saturday: up to 3 matches."),
+  )
+  tab = open_tab("/?{plan}&fri=no&lunch=no")
+  expect tab.count(css(".load")) == 0
+  tab.type("Follow a team", "Team {team}")
+  expect tab.texts(css(".load")) == [line]
+}

@@ -1,5 +1,6 @@
 .tools { margin-bottom: 0.75rem }
 .whose { margin-bottom: 0.4rem; font-weight: 600 }
+.load { margin-bottom: 0.4rem }
 .unsure { display: block; line-height: 1.1; font-style: italic; color: var(--muted-foreground) }
 
 @media screen {

@@ -3,8 +3,8 @@ import browser
 import icons { Icon }
 import extra/data_table { column }
 import ../listing { Line, to_csv }
+import ../rules/comparison { Outlook }
 import ../rules/fixtures { Fixture }
-import ../rules/format { Format }
 import ../rules/route { matches_of }
 import ../words
 
@@ -18,8 +18,13 @@ const columns = [
 ]
 
 // With a `followed` team, the list has just its matches. `children` is the control that chooses it.
-pub view ListTab(format: Format, fixtures: [Fixture], followed: Int?, children: view()) {
-  live listed = if followed is some(team) { matches_of(team, format, fixtures) } else { fixtures }
+pub view ListTab(outlook: Outlook, fixtures: [Fixture], followed: Int?, children: view()) {
+  live listed = if followed is some(team) {
+    matches_of(team, outlook.draw.format, fixtures)
+  } else {
+    fixtures
+  }
+
   live lines = @listed.map(fixture => Line(fixture))
   live unsure = @listed
     .filter(it => followed is some(team) and not it.game.has(:team(team)))
@@ -40,8 +45,9 @@ pub view ListTab(format: Format, fixtures: [Fixture], followed: Int?, children: 
   </div>
 
   // The tools aren't printed, so without these a part of the list would pass for all of it.
-  if followed is some(team) {
+  if followed is some(team) and outlook.timetable is some(timetable) {
     <p class="whose">{describe_list(team, @lines.size - @unsure.size, @unsure.size)}</p>
+    <p class="load">{words.team_days(timetable, team)}</p>
   }
   if @table.total is some(found) and found < @lines.size {
     <p class="partial muted">

@@ -224,3 +224,16 @@ test "a team's list follows the format that's on show, through one that has no t
   tab.type("Teams", "5")
   expect tab.texts(css(".whose")) == ["Team 5's matches: 4 are sure."]
 }
+
+test "a team's days are given above its list, on screen and on paper" {
+  tab = open_tab("/")
+  tab.click("Order of play")
+  expect tab.count(css(".load")) == 0
+  tab.type("Follow a team", "Team 5")
+  for is_on_paper in [false, true] {
+    if is_on_paper { print_on_a4(tab) }
+    expect tab.is_visible("Saturday: 2 matches. Sunday: up to 4 matches.")
+    line = tab.bounding_box(css(".load"))
+    expect line.y + line.height <= tab.bounding_box(css(".order")).y
+  }
+}

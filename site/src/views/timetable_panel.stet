@@ -66,7 +66,7 @@ pub view TimetablePanel(outlook: Outlook, newcomer: Int?, on.apply: Weekend, chi
             <TeamPicker teams={outlook.draw.teams} followed={@followed} on.pick={@picked = value}/>
           </CourtsTab>
           :draw => <DrawTab draw={outlook.draw} fixtures={@fixtures}/>
-          :list => <ListTab format={outlook.draw.format} fixtures={@fixtures} followed={@followed}>
+          :list => <ListTab outlook={outlook} fixtures={@fixtures} followed={@followed}>
             <TeamPicker teams={outlook.draw.teams} followed={@followed} on.pick={@picked = value}/>
           </ListTab>
         }
