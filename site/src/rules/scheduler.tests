@@ -203,3 +203,22 @@ test "a draw fits if the hall has time to play it one match at a time, with a re
     if draw.matches.size <= room { expect schedule(draw, weekend)?.is_on_time() == true }
   }
 }
+
+// A link holds a plan and not its timetable, so a change to the search would move the matches that
+// an organizer has already sent out.
+test "the timetables of links that have been sent stay as they are" {
+  set_time_limit(120s)
+  var checksum = 0
+  for teams in 2..=26 by 3 {
+    for weekend in [two_days(2, 50, 30), Weekend { ..two_days(5, 35, 60), lunch: open(12, 13) }] {
+      for format in formats_for(teams) {
+        timetable = schedule(Draw(teams, format), weekend) else continue
+        for slot in timetable.slots {
+          checksum = (checksum * 31 + slot.start * 12 + slot.court) % 1_000_000_007
+        }
+      }
+    }
+  }
+
+  expect checksum == 931_191_967
+}
