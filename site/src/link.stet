@@ -1,7 +1,7 @@
 // Keeps a plan in the page's address, so that it survives a reload and can be sent to someone.
 import ./rules/format { Format }
 import ./rules/setup { Setup, Teams, example }
-import ./rules/weekend { ClockTime, Courts, Hours, MatchMinutes, RestMinutes, Weekend }
+import ./rules/weekend { ClockTime, Courts, DailyLimit, Hours, MatchMinutes, RestMinutes, Weekend }
 
 // `chosen` is the format that the organizer has picked. With none, the page follows its
 // recommendation.
@@ -9,11 +9,11 @@ pub data Plan { setup: Setup, chosen: Format? = none, draws_late_entry: Bool = f
 
 // The parameters of the query string.
 pub const names = [
-  "teams", "courts", "match", "rest", "fri", "sat", "sun", "lunch", "format", "late",
+  "teams", "courts", "match", "rest", "fri", "sat", "sun", "lunch", "format", "late", "limit",
 ]
 
-// A link can leave out the format and the late entry, so they don't come last. That way, one that's
-// cut short always loses something that's missed.
+// A link can leave out the daily limit, the format and the late entry, so they don't come last.
+// That way, one that's cut short always loses something that's missed.
 pub fn address(plan: Plan) -> Href {
   (teams, weekend) = (plan.setup.teams, plan.setup.weekend)
   (courts, length, rest) = (weekend.courts, weekend.match_minutes, weekend.rest_minutes)
@@ -23,7 +23,8 @@ pub fn address(plan: Plan) -> Href {
   sun = write_hours(weekend.days[2], usual.days[2])
   (lunch, format) = (write_hours(weekend.lunch, usual.lunch), write_format(plan.chosen))
   late = if plan.draws_late_entry { "yes" } else { "no" }
-  "?teams={teams}&courts={courts}&match={length}&rest={rest}&format={format}&late={late}&fri={fri}&sat={sat}&sun={sun}&lunch={lunch}"
+  limit = if weekend.daily_limit is some(most) { "{most}" } else { "no" }
+  "?teams={teams}&courts={courts}&match={length}&rest={rest}&limit={limit}&format={format}&late={late}&fri={fri}&sat={sat}&sun={sun}&lunch={lunch}"
 }
 
 // This is none unless the whole plan can be read, since half of one would give a wrong answer.
@@ -46,6 +47,10 @@ pub fn read_plan(query: Map<Text, Text>) -> Plan? {
   teams = try Teams.of(try query.get("teams")?.to_int())
   var plan = Plan { setup: Setup { teams, weekend } }
   if query.get("format") is some(text) and text != "best" { plan.chosen = try read_format(text) }
+  if query.get("limit") is some(text) and text != "no" {
+    plan.setup.weekend.daily_limit = try DailyLimit.of(try text.to_int())
+  }
+
   if query.get("late") is some(text) { plan.draws_late_entry = try read_yes_or_no(text) }
   plan
 }

@@ -31,6 +31,8 @@ test "one bad value spoils a link" {
     ("courts", "0"),
     ("match", ""),
     ("rest", "-1"),
+    ("limit", "0"),
+    ("limit", "11"),
     ("sat", "1800-0900"),
     ("sat", "0900-0900"),
     ("sat", "0900-2415"),

@@ -45,6 +45,11 @@ pub fn heaviest_load(draw: Draw, weekend: Weekend, slots: [Slot]) -> Int {
   heaviest
 }
 
+pub fn is_within_limit(draw: Draw, weekend: Weekend, slots: [Slot]) -> Bool {
+  limit = weekend.daily_limit else return true
+  heaviest_load(draw, weekend, slots) <= limit
+}
+
 // The matches that a team plays on `day` even if it loses them all.
 pub fn sure_on(timetable: Timetable, team: Int, day: Day) -> Int {
   var sure = 0

@@ -1,6 +1,7 @@
 // Builds timetables. Nothing here is trusted, since `Timetable.checked` judges what it proposes.
 import random
 import ./draw { Draw }
+import ./load { is_within_limit }
 import ./lower_bound { earliest_finish }
 import ./placing { Placer }
 import ./priority { order_of_urgency, plain_attempts, round_by_round }
@@ -23,7 +24,9 @@ const passes_per_order = 16
 pub fn schedule(draw: Draw, weekend: Weekend) -> Timetable? {
   claim if result is some(made) { made.draw == draw and made.weekend == weekend }
 
-  slots = try search(draw, weekend)
+  // A limit that the usual timetable keeps anyway changes nothing.
+  usual = try search(draw, Weekend { ..weekend, daily_limit: none })
+  slots = if is_within_limit(draw, weekend, usual) { usual } else { try search(draw, weekend) }
   Timetable.checked(draw, weekend, slots) else panic("the scheduler broke a rule")
 }
 

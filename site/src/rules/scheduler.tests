@@ -46,6 +46,26 @@ test "twenty teams in three groups are squeezed in, though the first orders are 
   expect finish(20, :groups(3, 1), weekend) is some(end) and end <= at(:sunday, 16)
 }
 
+test "a match is held over to keep the limit, though the courts stand empty" {
+  weekend = Weekend { ..two_days(4, 45, 30), daily_limit: 2 }
+  expect finish(8, :knockout, weekend) == at(:sunday, 9, minute: 45)
+  expect finish(16, :knockout, weekend) == at(:sunday, 11)
+  expect finish(17, :knockout, weekend) is none
+}
+
+test "a limit that a timetable already keeps leaves it as it is" (
+  teams: FieldSize,
+  weekend: Weekend,
+  pick: u8,
+) {
+  formats = formats_for(teams)
+  draw = Draw(teams, formats[pick % formats.size])
+  usual = schedule(draw, Weekend { ..weekend, daily_limit: none }) else return
+  for limit in usual.busiest_day()..=min(usual.busiest_day() + 1, 10) {
+    expect schedule(draw, Weekend { ..weekend, daily_limit: limit })?.slots == usual.slots
+  }
+}
+
 // Plays the tournament with random results, and gives the two real teams of each match.
 fn play_out(draw: Draw, seed: Int) -> List<(Int, Int)> {
   var rng = random.new(seed)
@@ -69,7 +89,7 @@ fn play_out(draw: Draw, seed: Int) -> List<(Int, Int)> {
 
 type FieldSize = Int where 2 <= it <= 24
 
-test "played out, every team gets its matches and its rest" (
+test "played out, every team gets its matches and its rest, and keeps the daily limit" (
   teams: FieldSize,
   weekend: Weekend,
   seed: u8,
@@ -89,6 +109,10 @@ test "played out, every team gets its matches and its rest" (
     for next in 1..starts.size {
       expect starts[next] - (starts[next - 1] + weekend.match_minutes) >= weekend.rest_minutes
     }
+
+    limit = weekend.daily_limit else continue
+    days = starts.map(start => min(start / (24 * 60), Int(weekend.last_day())))
+    for day in 0..3 { expect days.count(it => it == day) <= limit }
   }
 }
 
@@ -189,8 +213,9 @@ test "no order of the matches beats the lower bound" (
 
 test "a draw fits if the hall has time to play it one match at a time, with a rest after each" (
   teams: FieldSize,
-  weekend: Weekend,
+  hall: Weekend,
 ) {
+  weekend = Weekend { ..hall, daily_limit: none }
   var room = 0, start = 0
   while start < weekend.closing() {
     is_open = weekend.is_open_for(start)

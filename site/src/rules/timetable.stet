@@ -1,7 +1,7 @@
 // A time and a court for every match of a draw. `Timetable.checked` is the only way to make one, so
 // whatever the scheduler proposes, the page never sees a timetable that breaks a rule.
 import ./draw { Draw }
-import ./load { heaviest_load }
+import ./load { heaviest_load, is_within_limit }
 import ./matches { Match, Side }
 import ./weekend { Weekend, is_inside_hours }
 
@@ -64,7 +64,8 @@ pub fn Timetable.checked(
   take weekend: Weekend,
   take slots: List<Slot>,
 ) -> Timetable? {
-  claim (result is not none) == keeps_the_rules(draw.matches, weekend, slots)
+  claim (result is not none)
+    == (keeps_the_rules(draw.matches, weekend, slots) and is_within_limit(draw, weekend, slots))
   claim if result is some(made) {
     made.draw == draw and made.weekend == weekend and made.slots == slots
   }
@@ -81,6 +82,7 @@ pub fn Timetable.checked(
     }
   }
 
+  if not is_within_limit(draw, weekend, slots) { return none }
   Timetable { draw, weekend, slots }
 }
 

@@ -51,3 +51,11 @@ test "ending at closing time is on time, and a minute later isn't" {
   late = checked(four_teams, [(0, 0), (0, 1), (last_hour + 1, 0)]) else panic("refused")
   expect not late.is_on_time() and late.spare() == -1
 }
+
+test "a timetable in which a finalist would go over the daily limit is refused" {
+  weekend = Weekend { ..two_days(2, 60, 30), daily_limit: 2 }
+  league = [9, 11, 13].map(hour => Slot { start: at(:saturday, hour), court: 0 })
+  (final, is_accepted) = each((at(:saturday, 15), false), (at(:sunday, 9), true))
+  slots = league + [Slot { start: final, court: 0 }]
+  expect (Timetable.checked(league_and_final, weekend, slots) is not none) == is_accepted
+}

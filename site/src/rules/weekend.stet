@@ -7,9 +7,12 @@ pub const minutes_per_day = 1440
 // Opening hours are set by the quarter of an hour.
 pub const clock_step = 15
 
+pub const max_daily_limit = 10
+
 pub type Courts = Int where 1 <= it <= 12, "Enter from 1 to 12 courts."
 pub type MatchMinutes = Int where 15 <= it <= 180, "Enter a match length from 15 to 180 minutes."
 pub type RestMinutes = Int where 0 <= it <= 240, "Enter a rest from 0 to 240 minutes."
+pub type DailyLimit = Int where 1 <= it <= max_daily_limit
 
 // Minutes since midnight.
 pub type ClockTime = Int where 0 <= it <= minutes_per_day and it % clock_step == 0
@@ -32,6 +35,8 @@ pub data Weekend {
   rest_minutes: RestMinutes,
   days: [Hours; 3],
   lunch: Hours,
+  // The most matches that a team may have in one day, whatever the results.
+  daily_limit: DailyLimit? = none,
 } where days[0].is_on or days[1].is_on or days[2].is_on
 
 pub fn Weekend.hours(self, day: Day) -> Hours { @days[Int(day)] }
@@ -128,6 +133,10 @@ pub fn Weekend.sessions(self, overtime: Int = 0) -> List<Session> {
   }
 
   sessions.filter(session => session.from < session.to)
+}
+
+pub fn Weekend.sessions_on(self, day: Day, overtime: Int = 0) -> List<Session> {
+  @sessions(overtime).filter(session => @counts_for(session.from, day))
 }
 
 // The first moment, from `earliest` on, at which the hall has time for a whole match.
