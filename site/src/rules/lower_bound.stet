@@ -1,42 +1,100 @@
 // A finish that no timetable can beat, found by counting. It tells the scheduler when to stop.
+import ./allowance { Allowance, allowance_of, longest_way, parts_of }
 import ./draw { Draw }
-import ./groups { members }
+import ./groups { group_size }
+import ./matches { Match }
 import ./priority { knockout_rounds_after, rounds_from }
 import ./timetable { max_overtime }
-import ./weekend { Weekend, next_start }
+import ./weekend { Day, Session, Weekend, next_start }
 
-// This is none if even the overtime is too short. There may be no timetable that ends this early.
+// This is none if even the overtime is too short, or the draw is over the daily limit. There may be
+// no timetable that ends this early.
 pub fn earliest_finish(draw: Draw, weekend: Weekend) -> Int? {
+  sessions = weekend.sessions(overtime: max_overtime)
+  whole = Window { for_matches: sessions, for_rounds: sessions, rounds_put_off: 0 }
+  var finish = try finish_of_all(draw.matches, draw, weekend, whole)
+  allowance = allowance_of(weekend) else return finish
+  if excess_of(draw, weekend) is not none { return none }
+  for days in parts_of(weekend).filter(it => it.has(weekend.last_day())) {
+    finish = max(finish, try finish_on(days, draw, weekend, allowance))
+  }
+
+  finish
+}
+
+// The count which shows that a draw can't keep the daily limit, however late the last day runs.
+pub type Excess =
+  // A team could play more than all the days allow it.
+  | team(matches: Int)
+  // A group has more matches than all the days can take.
+  | group(Int)
+  // These days are too short for the matches that the others can't take.
+  | days(List<Day>)
+
+pub fn excess_of(draw: Draw, weekend: Weekend) -> Excess? {
+  allowance = try allowance_of(weekend)
+  if longest_way(draw) > allowance.most.sum() { return :team(longest_way(draw)) }
+  for group in 0..draw.format.group_count() {
+    size = group_size(group, draw.teams, draw.format.group_count())
+    room = Day.all.sum(day => allowance.room_for(draw, group, day))
+    if size * (size - 1) / 2 > room { return :group(group) }
+  }
+
+  for days in parts_of(weekend).filter(it => not it.has(weekend.last_day())) {
+    if finish_on(days, draw, weekend, allowance) is none { return :days(days) }
+  }
+
+  none
+}
+
+// When some matches can be played, and when the rounds that follow them can. The last
+// `rounds_put_off` of those rounds can be left for after the window.
+data Window { for_matches: List<Session>, for_rounds: List<Session>, rounds_put_off: Int }
+
+// The soonest that `days` can get through what the limit leaves for them alone.
+fn finish_on(days: [Day], draw: Draw, weekend: Weekend, allowance: Allowance) -> Int? {
+  last = days[days.size - 1]
+  window = Window {
+    for_matches: days.flat_map(day => weekend.sessions_on(day, max_overtime)),
+    for_rounds: Day.all[..Int(last) + 1].flat_map(day => weekend.sessions_on(day, max_overtime)),
+    rounds_put_off: allowance.after(last),
+  }
+
+  finish_of_all(allowance.confined_to(days, draw), draw, weekend, window)
+}
+
+// The soonest that `games`, which are some of the draw's, and the rounds after them can be played.
+fn finish_of_all(games: [Match], draw: Draw, weekend: Weekend, window: Window) -> Int? {
   groups = draw.format.group_count()
   after_group = List.filled_by(groups, group => knockout_rounds_after(draw, group))
   var finish = 0
 
   // A group takes this long even with the hall to itself.
   for group, rounds in after_group {
-    size = members(group, draw.teams, groups).size
-    finish = max(finish, try finish_of(size * (size - 1) / 2, size, rounds, weekend))
+    matches = games.count(game => game.stage is :group(its_group) and its_group == group)
+    size = group_size(group, draw.teams, groups)
+    finish = max(finish, try finish_of(matches, size, rounds, weekend, window))
   }
 
   // All the matches that have some number of rounds after them have to share the courts.
-  after_match = draw.matches.map(game => match game.stage {
+  after_match = games.map(game => match game.stage {
     :group(group) => after_group[group]
     :knockout(places) => rounds_from(places) - 1
   })
 
   for rounds in 0..=(after_match.max() else 0) {
     matches = after_match.count(it => it >= rounds)
-    finish = max(finish, try finish_of(matches, draw.teams, rounds, weekend))
+    finish = max(finish, try finish_of(matches, draw.teams, rounds, weekend, window))
   }
 
   finish
 }
 
 // The soonest that `teams` can play `matches` between them, and then `rounds` more in a row.
-fn finish_of(matches: Int, teams: Int, rounds: Int, weekend: Weekend) -> Int? {
+fn finish_of(matches: Int, teams: Int, rounds: Int, weekend: Weekend, window: Window) -> Int? {
   if matches == 0 { return 0 }
-  sessions = weekend.sessions(overtime: max_overtime)
   var starts = List<Int>()
-  for at in 0..matches + rounds {
+  for at in 0..matches + max(rounds - window.rounds_put_off, 0) {
     // Of any more matches than this, two have a team in common.
     without_rest = if at < matches { teams / 2 } else { 1 }
     rested = if at >= without_rest { starts[at - without_rest] + weekend.turnaround() } else { 0 }
@@ -46,6 +104,7 @@ fn finish_of(matches: Int, teams: Int, rounds: Int, weekend: Weekend) -> Int? {
       0
     }
 
+    sessions = if at < matches { window.for_matches } else { window.for_rounds }
     starts.push(try next_start(sessions, max(rested, free), weekend.match_minutes))
   }
 

@@ -24,6 +24,8 @@ const passes_per_order = 16
 pub fn schedule(draw: Draw, weekend: Weekend) -> Timetable? {
   claim if result is some(made) { made.draw == draw and made.weekend == weekend }
 
+  if earliest_finish(draw, weekend) is none { return none }
+
   // A limit that the usual timetable keeps anyway changes nothing.
   usual = try search(draw, Weekend { ..weekend, daily_limit: none })
   slots = if is_within_limit(draw, weekend, usual) { usual } else { try search(draw, weekend) }

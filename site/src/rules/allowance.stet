@@ -1,0 +1,92 @@
+// What a daily limit leaves room for on each day, found by counting.
+import ./draw { Draw }
+import ./groups { group_size }
+import ./matches { Match }
+import ./priority { knockout_rounds_after, rounds_from }
+import ./weekend { Day, Weekend, next_start }
+
+// The most that one team can play on each day. A short day may allow less than the limit, but the
+// last day never does, since running late is another matter.
+pub data Allowance { limit: Int, most: [Int; 3] }
+
+// This is none if there's no limit.
+pub fn allowance_of(weekend: Weekend) -> Allowance? {
+  limit = try weekend.daily_limit
+  var most = [0; 3]
+  for day in weekend.open_days() {
+    sessions = weekend.sessions_on(day)
+    var rested = 0
+    while most[Int(day)] < limit {
+      start = next_start(sessions, rested, weekend.match_minutes) else break
+      rested = start + weekend.turnaround()
+      most[Int(day)] += 1
+    }
+  }
+
+  most[Int(weekend.last_day())] = limit
+  Allowance { limit, most }
+}
+
+pub fn Allowance.after(self, day: Day) -> Int { @most[Int(day) + 1..].sum() }
+
+// The most that a team can play on `day`, and still be left enough for `rounds` more.
+fn Allowance.leaving(self, rounds: Int, day: Day) -> Int {
+  max(@most[Int(day)] - max(rounds - @after(day), 0), 0)
+}
+
+// How many of a group's matches `day` can take. Each needs two teams, so an odd one out is lost.
+pub fn Allowance.room_for(self, draw: Draw, group: Int, day: Day) -> Int {
+  size = group_size(group, draw.teams, draw.format.group_count())
+  size * @leaving(knockout_rounds_after(draw, group), day) / 2
+}
+
+// For each knockout match, the most that a team can have played once it's over.
+fn ways_to_knockout(draw: Draw) -> List<Int> {
+  var ways = List<Int>()
+  for game in draw.matches[draw.first_knockout..] {
+    before = [game.home, game.away].map(side => match side {
+      :team(_) => 0
+      :qualifier(group, _) => group_size(group, draw.teams, draw.format.group_count()) - 1
+      :winner(of) => ways[of - draw.first_knockout]
+    })
+
+    ways.push(max(before[0], before[1]) + 1)
+  }
+
+  ways
+}
+
+// The most matches that a team could play in all. Only a league has no final.
+pub fn longest_way(draw: Draw) -> Int { ways_to_knockout(draw).last() else (draw.teams - 1) }
+
+// The matches that have to be played on `days`, since the other days can't take them. Of a group's
+// matches it's only the number that's forced, so any of them stand in.
+pub fn Allowance.confined_to(self, days: [Day], draw: Draw) -> List<Match> {
+  others = Day.all.filter(day => not days.has(day))
+  ways = ways_to_knockout(draw)
+  var room = List.filled_by(
+    draw.format.group_count(),
+    group => others.sum(day => @room_for(draw, group, day)),
+  )
+  var confined = List<Match>()
+  for number, game in draw.matches {
+    match game.stage {
+      :group(group) => if room[group] > 0 { room[group] -= 1 } else { confined.push(game) }
+      :knockout(places) => {
+        (way, rounds) = (ways[number - draw.first_knockout], rounds_from(places) - 1)
+        has_another_day =
+          others.any(day => way <= @most[..Int(day) + 1].sum() and @leaving(rounds, day) > 0)
+        if not has_another_day { confined.push(game) }
+      }
+    }
+  }
+
+  confined
+}
+
+// Each choice of some of the open days, but not all of them.
+pub fn parts_of(weekend: Weekend) -> List<List<Day>> {
+  var parts: List<List<Day>> = [[]]
+  for day in weekend.open_days() { parts.append(parts.map(days => days + [day])) }
+  parts[1..parts.size - 1]
+}
