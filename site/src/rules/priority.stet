@@ -11,8 +11,9 @@ const one_round = 100
 pub const plain_attempts = 4
 
 // The draw's matches by number, with the most urgent first. Each `attempt` gives another order, and
-// always the same one, so the page's answers don't change between visits.
-pub fn order_of_urgency(draw: Draw, attempt: Int) -> List<Int> {
+// always the same one, so the page's answers don't change between visits. An order that
+// `is_level` takes each group's teams along together, so that a day can be filled up to a limit.
+pub fn order_of_urgency(draw: Draw, attempt: Int, is_level: Bool = false) -> List<Int> {
   var rng = random.new(attempt)
 
   // Letting some groups get ahead lets their qualifiers play on while the others are finishing.
@@ -32,8 +33,15 @@ pub fn order_of_urgency(draw: Draw, attempt: Int) -> List<Int> {
   for game in draw.matches {
     urgency = match game.stage {
       :knockout(places) => rounds_from(places) * one_round
-      :group(group) =>
-        rounds_after[group] * one_round + urgency_in_group(draw, game, group) + head_starts[group]
+      :group(group) => {
+        in_group = if is_level {
+          level_urgency(draw, game, group)
+        } else {
+          urgency_in_group(draw, game, group)
+        }
+
+        rounds_after[group] * one_round + in_group + head_starts[group]
+      }
     }
 
     urgencies.push(urgency + rng.below(jitter))
@@ -82,6 +90,46 @@ fn rounds_in(draw: Draw, group: Int) -> Int {
 fn urgency_in_group(draw: Draw, game: Match, group: Int) -> Int {
   turn = turn_of(draw, game, group)
   (turn.rounds - turn.round) * one_round - turn.distance * one_round / turn.rounds
+}
+
+// The matches that the group's average team has left, counting this one.
+fn level_urgency(draw: Draw, game: Match, group: Int) -> Int {
+  size = group_size(group, draw.teams, draw.format.group_count())
+  left = size * (size - 1) / 2 - level_position(draw, game, group, size)
+  (2 * left * one_round).ceil_div(size)
+}
+
+// A match's position in an order of its group in which no team is ever two matches ahead of
+// another.
+fn level_position(draw: Draw, game: Match, group: Int, size: Int) -> Int {
+  half = size / 2
+  if size % 2 == 0 {
+    turn = turn_of(draw, game, group)
+    return turn.round * half + turn.distance
+  }
+
+  // Sitting out a round would leave a team behind, so an odd group plays Walecki's laps. Each goes
+  // from the last team, in a zigzag across a circle of the others, and back. Every other step of a
+  // lap is played first, and then the steps between them.
+  (:team(home), :team(away)) = (game.home, game.away) else panic("a group match names its teams")
+  (groups, circle) = (draw.format.group_count(), size - 1)
+  (a, b) = (home / groups, away / groups)
+  lap = if b == circle { a % half } else { (a + b) % circle / 2 }
+  step = if b < circle {
+    min(zigzag(a - lap, circle), zigzag(b - lap, circle)) + 1
+  } else if a == lap {
+    0
+  } else {
+    circle
+  }
+
+  lap * size + step % 2 * (half + 1) + step / 2
+}
+
+// How many steps of 0, 1, -1, 2, -2 and so on it takes to get `offset` places round a circle.
+fn zigzag(offset: Int, circle: Int) -> Int {
+  ahead = offset.floor_mod(circle)
+  if 0 < ahead <= circle / 2 { 2 * ahead - 1 } else { 2 * (-offset).floor_mod(circle) }
 }
 
 // Which of its group's `rounds` a match is in, and how far its teams are from that round's pivot.

@@ -50,7 +50,7 @@ fn best_of_orders(draw: Draw, weekend: Weekend, unbeatable: Int) -> List<Slot>? 
   var best: List<Slot>? = none
   for attempt in 0..attempts * near_miss_effort {
     if attempt >= attempts and not is_near_miss(try best, weekend) { break }
-    slots = placer.fill_courts(order_of_urgency(draw, attempt)) else continue
+    slots = placer.fill_courts(order_for(draw, weekend, attempt)) else continue
     if best is some(kept) and last_start(kept) <= last_start(slots) { continue }
     best = slots
     if last_start(slots) + weekend.match_minutes == unbeatable { break }
@@ -65,7 +65,7 @@ fn squeeze(draw: Draw, weekend: Weekend) -> List<Slot>? {
   (forward, backward) = (Placer.forward(draw, weekend), Placer.backward(draw, weekend))
   var rng = random.new(0), order = List<Int>()
   for pass in 0..matches_to_squeeze / max(draw.matches.size, 1) {
-    if pass % passes_per_order == 0 { order = order_of_urgency(draw, pass / passes_per_order) }
+    if pass % passes_per_order == 0 { order = order_for(draw, weekend, pass / passes_per_order) }
 
     // Some timetables only fit if a court stands empty while an urgent match's teams rest.
     patience = if pass % 2 == 0 { 0 } else { rng.below(weekend.match_minutes) }
@@ -82,9 +82,13 @@ fn squeeze(draw: Draw, weekend: Weekend) -> List<Slot>? {
 // rounds whole, and a match that's played out of turn can cost its group a round at the end.
 fn played_in_turn(draw: Draw, weekend: Weekend) -> List<List<Slot>> {
   placer = Placer.forward(draw, weekend)
-  var orders = List.filled_by(plain_attempts, attempt => order_of_urgency(draw, attempt))
+  var orders = List.filled_by(plain_attempts, attempt => order_for(draw, weekend, attempt))
   orders.push(round_by_round(draw))
   orders.filter_map(order => placer.fill_in_turn(order))
+}
+
+fn order_for(draw: Draw, weekend: Weekend, attempt: Int) -> List<Int> {
+  order_of_urgency(draw, attempt, is_level: weekend.daily_limit is not none)
 }
 
 // Matches that start within a few minutes of each other come in any order.

@@ -1,6 +1,7 @@
 import random
 import ./format { Format, formats_for }
 import ./groups { members }
+import ./lower_bound { excess_of }
 import ./samples { at, closed, open, two_days }
 
 fn finish(teams: Size, format: Format, weekend: Weekend) -> Int? {
@@ -63,6 +64,23 @@ test "a limit that a timetable already keeps leaves it as it is" (
   usual = schedule(draw, Weekend { ..weekend, daily_limit: none }) else return
   for limit in usual.busiest_day()..=min(usual.busiest_day() + 1, 10) {
     expect schedule(draw, Weekend { ..weekend, daily_limit: limit })?.slots == usual.slots
+  }
+}
+
+test "in a hall with time to spare, a draw fits unless counting puts it over the daily limit" {
+  set_time_limit(120s)
+  weekend = Weekend {
+    ..two_days(12, 20, 10),
+    days: [each(closed, open(8, 22)), open(8, 22), open(8, 22)],
+    daily_limit: each(1..=10),
+  }
+
+  for teams in [4, 5, 6, 7, 9, 13, 17, 22, 25, 31, 43] {
+    for format in formats_for(teams) {
+      draw = Draw(teams, format)
+      fits = schedule(draw, weekend)?.is_on_time() == true
+      expect fits == (excess_of(draw, weekend) is none)
+    }
   }
 }
 
