@@ -44,6 +44,26 @@ test "a link that has lost the end of its format is reported" {
   expect tab.is_visible("That link couldn't be read, so this is the example instead.")
 }
 
+test "a link keeps the daily limit, and one whose limit is out of range is refused" {
+  warning = "That link couldn't be read, so this is the example instead."
+  sender = open_tab("/")
+  sender.type("Most matches a day", "3")
+  tab = open_tab(sender.address(), browser: "phone")
+  expect tab.value("Most matches a day") == "3" and not tab.is_visible(warning)
+  expect tab.texts(css(".verdict h2")) == ["4 groups + semi-finals"]
+  refused = open_tab(sender.address().replace("limit=3", "limit={each(0, 11)}"))
+  expect refused.value("Most matches a day") == "" and refused.is_visible(warning)
+}
+
+test "a link from before there was a daily limit opens with none" {
+  tab = open_tab(
+    "/?teams=16&courts=2&match=50&rest=30&format=best&late=no&fri=no&sat=0900-1800&sun=0900-1600&lunch=no"
+  )
+  expect not tab.is_visible("That link couldn't be read, so this is the example instead.")
+  expect tab.value("Most matches a day") == ""
+  expect tab.texts(css(".verdict dd"))[1..4] == ["31 matches", "Sun 15:00", "Up to 4 matches"]
+}
+
 test "the largest tournament in the largest hall is worked out" {
   set_time_limit(120s)
   tab = open_tab(

@@ -25,3 +25,13 @@ test "a bar is as tall as its guarantee" {
     [1, 3].map(at => tab.attribute(css(".bars button:nth-child({at}) .bar"), "style") else "")
   expect heights[0].contains("height: 65px") and heights[1].contains("height: 130px")
 }
+
+test "the bars obey the daily limit" {
+  tab = open_tab("/?teams=6&courts=1&match=60&rest=0&fri=no&sat=0900-1900&sun=no&lunch=no")
+  wait(1s)
+  tab.type("Most matches a day", "3")
+  wait(1s)
+
+  // Three matches are a league of four, two groups of three and a final, or a knockout of eight.
+  expect tab.texts(css(".bars b"))[..7] == ["2", "3", "1", "2", "1", "1", "✕"]
+}

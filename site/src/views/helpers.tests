@@ -25,3 +25,10 @@ pub fn print_on_a4(tab: BrowserTab) {
   tab.resize(718, 1047)
   tab.set_printing(true)
 }
+
+// The example plan, with a daily limit.
+pub fn open_with_limit(limit: Int) -> BrowserTab {
+  tab = open_tab("/")
+  tab.type("Most matches a day", "{limit}")
+  tab
+}

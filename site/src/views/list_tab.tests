@@ -237,3 +237,13 @@ test "a team's days are given above its list, on screen and on paper" {
     expect line.y + line.height <= tab.bounding_box(css(".order")).y
   }
 }
+
+test "a limit that the timetable already keeps leaves the download as it is" {
+  tab = open_tab("/")
+  tab.click("Order of play")
+  tab.click("Download CSV")
+  tab.type("Most matches a day", "4")
+  tab.click("Download CSV")
+  [before, after] = tab.downloads() else panic("two clicks are two files")
+  expect after.body == before.body
+}

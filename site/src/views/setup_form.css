@@ -23,6 +23,10 @@
 .range { display: none; position: absolute; top: 100%; margin: 0; line-height: 1.2; color: var(--destructive) }
 .stepper:has(:invalid) .range { display: block }
 
+.limit { grid-column: 1 / -1; display: flex; gap: 0.5rem; align-items: center; justify-content: space-between }
+.limit label { font-weight: 600 }
+.limit select { width: 7rem }
+
 .hint { font-size: 0.8rem; line-height: 1.4; color: var(--muted-foreground) }
 
 .week { display: grid; gap: 0.5rem; margin-top: -0.4rem }

@@ -2,7 +2,8 @@
 import icons { Icon }
 import ../rules/setup { Setup, Teams }
 import ../rules/weekend {
-  Courts, Day, Hours, MatchMinutes, RestMinutes, clock_step, minutes_per_day,
+  Courts, DailyLimit, Day, Hours, MatchMinutes, RestMinutes, clock_step, max_daily_limit,
+  minutes_per_day,
 }
 import ../words
 
@@ -77,6 +78,10 @@ pub view SetupForm(edit setup: Setup) {
           value={edit @setup.weekend.rest_minutes}
         />
       </Stepper>
+      <LimitSelect
+        limit={@setup.weekend.daily_limit}
+        on.change={@setup.weekend.daily_limit = value}
+      />
     </div>
     <p class="hint">
       "Count the warm-up and the change of court in a match's length. Rest is the least time that a team gets between two matches."
@@ -131,6 +136,16 @@ view Stepper(
       <Icon name={icons.plus}/>
     </button>
     <small class="range">"Enter {range}."</small>
+  </div>
+}
+
+view LimitSelect(limit: DailyLimit?, on.change: DailyLimit?) {
+  <div class="limit">
+    <label for="limit">"Most matches a day"</label>
+    <select id="limit" value={limit} on.change={on.change(value)}>
+      <option value="">"No limit"</option>
+      for most in 1..=max_daily_limit { <option value={most}>"{most}"</option> }
+    </select>
   </div>
 }
 

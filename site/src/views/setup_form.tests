@@ -40,3 +40,14 @@ test "the last open day can't be closed, and a closed day keeps its hours" {
   // Until 20:00 the hall holds 46, and groups of six, five and five need 35 + 5.
   expect tab.texts(css(".verdict dd"))[..2] == ["4 matches", "40 matches"]
 }
+
+test "the daily limit is none, or from 1 to 10, and can be taken off again" {
+  tab = open_tab("/")
+  expect tab.texts(css("#limit option")).join(",") == "No limit,1,2,3,4,5,6,7,8,9,10"
+  expect tab.value("Most matches a day") == ""
+  matches = tab.texts(css(".match"))
+  tab.type("Most matches a day", "2")
+  expect tab.texts(css(".verdict h2")) == ["Straight knockout"]
+  tab.type("Most matches a day", "No limit")
+  expect tab.texts(css(".match")) == matches
+}

@@ -6,6 +6,7 @@ import ../rules/lower_bound { earliest_finish }
 import ../rules/samples { at, closed, open, two_days }
 import ../rules/setup { Setup }
 import ../rules/weekend { Weekend }
+import ./helpers { open_with_limit }
 
 with test_tabs
 
@@ -135,4 +136,41 @@ test "the verdict gives the recommended format's busiest day, and the timetable 
   expect tab.texts(css(".busiest")) == ["Busiest day: up to 5 matches"]
   expect tab.texts(css(".verdict dt"))[3] == "Busiest day"
   expect tab.texts(css(".verdict dd"))[3] == "Up to 8 matches"
+}
+
+// The format, its guarantee, its matches and its busiest day, in a verdict that has no doubt.
+fn sure_verdict(tab: BrowserTab) -> Text {
+  expect tab.count(css(".doubt")) == 0
+  figures = tab.texts(css(".verdict dd"))
+  "{tab.texts(css(".verdict h2"))[0]}: {figures[0]}, {figures[1]}, {figures[3]}"
+}
+
+test "a daily limit decides the recommendation, along with the hours of each day" {
+  tab = open_with_limit(4)
+  expect sure_verdict(tab) == "4 groups + quarter-finals: 3 matches, 31 matches, Up to 4 matches"
+  tab.type("Most matches a day", "3")
+  expect sure_verdict(tab) == "4 groups + semi-finals: 3 matches, 27 matches, Up to 3 matches"
+  tab.type("Saturday until", "14:00")
+  tab.type("Sunday until", "21:00")
+  expect sure_verdict(tab) == "Straight knockout: 1 match, 15 matches, Up to 2 matches"
+  tab.type("Saturday until", "16:00")
+  expect sure_verdict(tab) == "4 groups + semi-finals: 3 matches, 27 matches, Up to 3 matches"
+}
+
+test "seventeen teams get the most that each limit allows" {
+  tab = open_close_call("1800")
+  tab.type("Most matches a day", "5")
+  expect sure_verdict(tab) == "2 groups + final: 7 matches, 65 matches, Up to 5 matches"
+  tab.type("Most matches a day", "4")
+  expect sure_verdict(tab) == "3 groups + knockout of 6: 4 matches, 45 matches, Up to 4 matches"
+}
+
+test "an odd league can use all of an even limit, but not of an odd one" {
+  tab = open_with_limit(2)
+  tab.type("Teams", "5")
+  expect sure_verdict(tab) == "League: 4 matches, 10 matches, Up to 2 matches"
+  expect [1, 2].map(day => tab.count(css(".day:nth-child({day}) .match"))) == [5, 5]
+  tab.type("Teams", "7")
+  tab.type("Most matches a day", "3")
+  expect sure_verdict(tab) == "2 groups + semi-finals: 2 matches, 12 matches, Up to 3 matches"
 }
