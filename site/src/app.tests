@@ -93,6 +93,10 @@ test "every badge is one line, and the longest ones fit their cards at any width
       "teams=10&courts=4&match=65&rest=60&fri=no&sat=0800-1600&sun=0900-1600&format=1x0",
       "No timetable found",
     ),
+    (
+      "teams=16&courts=2&match=50&rest=30&limit=3&fri=no&sat=0900-1800&sun=0900-1600&format=1x0",
+      "Over the daily limit",
+    ),
   )
   tab = open_tab("/?{query}&lunch=no")
   expect tab.texts(css(".summary .badge"))[0] == longest

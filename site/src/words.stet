@@ -1,4 +1,5 @@
 // How the page words times and formats.
+import ./limit_words { why_over }
 import ./rules/comparison { Outlook }
 import ./rules/draw { Draw }
 import ./rules/format { Format }
@@ -37,9 +38,10 @@ pub fn margin(spare: Int) -> Text {
   if spare > 0 { "{duration(spare)} to spare" } else { "{duration(-spare)} late" }
 }
 
-// How late a format that doesn't fit would run.
+// How late a format that doesn't fit would run, unless the daily limit stops it altogether.
 pub fn lateness(outlook: Outlook) -> Text {
   if outlook.timetable is some(timetable) { return margin(timetable.spare()) }
+  if outlook.excess() is not none { return "Over the daily limit" }
   if outlook.is_beyond_overtime() {
     "Over {duration(max_overtime)} late"
   } else {
@@ -93,11 +95,13 @@ pub fn format_detail(draw: Draw) -> Text {
 // Why a format doesn't fit. Only a count can show that it's impossible, so a search that came up
 // short is reported as just that.
 pub fn why_not(outlook: Outlook) -> Text {
+  if outlook.excess() is some(excess) { return why_over(excess, outlook.draw, outlook.weekend) }
   if outlook.is_overfull() {
     return "It needs {matches(outlook.draw.matches.size)}, and the hall has room for {outlook.weekend.capacity()}."
   }
 
-  "The hall has room for its matches, but no timetable was found that gives each team its rest and ends on time."
+  within = if outlook.weekend.daily_limit is none { "" } else { " within the daily limit" }
+  "The hall has room for its matches, but no timetable was found that gives each team its rest and ends on time{within}."
 }
 
 expect ending(2 * minutes_per_day + 15 * 60 + 20) == "Sun 15:20"

@@ -1,12 +1,13 @@
 // Tries every format against the weekend, and recommends one.
 import ./draw { Draw }
 import ./format { Format, formats_for, is_on_offer }
-import ./lower_bound { earliest_finish }
+import ./lower_bound { Excess, earliest_finish, excess_of }
 import ./scheduler { schedule }
 import ./timetable { Timetable }
 import ./weekend { Weekend, is_inside_hours }
 
-// How one format would go. It has no timetable if none was found that ends within the overtime.
+// How one format would go. It has no timetable if none was found that keeps the daily limit and
+// ends within the overtime.
 pub type Outlook {
   pub readonly draw: Draw,
   pub readonly weekend: Weekend,
@@ -33,6 +34,9 @@ pub fn Outlook.fits(self) -> Bool {
 
 // Whether there are more matches than the hall holds, so that no search could make them fit.
 pub fn Outlook.is_overfull(self) -> Bool { @draw.matches.size > @weekend.capacity() }
+
+// The count that puts it over the daily limit, if there is one.
+pub fn Outlook.excess(self) -> Excess? { excess_of(@draw, @weekend) }
 
 // Whether counting shows that even the overtime is too short, so that no search could do better.
 pub fn Outlook.is_beyond_overtime(self) -> Bool { earliest_finish(@draw, @weekend) is none }

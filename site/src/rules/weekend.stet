@@ -150,8 +150,10 @@ pub fn next_start(sessions: [Session], earliest: Int, minutes: Int) -> Int? {
 }
 
 // How many matches the hall holds if no court ever waits.
-pub fn Weekend.capacity(self, overtime: Int = 0) -> Int {
-  @courts * @sessions(overtime).sum(session => (session.to - session.from) / @match_minutes)
+pub fn Weekend.capacity(self, overtime: Int = 0) -> Int { @capacity_of(@sessions(overtime)) }
+
+pub fn Weekend.capacity_of(self, sessions: [Session]) -> Int {
+  @courts * sessions.sum(session => (session.to - session.from) / @match_minutes)
 }
 
 // The minutes of playing time that have gone by at `moment`, counting any past the last closing.

@@ -174,3 +174,13 @@ test "a followed team's days say \"up to\" only where results decide, and leave 
   tab.type("Follow a team", "Team {team}")
   expect tab.texts(css(".load")) == [line]
 }
+
+test "a final after midnight counts toward Saturday's limit" {
+  tab = open_tab("/?teams=4&courts=1&match=60&rest=0&limit=2&fri=no&sat=2300-2400&sun=no&lunch=no")
+  expect tab.texts(css("#timetable header .badge")) == ["2 h late"]
+  tab.type("Follow a team", "Team 1")
+  expect tab.texts(css(".load")) == ["Saturday: up to 2 matches."]
+  tab.type("Most matches a day", "1")
+  expect tab.is_visible("Timetable: Straight knockout") and tab.count(css(".load")) == 0
+  expect tab.texts(css("#timetable header .badge")) == ["Over the daily limit"]
+}

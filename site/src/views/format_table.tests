@@ -1,5 +1,5 @@
 import test_tabs { css, open_tab }
-import ./helpers { open_small_hall, table_column }
+import ./helpers { open_small_hall, open_with_limit, table_column }
 
 with test_tabs
 
@@ -74,4 +74,35 @@ test "a format that fits if the hall closes six hours later isn't said to need m
     == ["There's no timetable to draw, since none was found that ends within six hours of closing."]
   tab.type("Sunday until", "22:00")
   expect tab.texts(css("#timetable header .badge"))[0].starts_with("Fits")
+}
+
+test "a format that's over the daily limit has its counts and a reason, but no timetable" {
+  tab = open_with_limit(3)
+  tab.click("Show all 13 formats")
+
+  // These are 4 groups + quarter-finals, and the league, which would also be hours late.
+  (over, no_finish) = ("Over the daily limit", "No timetable")
+  expect [2, 3, 4, 5, 6].map(at => table_column(tab, at)[4]) == ["3", "31", no_finish, over, over]
+  expect [3, 4, 5, 6].map(at => table_column(tab, at)[10]) == ["120", no_finish, over, over]
+  tab.click("League")
+  expect tab.texts(css("#timetable header .badge")) == [over]
+  expect tab.is_visible("16 teams, 120 matches, at least 15 each")
+  expect tab.has_text(
+    css(".remedies"),
+    "A team could play 15 matches, and 3 a day for 2 days allows 6.",
+  )
+  expect tab.is_visible("There's no timetable to draw, since none can keep the daily limit.")
+  expect tab.count(css(".match")) == 0 and tab.count(css(".busiest")) == 0
+}
+
+test "a format that only the search fails isn't said to be over the daily limit" {
+  tab = open_tab(
+    "/?teams=27&courts=8&match=55&rest=45&limit=3&format=8x1&fri=no&sat=1000-1500&sun=1000-2000&lunch=no"
+  )
+  expect tab.texts(css("#timetable header .badge")) == ["No timetable found"]
+  expect tab.has_text(
+    css(".remedies"),
+    "no timetable was found that gives each team its rest and ends on time within the daily limit.",
+  )
+  expect tab.count(css(".doubt")) == 1
 }

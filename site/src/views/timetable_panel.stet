@@ -41,7 +41,9 @@ pub view TimetablePanel(outlook: Outlook, newcomer: Int?, on.apply: Weekend, chi
       <FitBadge outlook={outlook}/>
     </header>
     <RemedyList outlook={outlook} on.apply={on.apply(value)}/>
-    if outlook.timetable is none {
+    if outlook.excess() is not none {
+      <p class="empty">"There's no timetable to draw, since none can keep the daily limit."</p>
+    } else if outlook.timetable is none {
       <p class="empty">
         "There's no timetable to draw, since none was found that ends within six hours of closing."
       </p>

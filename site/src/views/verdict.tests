@@ -174,3 +174,22 @@ test "an odd league can use all of an even limit, but not of an odd one" {
   tab.type("Most matches a day", "3")
   expect sure_verdict(tab) == "2 groups + semi-finals: 2 matches, 12 matches, Up to 3 matches"
 }
+
+test "a knockout in one day is over the limit once it has a round too many" {
+  tab = open_with_limit(2)
+  tab.click("Sunday")
+  tab.type("Teams", "4")
+  expect sure_verdict(tab) == "Straight knockout: 1 match, 3 matches, Up to 2 matches"
+  expect tab.texts(css(".verdict dd"))[4] == "Over the daily limit"
+  expect tab.texts(css(".summary .badge"))[1] == "Over the daily limit"
+  tab.click("Accept the entry")
+  expect tab.texts(css(".verdict h2")) == ["No format fits 5 teams"]
+    and tab.count(css(".doubt")) == 0
+  expect tab.has_text(
+    css(".verdict"),
+    "A team could play 3 matches, and 2 a day for 1 day allows 2.",
+  )
+  tab.click("Add Sunday, 09:00–16:00")
+  expect tab.is_visible("Timetable: Straight knockout")
+  expect tab.texts(css("#timetable header .badge"))[0].starts_with("Fits")
+}
