@@ -1,8 +1,11 @@
-// Single changes to the weekend that would make a format fit. The rest is a requirement, so it's
-// never offered as something to give up.
+// Single changes to the weekend that would make a format fit. The rest and the daily limit are
+// requirements, so they're never offered as something to give up.
 import ./comparison { Outlook }
 import ./draw { Draw }
-import ./weekend { ClockTime, Courts, Day, Hours, MatchMinutes, Weekend, clock_step }
+import ./lower_bound { earliest_finish }
+import ./weekend {
+  ClockTime, Courts, Day, Hours, MatchMinutes, Weekend, clock_step, minutes_per_day,
+}
 
 pub type Change =
   | close_at(Day, ClockTime)
@@ -42,15 +45,18 @@ pub fn remedies(outlook: Outlook) -> List<Remedy> {
     differs_by(outlook.weekend, remedy.change, remedy.outlook.weekend)
   }
 
-  // No remedy buys its time with the teams' rest.
+  // No remedy buys its time with the teams' rest, or with a longer day for them.
   claim every remedy in result {
     remedy.outlook.weekend.rest_minutes == outlook.weekend.rest_minutes
+      and remedy.outlook.weekend.daily_limit == outlook.weekend.daily_limit
   }
 
   var found = List<Remedy>()
   if outlook.fits() { return found }
   weekend = outlook.weekend
   for changes in [
+    longer_day(outlook, :friday),
+    longer_day(outlook, :saturday),
     later_closings(outlook),
     shorter_matches(weekend),
     more_courts(weekend),
@@ -70,6 +76,8 @@ fn first_that_fits(draw: Draw, weekend: Weekend, changes: [Change]) -> Remedy? {
   for change in changes {
     changed = apply(change, weekend)
     if draw.matches.size > changed.capacity() { continue }
+    bound = earliest_finish(draw, changed) else continue
+    if bound > changed.closing() { continue }
     outlook = Outlook(draw, changed)
     if outlook.fits() { return Remedy { change, outlook } }
   }
@@ -100,6 +108,24 @@ fn later_closings(outlook: Outlook) -> List<Change> {
   time = ClockTime.of((timetable.finish() - day.midnight).ceil_div(clock_step) * clock_step)
     else return []
   [:close_at(day, time)]
+}
+
+// Under a daily limit the last day can take only so much, so an earlier one may need more time.
+fn longer_day(outlook: Outlook, day: Day) -> List<Change> {
+  weekend = outlook.weekend
+  if weekend.daily_limit is none or not weekend.hours(day).is_on or day == weekend.last_day() {
+    return []
+  }
+
+  // If even midnight doesn't help, it would be slow to search at every quarter of an hour before
+  // it.
+  if first_that_fits(outlook.draw, weekend, [:close_at(day, minutes_per_day)]) is none { return [] }
+  var changes = List<Change>()
+  for time in weekend.hours(day).to + clock_step..=minutes_per_day by clock_step {
+    changes.push(:close_at(day, time))
+  }
+
+  changes
 }
 
 // A match that lost more than a third of its length would be another kind of match.

@@ -31,6 +31,15 @@ test "playing through lunch is offered, and closing after midnight isn't" {
     == [:shorten_to(40), :use_courts(2), :open_on(:sunday), :skip_lunch]
 }
 
+test "closing later on an earlier day is offered only under a daily limit" {
+  // Friday and Saturday hold four of the seven matches, and Sunday holds two.
+  weekend = Weekend { ..two_days(1, 60, 0), days: [open(19, 21), open(9, 11), open(9, 11)] }
+  sunday = Change.close_at(:sunday, 12 * 60)
+  expect changes_for(8, weekend).filter(it => it is :close_at(_, _)) == [sunday]
+  expect changes_for(8, Weekend { ..weekend, daily_limit: 2 }).filter(it => it is :close_at(_, _))
+    == [:close_at(:friday, 22 * 60), :close_at(:saturday, 12 * 60), sunday]
+}
+
 type FieldSize = Int where 2 <= it <= 14
 
 test "closing later is offered for every late timetable that ends by midnight" (

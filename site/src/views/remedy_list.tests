@@ -1,4 +1,5 @@
 import test_tabs { css, open_tab }
+import ./helpers { open_with_limit }
 
 with test_tabs
 
@@ -45,4 +46,22 @@ test "a remedy changes the field that its button names, and no other" {
   tab.click(button)
   expect before.contains(from) and tab.address() == before.replace(from, to)
   expect tab.texts(css("#timetable header .badge"))[0].starts_with("Fits")
+}
+
+const remedies_within_3: List<Text> = [
+  "Close at 19:00 on Saturday",
+  "Cut matches to 45 min",
+  "Use 3 courts",
+  "Add Friday, 17:00–21:00",
+]
+
+test "each remedy for a format that's over the daily limit makes it fit, and keeps the limit" {
+  tab = open_with_limit(3)
+  tab.click("Show all 13 formats")
+  tab.click("4 groups + quarter-finals")
+  expect tab.texts(css(".remedies button")) == remedies_within_3
+  tab.click(remedies_within_3[each(0..4)])
+  expect tab.is_visible("Timetable: 4 groups + quarter-finals") and tab.count(css(".doubt")) == 0
+  expect tab.texts(css("#timetable header .badge"))[0].starts_with("Fits")
+  expect tab.value("Most matches a day") == "3" and tab.is_visible("Busiest day: up to 3 matches")
 }
