@@ -16,3 +16,9 @@
 @media (width >= 48rem) {
   .formats :global(:is(th, td):not(:first-child)) { padding-inline: 0.6rem 0.3rem }
 }
+
+/* Where the table is narrowest, the balls make way for two badges that say "Over the daily limit". */
+@media (48rem <= width < 57rem), (72rem <= width < 79rem) {
+  .limited .name { min-width: 6.5rem }
+  .limited .guarantee :is(img, span) { display: none }
+}

@@ -51,7 +51,12 @@ pub view FormatTable(comparison: Comparison, larger: Comparison, shown: Format, 
     on.query: @query = value,
   )
 
-  <section id="formats" class="panel" aria-label="Formats">
+  <section
+    id="formats"
+    class="panel"
+    class.limited={comparison.outlooks[0].weekend.daily_limit is not none}
+    aria-label="Formats"
+  >
     <header>
       <hgroup>
         <h2>"The formats, side by side"</h2>

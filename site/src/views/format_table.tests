@@ -106,3 +106,16 @@ test "a format that only the search fails isn't said to be over the daily limit"
   )
   expect tab.count(css(".doubt")) == 1
 }
+
+test "both of a row's badges are whole when they say that it's over the daily limit" {
+  set_time_limit(120s)
+  tab = open_with_limit(3)
+  tab.click("Show all 13 formats")
+  for width in [360, 800, 912, 1152, 1264, 1920] {
+    tab.resize(width, 900)
+    inside = tab.bounding_box(css("#formats > header"))
+    for badge in tab.bounding_boxes(css("#formats .badge")) {
+      expect badge.x + badge.width <= inside.x + inside.width + 5.0
+    }
+  }
+}
