@@ -54,10 +54,12 @@ test "the ways from different places aren't added up, and each day takes its own
   // Group A's winner has a bye, and its runner-up hasn't. The nine group matches are on Friday.
   draw = Draw(9, :groups(3, 2))
   weekend = Weekend { ..two_days(1, 60, 0), days: [open(9, 18), open(9, 18), open(9, 18)] }
-  expect way_of(draw, 0, 0)[2..] == [11, 13] and way_of(draw, 0, 1)[2..] == [9, 12, 13]
   starts = List.filled_by(9, number => at(:friday, 9 + number))
-    + [at(:saturday, 9), at(:saturday, 10), at(:sunday, 9), at(:saturday, 11), at(:sunday, 10)]
-  expect most_by_day(draw, weekend, starts.map(start => Slot { start, court: 0 }), 0) == [2, 2, 2]
+    + [at(:sunday, 9), at(:saturday, 9), at(:saturday, 10), at(:sunday, 10), at(:sunday, 11)]
+  slots = starts.map(start => Slot { start, court: 0 })
+  expect loads_from(draw, weekend, slots, 0, 0) == [2, 1, 1]
+  expect loads_from(draw, weekend, slots, 0, 1) == [2, 0, 3]
+  expect most_by_day(draw, weekend, slots, 0) == [2, 1, 3]
 }
 
 test "overtime counts for the last open day, even past midnight" {

@@ -1,7 +1,7 @@
 // A time and a court for every match of a draw. `Timetable.checked` is the only way to make one, so
 // whatever the scheduler proposes, the page never sees a timetable that breaks a rule.
 import ./draw { Draw }
-import ./load { heaviest_load, is_within_limit }
+import ./load { heaviest_load, is_within_limit, keeps_the_limit }
 import ./matches { Match, Side }
 import ./weekend { Weekend, is_inside_hours }
 
@@ -17,6 +17,7 @@ pub type Timetable {
   pub readonly slots: List<Slot>,
 }
   claim keeps_the_rules(@draw.matches, @weekend, @slots)
+  claim keeps_the_limit(@draw, @weekend, @slots)
 
 pub spec fn keeps_the_rules(games: [Match], weekend: Weekend, slots: [Slot]) -> Bool {
   slots.size == games.size
@@ -65,7 +66,7 @@ pub fn Timetable.checked(
   take slots: List<Slot>,
 ) -> Timetable? {
   claim (result is not none)
-    == (keeps_the_rules(draw.matches, weekend, slots) and is_within_limit(draw, weekend, slots))
+    == (keeps_the_rules(draw.matches, weekend, slots) and keeps_the_limit(draw, weekend, slots))
   claim if result is some(made) {
     made.draw == draw and made.weekend == weekend and made.slots == slots
   }

@@ -59,9 +59,21 @@ pub fn Weekend.closing(self) -> Int { @last_day().midnight + @hours(@last_day())
 // The least time from the start of a team's match to the start of its next.
 pub fn Weekend.turnaround(self) -> Int { @match_minutes + @rest_minutes }
 
-// Whether a match from `start` is one of `day`'s. Overtime is the last day's, even past midnight.
+// What the claims mean by a match on `day`: it starts on that day, or else after it in the overtime
+// of the last open day. Like the opening hours below, it shares nothing with the code.
+pub spec fn is_on_day(weekend: Weekend, start: Int, day: Day) -> Bool {
+  midnight = Int(day) * 24 * 60
+  if any later in Int(day) + 1..3 { weekend.days[later].is_on } {
+    midnight <= start < midnight + 24 * 60
+  } else {
+    midnight <= start and weekend.days[Int(day)].is_on
+  }
+}
+
 pub fn Weekend.counts_for(self, start: Int, day: Day) -> Bool {
-  min(start / minutes_per_day, Int(@last_day())) == Int(day)
+  claim result == is_on_day(self, start, day)
+
+  min(start.floor_div(minutes_per_day), Int(@last_day())) == Int(day)
 }
 
 // What the claims mean by "inside the opening hours": every minute of the match is in the playing
