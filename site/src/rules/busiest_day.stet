@@ -103,16 +103,5 @@ proof fn winners_play_their_load(timetable: Timetable, team: Size, day: Day) {
           == may_play(timetable.draw, team, fortune.place, number)
       }
     }
-  } by {
-    goes_all_the_way(timetable.draw, team, fortune, number)
   }
-}
-
-proof fn goes_all_the_way(draw: Draw, team: Size, fortune: Fortune, number: Size) {
-  require number < draw.matches.size and wins_everything(draw, fortune)
-  claim plays(draw, team, fortune, number) == may_play(draw, team, fortune.place, number)
-  decreases number
-
-  if draw.matches[number].home is :winner(of) { goes_all_the_way(draw, team, fortune, of) }
-  if draw.matches[number].away is :winner(of) { goes_all_the_way(draw, team, fortune, of) }
 }
