@@ -71,6 +71,10 @@ test "the largest tournament in the largest hall is worked out" {
   )
   tab.click("One team more")
   expect tab.texts(css(".verdict dd"))[..2] == ["63 matches", "2,019 matches"]
+
+  // Groups of 21, 21 and 22 have 651 matches, and the knockout of six has 5.
+  tab.type("Most matches a day", "10")
+  expect tab.texts(css(".verdict dd"))[..2] == ["20 matches", "656 matches"]
 }
 
 test "nothing spills off the side of a phone" {
