@@ -40,6 +40,21 @@ The limit is from 1 to 10, or none, and is the same for every team and day.
 - No remedy changes it. With a limit, closing later on an earlier day is tried as a remedy too.
 - The link keeps it, and a link from before there was a limit opens with none.
 
+**What the counting counts** (allowance.stet, lower_bound.stet). Each day allows a team the limit,
+or fewer if the day is too short for that many with their rests. The last day is taken to run as
+late as it needs to. A format is over the limit if one of these fails, and its reason is the first
+that does:
+
+1. A team's longest way, through its group to the final, has to fit in what the days allow it.
+2. A group's matches have to fit in what the days can take. A day takes half of what the group's
+   teams may play that day, rounded down, once they've kept enough for the knockout rounds that
+   later days can't take.
+3. Each day before the last, and both of them together, has to have time for the matches that the
+   other days can't take. That's counted by courts, rests and rounds.
+
+The bound makes that third count for the last day too, alone and with each earlier day. So a format
+that could keep the limit only by running late is ruled out as well, and is called late.
+
 ## The rules, and what's proved
 
 The proofs are about the values that the views are given, and about calls that return. None says
@@ -58,9 +73,17 @@ plays just that many if it loses everything.
 **No team plays without its rest, or before its qualifying matches end** (timetable.stet). The
 scheduler isn't proved, so this is checked at run time, on every timetable that it proposes. The
 check is proved to accept just those in which every match has a court while the hall is open or in
-overtime, no court has two at once, and every match waits for the rests and the results that it
-needs. From that it's proved that each real team gets its rest, whoever wins and however the groups
-end (any_result.stet).
+overtime, no court has two at once, every match waits for the rests and the results that it needs,
+and any daily limit is kept. From that it's proved that each real team gets its rest, whoever wins
+and however the groups end (any_result.stet).
+
+**No team goes over the daily limit, whatever the results** (load.stet, busiest_day.stet). This is
+checked at run time too, on every timetable. The check is proved to accept just those that keep the
+limit on every way to the final, and from that it's proved that no real team plays more in a day.
+
+**The busiest day is exact** (busiest_day.stet). It's proved that no team plays more in one day, and
+that some team plays just that many if it takes the right place and keeps winning. The same is
+proved of a followed team's figure for each day. Where that says "up to" is only tested.
 
 **The order of play says what the timetable does** (fixtures.stet). It's proved to list each match
 once, with its time, court, stage and sides, numbered by time and then by court. "Winner of #12"
@@ -73,7 +96,8 @@ one day's hours and outside lunch. The claims say that in their own terms, which
 the check (weekend.stet).
 
 **A remedy does what it says** (remedies.stet). It's proved to come with a timetable that fits the
-same draw, in a weekend that has the change that it names and no other. It never cuts the rest.
+same draw, in a weekend that has the change that it names and no other. It never cuts the rest, or
+changes the daily limit.
 
 **The recommendation guarantees the most** (comparison.stet, format.stet). It's proved that the
 formats compared are just those listed below, that the scheduler tries each, that the recommended
@@ -86,7 +110,7 @@ on-time timetable was found for it, and the bound doesn't show that there's none
 one is named just when such a format guarantees more than the recommended one, or nothing is
 recommended. The one that's named has the greatest guarantee, is the first of its equals in the full
 table, and doesn't fit. So with no such line, the bound rules out every format that guarantees more.
-That no timetable can beat the bound is only tested.
+That no timetable can beat the bound, with or without a daily limit, is only tested.
 
 **A team's list has every match that it can play, and no other** (route.stet, team_list.stet). It's
 proved to keep the numbers and order of the order of play, to have each match that the team plays
@@ -101,9 +125,16 @@ two matches that the team is sure of, even on different days.
 - **The bound,** which is a finish that no timetable can beat, found by counting courts, rests and
   rounds. No order of a draw of up to seven matches beats it, even with a lunch, a short day or a
   midnight. On larger draws, neither the scheduler's orders nor a Berger table's do.
+- **The counting under a daily limit.** Random timetables of up to 70 matches are given the tightest
+  limit and hours that they keep, and none is ruled out. In a hall with time to spare, each draw of
+  eleven field sizes fits at each limit, unless counting puts it over.
+- **That a limit leaves alone a timetable that keeps it,** and that those with no limit are what
+  they were before there was one. The scheduler searches with no limit first. If its timetable
+  breaks the limit, it searches again, and chooses each day's matches before it gives them courts.
 - **How early the scheduler finishes.** It tries several orders, and stops if one reaches the bound.
   If they're all late and the bound isn't, it squeezes them by planning backward from closing time
-  and forward again. Last, it tries playing the rounds strictly in turn. The tests show that:
+  and forward again. Last, it tries playing the rounds strictly in turn. With no daily limit, the
+  tests show that:
   - On draws of up to eight matches, it finishes as early as an exhaustive search.
   - A draw fits if there's time to play it one match after another, with a rest after each.
   - A draw fits if there's time to play it round by round from a Berger table, and is never said
@@ -118,9 +149,9 @@ two matches that the team is sure of, even on different days.
   setups, 205 had that line, and a search fifty times as long bettered the recommendation in 8.
 
   The page gives its reason as no timetable "was found", unless there are more matches than the hall
-  holds. "40 min late" is the best timetable that was found, and only the bound can say "Over 6 h
-  late". Only the verdict says what's not ruled out. The late entry's panel and the chart of where to
-  close the entries go by the timetables that were found.
+  holds, or it's over the daily limit. "40 min late" is the best timetable that was found, and only
+  the bound can say "Over 6 h late". Only the verdict says what's not ruled out. The late entry's
+  panel and the chart of where to close the entries go by the timetables that were found.
 - How ties between formats are broken, which are on the short list, the seeding of brackets, the
   number of byes and the names of the rounds.
 - Which remedies are tried, the hall's capacity and the time to spare.
@@ -149,6 +180,9 @@ two matches that the team is sure of, even on different days.
   afresh.
 - A timetable that runs late carries on past the last day's closing, for up to six hours. Beyond
   that the format gets exact counts but no timetable.
+- A format that's over the daily limit has no timetable, so it's in the full table and not the short
+  list. Under a limit, each earlier day gets its own remedy, if closing by midnight would do.
+- The busiest day always says "up to", even in a league, since other teams may play fewer.
 - Nine groups have a color each. After that the colors repeat, and only the letters differ.
 - Following a team or searching narrows the printed order of play, which then says so. The download
   always has it all. The search looks for each word anywhere in a row, but not in its marks.
