@@ -12,6 +12,7 @@ each size between them. It recommends the one that guarantees the most matches a
 - "Follow a team" picks out its matches in the chart, and narrows the list to them, for its captain.
 - "Most matches a day" limits what any team could play in one day. With or without it, the page
   gives the busiest day, and a followed team's matches on each day.
+- "Match for third place" has the losers of the semi-finals play each other.
 - Turn on "With a late entry" to see what one more team would do.
 - Where a format runs late, the page offers single changes that make it fit, such as one more court.
 - The plan is kept in the address, so bookmark it or use "Copy link". Nothing else is saved.
@@ -26,13 +27,28 @@ It's written in Stet, whose pages are experimental, and it has only been tried i
 site/src/rules has the rules, with no vars or views. site/src/views draws them, and
 site/src/app.stet holds the state.
 
+## The match for third place
+
+With the box ticked, the two teams that lose the semi-finals play each other. With it clear, every
+answer and timetable is what it was before there was a box.
+
+- It takes two semi-finals, so a knockout of at least four. A league has no such match, nor has a
+  format that goes straight to a final, nor a knockout of three, where a bye leaves only one loser.
+- It never starts after the final. With two courts or more it's beside the final, and no match
+  changes its time. On one court it comes first. Either way the final has the last number.
+- It's as long as any other match, and is in every count and finishing time. So a straight knockout
+  of four guarantees two matches.
+- A team plays it or the final, and never both, so the two are never added up in a team's day.
+- No remedy clears the box. The link keeps it, and a link from before there was one opens with it
+  clear.
+
 ## The daily limit
 
 The limit is from 1 to 10, or none, and is the same for every team and day.
 
 - It counts a team's group matches that day, and the knockout matches that day on its way to the
-  final. Of the places in which it could qualify, the one with the most that day counts. A bye
-  counts for nothing.
+  final, or to the match for third place. Of the places in which it could qualify, and those two
+  endings, the way with the most that day counts. A bye counts for nothing.
 - A match counts for the day on which it starts, and overtime for the last open day.
 - Every timetable keeps it, even a late one. A timetable that keeps it anyway is left as it is.
 - A format that counting shows can't keep it is "Over the daily limit". It has no timetable, and is
@@ -168,8 +184,7 @@ two matches that the team is sure of, even on different days.
 - Every match is the same length, which includes the warm-up and the change of court.
 - The formats are a straight knockout, and each number of groups that leaves at least three teams
   in a group. Two go through from each, or else the winners alone, which for one group is a plain
-  league. Four can go through from one or two groups of at least six. There's no match for third
-  place.
+  league. Four can go through from one or two groups of at least six.
 - Groups are seeded in a snake: from A to the last group, then from the last back to A, and so on.
   An unfinished row carries on the same way, so the larger groups may be the last ones.
 - A match may not run across midnight, even where one day closes at 24:00 and the next opens at
