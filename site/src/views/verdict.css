@@ -18,6 +18,12 @@ dd { margin: 0; font-size: 1.5rem; font-weight: 700; line-height: 1.25; color: v
 .doubt { margin: 1rem 0 0; padding-top: 0.8rem; border-top: 1px solid #ffffff40 }
 .doubt button { font-weight: 700; color: var(--rattan); text-decoration: underline }
 
+/* Beside the form on a laptop, the five figures need to be smaller to share one row. */
+@media (72rem <= width < 88rem) {
+  dl { column-gap: 1.5rem }
+  dd { font-size: 1.3rem }
+}
+
 @media (width < 40rem) {
   .verdict { padding: 1.2rem; background-image: none }
   h2, .detail { padding-right: 0 }

@@ -20,6 +20,14 @@ test "the first screen recommends a format" {
   expect tab.is_visible("It ends with 1 h to spare") and tab.count(css(".doubt")) == 0
 }
 
+test "the example's five figures share one row in a window 1280 wide, even with a scroll bar" {
+  tab = open_tab("/")
+  tab.resize(each(1280, 1263), 800)
+  figures = tab.bounding_boxes(css(".verdict dd"))
+  expect figures.size == 5 and figures.all(figure => figure.y == figures[0].y)
+  expect not tab.overflows_horizontally(css(".verdict dl"))
+}
+
 test "more courts buy more play" {
   tab = open_tab("/")
   tab.type("Courts", "4")
