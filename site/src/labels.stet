@@ -11,6 +11,7 @@ pub fn side(who: Side) -> Text {
     :team(team) => "Team {team + 1}"
     :qualifier(group, place) => "{["1st", "2nd", "3rd", "4th"][place]} in {group_letter(group)}"
     :winner(of) => "Winner of #{of + 1}"
+    :loser(of) => "Loser of #{of + 1}"
   }
 }
 
@@ -21,6 +22,7 @@ pub fn short_side(who: Side) -> Text {
     :team(team) => "{team + 1}"
     :qualifier(group, place) => "{group_letter(group)}{place + 1}"
     :winner(of) => "W{of + 1}"
+    :loser(of) => "L{of + 1}"
   }
 }
 
@@ -31,6 +33,7 @@ pub fn stage(which: Stage) -> Text {
     :knockout(4) => "Semi-final"
     :knockout(8) => "Quarter-final"
     :knockout(places) => "Round of {places}"
+    :third_place => "Third place"
   }
 }
 
@@ -39,6 +42,7 @@ pub fn short_stage(which: Stage) -> Text {
     :knockout(4) => "Semi"
     :knockout(8) => "Quarter"
     :knockout(places) if places > 8 => "Last {places}"
+    :third_place => "3rd place"
     else => stage(which)
   }
 }
@@ -66,6 +70,8 @@ pub fn shade(which: Stage) -> Int {
 
 expect side(:qualifier(2, 1)) == "2nd in C" and short_side(:qualifier(2, 1)) == "C2"
 expect side(:winner(11)) == "Winner of #12" and short_side(:winner(11)) == "W12"
+expect side(:loser(28)) == "Loser of #29" and short_side(:loser(28)) == "L29"
+expect stage(:third_place) == "Third place" and short_stage(:third_place) == "3rd place"
 expect stage(:knockout(32)) == "Round of 32"
 
 test "any two of nine groups differ in shade, or are far apart in hue" {

@@ -2,7 +2,7 @@
 import ./draw { Draw }
 import ./groups { group_size }
 import ./matches { Match }
-import ./priority { knockout_rounds_after, rounds_from }
+import ./priority { knockout_rounds_after, rounds_after_match }
 import ./weekend { Day, Weekend, next_start }
 
 // The most that one team can play on each day. A short day may allow less than the limit, but the
@@ -47,7 +47,7 @@ fn ways_to_knockout(draw: Draw) -> List<Int> {
     before = [game.home, game.away].map(side => match side {
       :team(_) => 0
       :qualifier(group, _) => group_size(group, draw.teams, draw.format.group_count()) - 1
-      :winner(of) => ways[of - draw.first_knockout]
+      :winner(of) | :loser(of) => ways[of - draw.first_knockout]
     })
 
     ways.push(max(before[0], before[1]) + 1)
@@ -72,8 +72,8 @@ pub fn Allowance.confined_to(self, days: [Day], draw: Draw) -> List<Match> {
   for number, game in draw.matches {
     match game.stage {
       :group(group) => if room[group] > 0 { room[group] -= 1 } else { confined.push(game) }
-      :knockout(places) => {
-        (way, rounds) = (ways[number - draw.first_knockout], rounds_from(places) - 1)
+      :knockout(_) | :third_place => {
+        (way, rounds) = (ways[number - draw.first_knockout], rounds_after_match(game))
         has_another_day =
           others.any(day => way <= @most[..Int(day) + 1].sum() and @leaving(rounds, day) > 0)
         if not has_another_day { confined.push(game) }

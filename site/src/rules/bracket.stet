@@ -40,6 +40,17 @@ pub spec fn leads_to_final(games: [Match], seeds: [Side], first: Int) -> Bool {
     and (every at, game in games { (game.stage == :knockout(2)) == (at == games.size - 1) })
 }
 
+// The last three matches are the only two semi-finals, and the final between their winners.
+pub spec fn ends_with_semis(games: [Match], first: Int) -> Bool {
+  final = games.size - 1
+  final >= 2
+    and (every at, game in games { (game.stage == :knockout(4)) == (final - 2 <= at < final) })
+    and games[final].home is :winner(home)
+    and home == first + final - 2
+    and games[final].away is :winner(away)
+    and away == first + final - 1
+}
+
 pub spec fn has_match(games: [Match], side: Side) -> Bool {
   any game in games { game.has(side) }
 }
@@ -57,6 +68,7 @@ pub fn bracket(seeds: [Side], first: Size) -> List<Match> {
   proved require are_distinct(seeds) and (every seed in seeds { seed is not :winner(_) })
   claim is_bracket(result, seeds, first)
   claim leads_to_final(result, seeds, first)
+  claim if seeds.size >= 4 { ends_with_semis(result, first) }
 
   // Each match puts out one entrant, however many byes there are.
   claim result.size == max(seeds.size - 1, 0)

@@ -1,36 +1,52 @@
 // Every match that a format needs, before any of them has a time or a court.
-import ./bracket { bracket, is_bracket, is_qualifier, leads_to_final, seed_qualifiers, seed_teams }
+import ./bracket {
+  bracket, ends_with_semis, is_bracket, is_qualifier, leads_to_final, seed_qualifiers, seed_teams,
+}
 import ./format { Format }
 import ./groups { group_stage, is_group_stage }
 import ./matches { Match, Side, appearances }
 
-// The group matches come first, and the knockout begins at `first_knockout`.
+// The group matches come first, and the bracket runs from `first_knockout` to `after_final`. Any
+// match for third place is listed last, though it's never played after the final.
 pub type Draw {
   pub readonly teams: Size,
   pub readonly format: Format,
+  // Whether the organizer asked for a match for third place, which not every draw can have.
+  pub readonly wants_third_place: Bool,
   pub readonly matches: List<Match>,
   pub readonly first_knockout: Size,
+  pub readonly after_final: Size,
   // Who enters the knockout, with the top seed first.
   pub readonly seeds: List<Side>,
   // The matches that every team is sure to play, however badly it does.
   pub readonly guarantee: Int,
 }
-  // The count is exact. It's one match for each pair in a group, and one for each team that the
-  // knockout puts out.
-  claim @matches.size == @first_knockout + max(@format.entrants(@teams) - 1, 0)
+  // The count is exact. It's one match for each pair in a group, one for each team that the bracket
+  // puts out, and one for third place if that's wanted and two teams lose a semi-final.
+  claim @after_final == @first_knockout + max(@format.entrants(@teams) - 1, 0)
+  claim @matches.size == @after_final + Int(@wants_third_place and @format.entrants(@teams) >= 4)
   claim match @format {
     :knockout => @first_knockout == 0
     :groups(count, _) => count > 0 and is_group_stage(@matches[..@first_knockout], @teams, count)
   }
-  claim is_bracket(@matches[@first_knockout..], @seeds, @first_knockout)
+  claim is_bracket(@matches[@first_knockout..@after_final], @seeds, @first_knockout)
   claim every seed in @seeds { is_seed(seed, @teams, @format) }
   claim every side: Side {
     if is_seed(side, @teams, @format) { @seeds.has(side) }
   }
-  claim leads_to_final(@matches[@first_knockout..], @seeds, @first_knockout)
-  // Every team is named in that many real matches, and some team in no more.
-  claim every team in 0..@teams { appearances(@matches, :team(team)) >= @guarantee }
-  claim any team in 0..@teams { appearances(@matches, :team(team)) == @guarantee }
+  claim leads_to_final(@matches[@first_knockout..@after_final], @seeds, @first_knockout)
+  // The match for third place is between the losers of the two semi-finals.
+  claim if @matches.size > @after_final {
+    ends_with_semis(@matches[@first_knockout..@after_final], @first_knockout)
+      and @matches[@after_final] == Match {
+        stage: :third_place,
+        home: :loser(@after_final - 3),
+        away: :loser(@after_final - 2),
+      }
+  }
+  // Every team is sure of that many real matches, and some team of no more.
+  claim every team in 0..@teams { sure_matches(@matches, team) >= @guarantee }
+  claim any team in 0..@teams { sure_matches(@matches, team) == @guarantee }
 
 pub spec fn is_seed(seed: Side, teams: Int, format: Format) -> Bool {
   match format {
@@ -39,9 +55,10 @@ pub spec fn is_seed(seed: Side, teams: Int, format: Format) -> Bool {
   }
 }
 
-pub fn Draw.new(teams: Size, format: Format) -> Draw {
+pub fn Draw.new(teams: Size, format: Format, wants_third_place: Bool = false) -> Draw {
   require teams > 0 and (format is :knockout or format.group_count() > 0)
   claim result.teams == teams and result.format == format
+  claim result.wants_third_place == wants_third_place
 
   (group_games, seeds) = match format {
     :knockout => (List<Match>(), seed_teams(teams))
@@ -49,17 +66,39 @@ pub fn Draw.new(teams: Size, format: Format) -> Draw {
   }
 
   first_knockout = group_games.size
-  matches = group_games + bracket(seeds, first_knockout)
-  Draw { teams, format, first_knockout, seeds, guarantee: fewest_matches(matches, teams), matches }
+  var matches = group_games + bracket(seeds, first_knockout)
+  after_final = matches.size
+  if wants_third_place and seeds.size >= 4 {
+    (home, away) = (Side.loser(after_final - 3), Side.loser(after_final - 2))
+    matches.push(Match { stage: :third_place, home, away })
+  }
+
+  guarantee = fewest_matches(matches, teams)
+  Draw { teams, format, wants_third_place, matches, first_knockout, after_final, seeds, guarantee }
+}
+
+pub fn Draw.has_third_place(self) -> Bool { @matches.size > @after_final }
+
+// Whether the team is named in a semi-final whose loser plays for third place, so that it has one
+// more match whether it wins or not.
+pub fn plays_on_regardless(games: [Match], team: Int) -> Bool {
+  last = games.last() else return false
+  (:loser(home), :loser(away)) = (last.home, last.away) else return false
+  games[home].has(:team(team)) or games[away].has(:team(team))
+}
+
+// How many matches the team plays, however badly it does.
+pub fn sure_matches(games: [Match], team: Int) -> Int {
+  appearances(games, :team(team)) + Int(plays_on_regardless(games, team))
 }
 
 fn fewest_matches(games: [Match], teams: Size) -> Int {
   require teams > 0
-  claim every team in 0..teams { appearances(games, :team(team)) >= result }
-  claim any team in 0..teams { appearances(games, :team(team)) == result }
+  claim every team in 0..teams { sure_matches(games, team) >= result }
+  claim any team in 0..teams { sure_matches(games, team) == result }
 
-  var fewest = appearances(games, :team(0))
-  for team in 1..teams { fewest = min(fewest, appearances(games, :team(team))) }
+  var fewest = sure_matches(games, 0)
+  for team in 1..teams { fewest = min(fewest, sure_matches(games, team)) }
   fewest
 }
 

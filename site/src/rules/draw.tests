@@ -52,3 +52,32 @@ test "every format's counts agree with the textbook's" {
     expect advance < size
   }
 }
+
+test "the losers of the two semi-finals play for third place, and no other match changes" {
+  teams = each(2..=65)
+  for format in formats_for(teams) {
+    (plain, draw) = (Draw(teams, format), Draw(teams, format, wants_third_place: true))
+    var losers = List<Side>(), expected = copy plain.matches
+    for number, game in plain.matches {
+      if game.stage == :knockout(4) { losers.push(:loser(number)) }
+    }
+
+    if losers is [home, away] { expected.push(Match { stage: :third_place, home, away }) }
+    expect draw.matches == expected and draw.rounds() == plain.rounds()
+
+    // Only in a knockout of four does every team start in a semi-final.
+    expect draw.guarantee == (if teams == 4 and format is :knockout { 2 } else { plain.guarantee })
+  }
+}
+
+test "a league, a lone final and a knockout of three have no match for third place" {
+  (teams, format) = each(
+    (6, Format.groups(1, 0)),
+    (6, :groups(1, 2)),
+    (6, :groups(2, 1)),
+    (9, :groups(3, 1)),
+    (2, :knockout),
+    (3, :knockout),
+  )
+  expect not Draw(teams, format, wants_third_place: true).has_third_place()
+}

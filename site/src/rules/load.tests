@@ -19,7 +19,7 @@ pub fn counted_by_hand(timetable: Timetable, team: Int, day: Day) -> Int {
     before = [game.home, game.away].filter_map(side => match side {
       :team(named) => if named == team { some(0) } else { none }
       :qualifier(from, _) => if from == group { some(0) } else { none }
-      :winner(of) => chains[of]
+      :winner(of) | :loser(of) => chains[of]
     })
 
     chains.push(before.max().map(chain => chain + today))

@@ -3,7 +3,7 @@ import ./allowance { Allowance, allowance_of, longest_way, parts_of }
 import ./draw { Draw }
 import ./groups { group_size }
 import ./matches { Match }
-import ./priority { knockout_rounds_after, rounds_from }
+import ./priority { knockout_rounds_after, rounds_after_match }
 import ./timetable { max_overtime }
 import ./weekend { Day, Session, Weekend, next_start }
 
@@ -79,7 +79,7 @@ fn finish_of_all(games: [Match], draw: Draw, weekend: Weekend, window: Window) -
   // All the matches that have some number of rounds after them have to share the courts.
   after_match = games.map(game => match game.stage {
     :group(group) => after_group[group]
-    :knockout(places) => rounds_from(places) - 1
+    :knockout(_) | :third_place => rounds_after_match(game)
   })
 
   for rounds in 0..=(after_match.max() else 0) {

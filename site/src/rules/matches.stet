@@ -1,10 +1,10 @@
 // A match, as it's known before any ball is kicked. Teams, groups and places count from 0.
 
 // Who plays on one side of the net. There's no case for a bye, so a bye can never be a match.
-pub type Side = team(Int) | qualifier(group: Int, place: Int) | winner(of: Int)
+pub type Side = team(Int) | qualifier(group: Int, place: Int) | winner(of: Int) | loser(of: Int)
 
 // A knockout round is known by the places in it, which are 2 for the final and 4 for the semis.
-pub type Stage = group(Int) | knockout(places: Int)
+pub type Stage = group(Int) | knockout(places: Int) | third_place
 
 pub data Match { stage: Stage, home: Side, away: Side }
 

@@ -44,7 +44,7 @@ fn is_known(game: Match, group_left: [Int], slots: [Slot]) -> Bool {
   [game.home, game.away].all(side => match side {
     :team(_) => true
     :qualifier(group, _) => group_left[group] == 0
-    :winner(of) => slots[of].start >= 0
+    :winner(of) | :loser(of) => slots[of].start >= 0
   })
 }
 
@@ -73,7 +73,7 @@ fn play_in_order(draw: Draw, weekend: Weekend, take order: List<Int>) -> List<Sl
       previous = match side {
         :team(team) => team_start[team]
         :qualifier(group, _) => group_start[group]
-        :winner(of) => slots[of].start
+        :winner(of) | :loser(of) => slots[of].start
       }
 
       start = max(start, previous + weekend.match_minutes + weekend.rest_minutes)

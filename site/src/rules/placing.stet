@@ -6,7 +6,7 @@ import ./timetable { Slot, max_overtime }
 import ./weekend { Session, Weekend, next_start }
 
 // A match waits for its sides, and holds up its teams and whoever waits for its result. Each of
-// those is a link, and they're numbered with the teams first, then the groups, then the winners.
+// those is a link, and they're numbered with the teams first, then the groups, then the results.
 data Job { waits_for: List<Int>, holds_up: List<Int> }
 
 // `stretches` has the sessions, which a daily limit splits into days. `unsettled` has the number of
@@ -67,7 +67,7 @@ fn jobs_of(draw: Draw) -> List<Job> {
     (home, away) = (link_of(game.home, draw), link_of(game.away, draw))
     holds_up: List<Int> = match game.stage {
       :group(group) => [home, away, link_of(:qualifier(group, 0), draw)]
-      :knockout(_) => [link_of(:winner(number), draw)]
+      :knockout(_) | :third_place => [link_of(:winner(number), draw)]
     }
 
     Job { waits_for: [home, away], holds_up }
@@ -78,7 +78,7 @@ fn link_of(side: Side, draw: Draw) -> Int {
   match side {
     :team(team) => team
     :qualifier(group, _) => draw.teams + group
-    :winner(of) => draw.teams + draw.format.group_count() + of
+    :winner(of) | :loser(of) => draw.teams + draw.format.group_count() + of
   }
 }
 

@@ -32,7 +32,7 @@ pub fn order_of_urgency(draw: Draw, attempt: Int, is_level: Bool = false) -> Lis
   var urgencies = List<Int>()
   for game in draw.matches {
     urgency = match game.stage {
-      :knockout(places) => rounds_from(places) * one_round
+      :knockout(_) | :third_place => (rounds_after_match(game) + 1) * one_round
       :group(group) => {
         in_group = if is_level {
           level_urgency(draw, game, group)
@@ -66,6 +66,11 @@ pub fn round_by_round(draw: Draw) -> List<Int> {
 // The rounds that are left, counting the one that has this many places.
 pub fn rounds_from(places: Int) -> Int {
   if places <= 1 { 0 } else { 1 + rounds_from(places / 2) }
+}
+
+// The rounds that follow a knockout match. None follows the one for third place.
+pub fn rounds_after_match(game: Match) -> Int {
+  if game.stage is :knockout(places) { rounds_from(places) - 1 } else { 0 }
 }
 
 // The longest road from a group to the title, which a bye shortens.

@@ -58,7 +58,7 @@ fn could_be(side: Side, team: Int, format: Format, earlier: [Chance]) -> Bool {
   match side {
     :team(named) => named == team
     :qualifier(group, _) => group == group_of(team, format.group_count())
-    :winner(of) => earlier[of] != :impossible
+    :winner(of) | :loser(of) => earlier[of] != :impossible
   }
 }
 

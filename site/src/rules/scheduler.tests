@@ -96,6 +96,7 @@ fn play_out(draw: Draw, seed: Int) -> List<(Int, Int)> {
       :team(team) => team
       :qualifier(group, place) => standings[group][place]
       :winner(of) => winners[of]
+      :loser(of) => if winners[of] == played[of].0 { played[of].1 } else { played[of].0 }
     })
 
     played.push((teams[0], teams[1]))

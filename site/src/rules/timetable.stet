@@ -56,7 +56,7 @@ pub fn decides(game: Match, number: Int, side: Side) -> Bool {
   match side {
     :team(_) => false
     :qualifier(group, _) => game.stage == :group(group)
-    :winner(of) => of == number
+    :winner(of) | :loser(of) => of == number
   }
 }
 
