@@ -73,7 +73,7 @@ fn finish_of_all(games: [Match], draw: Draw, weekend: Weekend, window: Window) -
   for group, rounds in after_group {
     matches = games.count(game => game.stage is :group(its_group) and its_group == group)
     size = group_size(group, draw.teams, groups)
-    finish = max(finish, try finish_of(matches, size, rounds, weekend, window))
+    finish = max(finish, try finish_of(matches, size, rounds, draw, weekend, window))
   }
 
   // All the matches that have some number of rounds after them have to share the courts.
@@ -84,14 +84,21 @@ fn finish_of_all(games: [Match], draw: Draw, weekend: Weekend, window: Window) -
 
   for rounds in 0..=(after_match.max() else 0) {
     matches = after_match.count(it => it >= rounds)
-    finish = max(finish, try finish_of(matches, draw.teams, rounds, weekend, window))
+    finish = max(finish, try finish_of(matches, draw.teams, rounds, draw, weekend, window))
   }
 
   finish
 }
 
 // The soonest that `teams` can play `matches` between them, and then `rounds` more in a row.
-fn finish_of(matches: Int, teams: Int, rounds: Int, weekend: Weekend, window: Window) -> Int? {
+fn finish_of(
+  matches: Int,
+  teams: Int,
+  rounds: Int,
+  draw: Draw,
+  weekend: Weekend,
+  window: Window,
+) -> Int? {
   if matches == 0 { return 0 }
   var starts = List<Int>()
   for at in 0..matches + max(rounds - window.rounds_put_off, 0) {
@@ -108,5 +115,10 @@ fn finish_of(matches: Int, teams: Int, rounds: Int, weekend: Weekend, window: Wi
     starts.push(try next_start(sessions, max(rested, free), weekend.match_minutes))
   }
 
-  starts[starts.size - 1] + weekend.match_minutes
+  finish = starts[starts.size - 1] + weekend.match_minutes
+
+  // With a match for third place the last round has two, which can't share a single court.
+  ends_with_last_round = rounds > 0 and window.rounds_put_off == 0
+  if not (ends_with_last_round and draw.has_third_place() and weekend.courts == 1) { return finish }
+  (try next_start(window.for_rounds, finish, weekend.match_minutes)) + weekend.match_minutes
 }

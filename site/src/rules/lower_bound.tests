@@ -15,6 +15,12 @@ test "the knockout's rounds come after all the group matches have had a court" {
     == at(:saturday, 13, minute: 30)
 }
 
+test "a match for third place adds a turn on one court, and nothing on two" {
+  draw = Draw(8, :knockout, wants_third_place: true)
+  expect earliest_finish(draw, two_days(1, 45, 30)) == at(:saturday, 15, minute: 30)
+  expect earliest_finish(draw, two_days(2, 45, 30)) == at(:saturday, 13)
+}
+
 test "there's no bound for a draw that the overtime can't hold" {
   expect earliest_finish(Draw(23, :knockout), two_days(1, 60, 0)) == at(:sunday, 23)
   expect earliest_finish(Draw(24, :knockout), two_days(1, 60, 0)) is none

@@ -27,9 +27,28 @@ pub fn schedule(draw: Draw, weekend: Weekend) -> Timetable? {
   if earliest_finish(draw, weekend) is none { return none }
 
   // A limit that the usual timetable keeps anyway changes nothing.
-  usual = try search(draw, Weekend { ..weekend, daily_limit: none })
-  slots = if is_within_limit(draw, weekend, usual) { usual } else { try search(draw, weekend) }
+  usual = try slots_for(draw, Weekend { ..weekend, daily_limit: none })
+  slots = if is_within_limit(draw, weekend, usual) { usual } else { try slots_for(draw, weekend) }
   Timetable.checked(draw, weekend, slots) else panic("the scheduler broke a rule")
+}
+
+fn slots_for(draw: Draw, weekend: Weekend) -> List<Slot>? {
+  if not draw.has_third_place() { return search(draw, weekend) }
+  (final, third) = (draw.after_final - 1, draw.after_final)
+
+  // The final has the hall to itself, so with a second court no match needs to change its time.
+  if weekend.courts > 1 {
+    var slots = try search(Draw(draw.teams, draw.format), weekend)
+    start = slots[final].start
+    slots[final].court = 1
+    slots.push(Slot { start, court: 0 })
+    return slots
+  }
+
+  // The two wait for the same semi-finals, so the search may put either one first.
+  var slots = try search(draw, weekend)
+  if slots[third].start > slots[final].start { slots.swap(third, final) }
+  slots
 }
 
 fn search(draw: Draw, weekend: Weekend) -> List<Slot>? {

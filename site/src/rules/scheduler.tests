@@ -54,6 +54,50 @@ test "a match is held over to keep the limit, though the courts stand empty" {
   expect finish(17, :knockout, weekend) is none
 }
 
+test "on one court the match for third place comes first, and the final may have to wait a night" {
+  draw = Draw(8, :knockout, wants_third_place: true)
+  timetable = schedule(draw, two_days(1, 60, 30)) else panic("this fits")
+  expect timetable.slots[6..].map(slot => slot.start)
+    == [at(:sunday, 9), at(:saturday, 15, minute: 30)]
+}
+
+test "with a second court, the match for third place is beside the final and moves nothing" (
+  teams: FieldSize,
+  weekend: Weekend,
+  pick: u8,
+) {
+  formats = formats_for(teams)
+  format = formats[pick % formats.size]
+  draw = Draw(teams, format, wants_third_place: true)
+  if weekend.courts == 1 or not draw.has_third_place() { return }
+  (plain, found) = (schedule(Draw(teams, format), weekend), schedule(draw, weekend))
+  expect (plain is none) == (found is none)
+  (before, after) = (plain?.slots else return, found?.slots else return)
+  final = before.size - 1
+  expect after[..final] == before[..final]
+  expect after[final..] == [1, 0].map(court => Slot { start: before[final].start, court })
+}
+
+test "on one court, the match for third place costs no more than its own turn" {
+  set_time_limit(120s)
+  weekend = Weekend {
+    ..each(two_days(1, 20, 45), two_days(1, 30, 60), two_days(1, 50, 30)),
+    lunch: each(closed, open(12, 13)),
+    daily_limit: each(none, some(3)),
+  }
+
+  for teams in 4..=14 {
+    for format in formats_for(teams) {
+      draw = Draw(teams, format, wants_third_place: true)
+      if not draw.has_third_place() { continue }
+      var start = finish(teams, format, weekend) else continue
+      while not weekend.is_open_for(start, overtime: 10_000) { start += 5 }
+      if not weekend.is_open_for(start) { continue }
+      expect schedule(draw, weekend)?.is_on_time() == true
+    }
+  }
+}
+
 test "a limit that a timetable already keeps leaves it as it is" (
   teams: FieldSize,
   weekend: Weekend,
@@ -167,6 +211,7 @@ fn earliest_start(draw: Draw, weekend: Weekend, placed: [(Int, Int)], number: In
   for other_number, other in draw.matches {
     is_needed = [game.home, game.away].any(side => {
       side == :winner(other_number)
+        or side == :loser(other_number)
         or (side is :qualifier(group, _) and other.stage == :group(group))
     })
 
@@ -187,9 +232,9 @@ fn earliest_start(draw: Draw, weekend: Weekend, placed: [(Int, Int)], number: In
 test "no order of a small tournament's matches finishes sooner than the scheduler's" {
   set_time_limit(120s)
   weekend = two_days(each(1..=3), 45, each(0, 30, 60))
-  teams = each(2..=9)
+  (teams, wants_third_place) = (each(2..=9), each(false, true))
   for format in formats_for(teams) {
-    draw = Draw(teams, format)
+    draw = Draw(teams, format, wants_third_place)
     if draw.matches.size > 8 { continue }
     timetable = schedule(draw, weekend) else panic("eight matches fit in a weekend")
     var placed = List<(Int, Int)>()
@@ -207,9 +252,9 @@ test "no order of a small tournament's matches beats the lower bound, however th
     ([closed, open(9, 12), closed], open(13, 14)),
   )
   weekend = Weekend { ..two_days(each(1..=3), each(35, 60), each(0, 25, 90)), days, lunch }
-  teams = each(2..=8)
+  (teams, wants_third_place) = (each(2..=8), each(false, true))
   for format in formats_for(teams) {
-    draw = Draw(teams, format)
+    draw = Draw(teams, format, wants_third_place)
     if draw.matches.size > 7 { continue }
     bound = earliest_finish(draw, weekend) else weekend.closing() + max_overtime + 1
     var placed = List<(Int, Int)>()
@@ -222,8 +267,9 @@ test "no order of the matches beats the lower bound" (
   weekend: Weekend,
   seed: u8,
 ) {
+  wants_third_place = each(false, true)
   for format in formats_for(teams) {
-    draw = Draw(teams, format)
+    draw = Draw(teams, format, wants_third_place)
     slots = Placer.forward(draw, weekend).fill_courts(order_of_urgency(draw, seed)) else continue
     expect earliest_finish(draw, weekend) is some(bound)
       and bound <= last_start(slots) + weekend.match_minutes
@@ -242,8 +288,9 @@ test "a draw fits if the hall has time to play it one match at a time, with a re
     start += if is_open { weekend.match_minutes + weekend.rest_minutes } else { 1 }
   }
 
+  wants_third_place = each(false, true)
   for format in formats_for(teams) {
-    draw = Draw(teams, format)
+    draw = Draw(teams, format, wants_third_place)
     if draw.matches.size <= room { expect schedule(draw, weekend)?.is_on_time() == true }
   }
 }

@@ -18,6 +18,7 @@ pub type Timetable {
 }
   claim keeps_the_rules(@draw.matches, @weekend, @slots)
   claim keeps_the_limit(@draw, @weekend, @slots)
+  claim keeps_the_final_last(@draw.matches, @slots)
 
 pub spec fn keeps_the_rules(games: [Match], weekend: Weekend, slots: [Slot]) -> Bool {
   slots.size == games.size
@@ -50,6 +51,18 @@ spec fn can_both_be_played(
     })
 }
 
+// No match for third place starts after the final.
+pub spec fn keeps_the_final_last(games: [Match], slots: [Slot]) -> Bool {
+  slots.size == games.size
+    and (every third in 0..games.size {
+      every final in 0..games.size {
+        if games[third].stage == :third_place and games[final].stage == :knockout(2) {
+          slots[third].start <= slots[final].start
+        }
+      }
+    })
+}
+
 // Whether `side` can't be known until `game`, whose number is `number`, is over. Any match of a
 // group can change its standings, so a qualifier waits for them all.
 pub fn decides(game: Match, number: Int, side: Side) -> Bool {
@@ -66,7 +79,9 @@ pub fn Timetable.checked(
   take slots: List<Slot>,
 ) -> Timetable? {
   claim (result is not none)
-    == (keeps_the_rules(draw.matches, weekend, slots) and keeps_the_limit(draw, weekend, slots))
+    == (keeps_the_rules(draw.matches, weekend, slots)
+      and keeps_the_limit(draw, weekend, slots)
+      and keeps_the_final_last(draw.matches, slots))
   claim if result is some(made) {
     made.draw == draw and made.weekend == weekend and made.slots == slots
   }
@@ -81,6 +96,10 @@ pub fn Timetable.checked(
     for earlier in 0..later {
       if clash(draw.matches, weekend, slots, earlier, later) { return none }
     }
+  }
+
+  if draw.has_third_place() and slots[draw.after_final].start > slots[draw.after_final - 1].start {
+    return none
   }
 
   if not is_within_limit(draw, weekend, slots) { return none }

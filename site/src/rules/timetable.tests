@@ -59,3 +59,16 @@ test "a timetable in which a finalist would go over the daily limit is refused" 
   slots = league + [Slot { start: final, court: 0 }]
   expect (Timetable.checked(league_and_final, weekend, slots) is not none) == is_accepted
 }
+
+test "the match for third place may start before the final or beside it, but not a minute after" {
+  draw = Draw(4, :knockout, wants_third_place: true)
+  (third, is_accepted) = each((90, true), (150, true), (151, false), (210, false))
+  expect (checked(draw, [(0, 0), (0, 1), (150, 0), (third, 1)]) is not none) == is_accepted
+}
+
+test "the match for third place waits for both semi-finals, and for their losers' rest" {
+  draw = Draw(4, :knockout, wants_third_place: true)
+  (first, second) = each((0, 10), (10, 0))
+  expect checked(draw, [(first, 0), (second, 1), (150, 0), (99, 1)]) is none
+  expect checked(draw, [(first, 0), (second, 1), (150, 0), (100, 1)]) is not none
+}
