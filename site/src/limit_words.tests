@@ -33,6 +33,15 @@ test "a group's matches are set against what each day can take" {
     == "A group of 9 has 36 matches, and 5 a day with the knockout to follow allows only 22 on Saturday and 13 on Sunday."
 }
 
+test "a match for third place is in a format's count, but makes no team's way longer" {
+  draw = Draw(32, :knockout, wants_third_place: true)
+  weekend = Weekend { ..two_days(1, 50, 30), days: usual, daily_limit: 2 }
+  expect words.why_not(Outlook(draw, weekend))
+    == "A team could play 5 matches, and 2 a day for 2 days allows 4."
+  expect words.why_not(Outlook(draw, Weekend { ..weekend, daily_limit: 3 }))
+    == "At 3 a day, Sunday can take 8 of its 32 matches, so 24 would have to be on Saturday, which holds 10."
+}
+
 test "the matches that can't wait are set against the days before the last" {
   expect reason(16, :groups(4, 2), 3, 2, usual)
     == "At 3 a day, all 24 group matches would have to be on Saturday, which holds 20."

@@ -6,18 +6,18 @@ import ./groups { group_of }
 import ./matches { Side }
 import ./timetable { Timetable }
 
-// Whether a team that took `place` in its group, and has lost no knockout match, plays in match
-// `number`. A team that does lose plays in only some of these.
+// Whether some results lead a team that took `place` in its group to match `number`. One that keeps
+// winning plays in all of these but the match for third place.
 pub spec fn may_play(draw: Draw, team: Int, place: Int, number: Int) -> Bool {
   decreases number
 
   0 <= number < draw.matches.size
     and (enters_as(draw, team, place, draw.matches[number].home)
       or enters_as(draw, team, place, draw.matches[number].away)
-      or (draw.matches[number].home is :winner(a)
+      or (draw.matches[number].home is :winner(a) | :loser(a)
         and 0 <= a < number
         and may_play(draw, team, place, a))
-      or (draw.matches[number].away is :winner(b)
+      or (draw.matches[number].away is :winner(b) | :loser(b)
         and 0 <= b < number
         and may_play(draw, team, place, b)))
 }

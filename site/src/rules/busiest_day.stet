@@ -1,10 +1,10 @@
-// load.stet counts the matches on each way to the final. This proves that those counts are what
+// load.stet counts the matches on each way through the draw. This proves that those counts are what
 // real teams can end up playing: none plays more in a day, and with the right results one plays
 // just that many.
 import ./any_result { may_play }
 import ./draw { Draw }
 import ./guarantee { Fortune, plays }
-import ./load { load_of, most_by_day, qualifying_places }
+import ./load { Way, is_on_way, is_way, load_of, most_by_day, qualifying_places }
 import ./timetable { Timetable }
 import ./weekend { Day, is_on_day }
 
@@ -15,18 +15,19 @@ spec fn played_on(timetable: Timetable, team: Int, fortune: Fortune, day: Day) -
   )
 }
 
-spec fn wins_everything(draw: Draw, fortune: Fortune) -> Bool {
-  every number in 0..draw.matches.size { fortune.wins.has(number) }
+// Whether the team takes the way's place, and wins every match but a semi-final that the way loses.
+spec fn follows(draw: Draw, fortune: Fortune, way: Way) -> Bool {
+  fortune.place == way.place and (every number, game in draw.matches {
+    fortune.wins.has(number) == not (way.loses_semi and game.stage == :knockout(4))
+  })
 }
 
-// Whether the team has just `matches` on `day` if it takes the right place, and wins from there on.
+// Whether the team has just `matches` on `day` if its results take it along the right way.
 spec fn could_play(matches: Int, timetable: Timetable, team: Int, day: Day) -> Bool {
-  any place in 0..qualifying_places(timetable.draw) {
-    every fortune: Fortune {
-      if fortune.place == place and wins_everything(timetable.draw, fortune) {
-        played_on(timetable, team, fortune, day) == matches
-      }
-    }
+  any way: Way {
+    is_way(timetable.draw, way) and (every fortune: Fortune {
+      if follows(timetable.draw, fortune, way) { played_on(timetable, team, fortune, day) == matches }
+    })
   }
 }
 
@@ -41,13 +42,14 @@ pub proof fn nobody_plays_more(timetable: Timetable, team: Size, fortune: Fortun
 
   draw = timetable.draw
   place = if 0 <= fortune.place < qualifying_places(draw) { fortune.place } else { 0 }
+  way = Way { place, loses_semi: plays(draw, team, fortune, draw.after_final) }
   prove every number in 0..timetable.slots.size {
-    if plays(draw, team, fortune, number) { may_play(draw, team, place, number) }
+    if plays(draw, team, fortune, number) { is_on_way(draw, team, way, number) }
   } by {
     stays_on_way(draw, team, fortune, place, number)
   }
 
-  prove played <= load_of(draw, timetable.weekend, timetable.slots, team, place, day)
+  prove played <= load_of(draw, timetable.weekend, timetable.slots, team, way, day)
 }
 
 pub proof fn a_team_could_play_its_most(timetable: Timetable, team: Size, day: Day) {
@@ -80,15 +82,17 @@ proof fn stays_on_way(draw: Draw, team: Size, fortune: Fortune, place: Int, numb
   claim if plays(draw, team, fortune, number) { may_play(draw, team, place, number) }
   decreases number
 
-  if draw.matches[number].home is :winner(of) { stays_on_way(draw, team, fortune, place, of) }
-  if draw.matches[number].away is :winner(of) { stays_on_way(draw, team, fortune, place, of) }
+  if draw.matches[number].home is :winner(of) | :loser(of) { stays_on_way(draw, team, fortune, place, of) }
+  if draw.matches[number].away is :winner(of) | :loser(of) { stays_on_way(draw, team, fortune, place, of) }
 }
 
 spec fn is_load_played(timetable: Timetable, team: Int, day: Day) -> Bool {
-  every fortune: Fortune {
-    if wins_everything(timetable.draw, fortune) {
-      played_on(timetable, team, fortune, day)
-        == load_of(timetable.draw, timetable.weekend, timetable.slots, team, fortune.place, day)
+  every way: Way {
+    every fortune: Fortune {
+      if is_way(timetable.draw, way) and follows(timetable.draw, fortune, way) {
+        played_on(timetable, team, fortune, day)
+          == load_of(timetable.draw, timetable.weekend, timetable.slots, team, way, day)
+      }
     }
   }
 }
@@ -96,11 +100,12 @@ spec fn is_load_played(timetable: Timetable, team: Int, day: Day) -> Bool {
 proof fn winners_play_their_load(timetable: Timetable, team: Size, day: Day) {
   claim is_load_played(timetable, team, day)
 
-  prove every fortune: Fortune {
-    every number in 0..timetable.slots.size {
-      if wins_everything(timetable.draw, fortune) {
-        plays(timetable.draw, team, fortune, number)
-          == may_play(timetable.draw, team, fortune.place, number)
+  prove every way: Way {
+    every fortune: Fortune {
+      every number in 0..timetable.slots.size {
+        if is_way(timetable.draw, way) and follows(timetable.draw, fortune, way) {
+          plays(timetable.draw, team, fortune, number) == is_on_way(timetable.draw, team, way, number)
+        }
       }
     }
   }

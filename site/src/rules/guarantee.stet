@@ -16,13 +16,13 @@ pub spec fn plays(draw: Draw, team: Int, fortune: Fortune, number: Int) -> Bool 
   0 <= number < draw.matches.size
     and (enters_as(draw, team, fortune.place, draw.matches[number].home)
       or enters_as(draw, team, fortune.place, draw.matches[number].away)
-      or (draw.matches[number].home is :winner(a)
+      or (draw.matches[number].home is :winner(a) | :loser(a)
         and 0 <= a < number
-        and fortune.wins.has(a)
+        and fortune.wins.has(a) == (draw.matches[number].home is :winner(_))
         and plays(draw, team, fortune, a))
-      or (draw.matches[number].away is :winner(b)
+      or (draw.matches[number].away is :winner(b) | :loser(b)
         and 0 <= b < number
-        and fortune.wins.has(b)
+        and fortune.wins.has(b) == (draw.matches[number].away is :winner(_))
         and plays(draw, team, fortune, b)))
 }
 

@@ -1,27 +1,56 @@
 // How many matches a team could play in one day.
 import ./any_result { may_play }
-import ./draw { Draw }
+import ./draw { Draw, plays_on_regardless }
 import ./groups { group_of }
-import ./matches { Side }
+import ./matches { Side, Stage }
 import ./timetable { Slot, Timetable }
 import ./weekend { Day, Weekend, is_on_day }
 
-// The matches that a team plays on `day` if it takes `place` in its group, and keeps winning.
+// A team takes `place` in its group and keeps winning, except that it may lose its semi-final.
+pub data Way { place: Int, loses_semi: Bool }
+
+// The places that have a way of their own. In a league or a straight knockout, they're all alike.
+pub fn qualifying_places(draw: Draw) -> Int { max(draw.format.advance(), 1) }
+
+// Losing a semi-final is a way of its own only where it leads to another match.
+pub spec fn is_way(draw: Draw, way: Way) -> Bool {
+  0 <= way.place < qualifying_places(draw) and (if way.loses_semi { draw.has_third_place() })
+}
+
+fn ways_through(draw: Draw) -> List<Way> {
+  claim every way: Way { result.has(way) == is_way(draw, way) }
+
+  var ways = List<Way>()
+  for place in 0..qualifying_places(draw) {
+    ways.push(Way { place, loses_semi: false })
+    if draw.has_third_place() { ways.push(Way { place, loses_semi: true }) }
+  }
+
+  ways
+}
+
+// A team plays in the final or for third place, and never in both.
+fn Way.misses(self) -> Stage {
+  if @loses_semi { :knockout(2) } else { :third_place }
+}
+
+pub spec fn is_on_way(draw: Draw, team: Int, way: Way, number: Int) -> Bool {
+  may_play(draw, team, way.place, number) and draw.matches[number].stage != way.misses()
+}
+
+// The matches that a team plays on `day` if it goes that way.
 pub spec fn load_of(
   draw: Draw,
   weekend: Weekend,
   slots: [Slot],
   team: Int,
-  place: Int,
+  way: Way,
   day: Day,
 ) -> Int {
   range_list(0, slots.size).count(
-    number => may_play(draw, team, place, number) and is_on_day(weekend, slots[number].start, day)
+    number => is_on_way(draw, team, way, number) and is_on_day(weekend, slots[number].start, day)
   )
 }
-
-// The places that have a way of their own. In a league or a straight knockout, they're all alike.
-pub fn qualifying_places(draw: Draw) -> Int { max(draw.format.advance(), 1) }
 
 pub spec fn has_no_load_over(
   most: Int,
@@ -30,8 +59,10 @@ pub spec fn has_no_load_over(
   slots: [Slot],
   team: Int,
 ) -> Bool {
-  every place in 0..qualifying_places(draw) {
-    every day: Day { load_of(draw, weekend, slots, team, place, day) <= most }
+  every way: Way {
+    every day: Day {
+      if is_way(draw, way) { load_of(draw, weekend, slots, team, way, day) <= most }
+    }
   }
 }
 
@@ -43,8 +74,8 @@ pub spec fn has_load(
   team: Int,
   day: Day,
 ) -> Bool {
-  any place in 0..qualifying_places(draw) {
-    load_of(draw, weekend, slots, team, place, day) == load
+  any way: Way {
+    is_way(draw, way) and load_of(draw, weekend, slots, team, way, day) == load
   }
 }
 
@@ -53,28 +84,28 @@ pub spec fn keeps_the_limit(draw: Draw, weekend: Weekend, slots: [Slot]) -> Bool
   every team in 0..draw.teams { has_no_load_over(limit, draw, weekend, slots, team) }
 }
 
-fn loads_from(draw: Draw, weekend: Weekend, slots: [Slot], team: Size, place: Int) -> [Int; 3] {
+fn loads_from(draw: Draw, weekend: Weekend, slots: [Slot], team: Size, way: Way) -> [Int; 3] {
   require slots.size == draw.matches.size
   claim every day: Day {
-    result[Int(day)] == load_of(draw, weekend, slots, team, place, day)
+    result[Int(day)] == load_of(draw, weekend, slots, team, way, day)
   }
 
   named = Side.team(team)
   groups = draw.format.group_count()
-  seed = if groups > 0 { Side.qualifier(group_of(team, groups), place) } else { named }
-  var loads = [0; 3], is_on_way = List<Bool>()
+  seed = if groups > 0 { Side.qualifier(group_of(team, groups), way.place) } else { named }
+  var loads = [0; 3], is_reached = List<Bool>()
   for number, game in draw.matches {
-    invariant is_on_way.size == number
-    invariant every at, plays in is_on_way { plays == may_play(draw, team, place, at) }
+    invariant is_reached.size == number
+    invariant every at, plays in is_reached { plays == may_play(draw, team, way.place, at) }
     invariant every day: Day {
       loads[Int(day)] == range_list(0, number)
-        .count(at => may_play(draw, team, place, at) and is_on_day(weekend, slots[at].start, day))
+        .count(at => is_on_way(draw, team, way, at) and is_on_day(weekend, slots[at].start, day))
     }
 
-    has_won_through =
-      (game.home is :winner(a) and is_on_way[a]) or (game.away is :winner(b) and is_on_way[b])
-    is_on_way.push(game.has(named) or game.has(seed) or has_won_through)
-    if not is_on_way[number] { continue }
+    has_come_through = (game.home is :winner(a) | :loser(a) and is_reached[a])
+      or (game.away is :winner(b) | :loser(b) and is_reached[b])
+    is_reached.push(game.has(named) or game.has(seed) or has_come_through)
+    if not is_reached[number] or game.stage == way.misses() { continue }
     for day in Day.all {
       loads[Int(day)] += Int(weekend.counts_for(slots[number].start, day))
     }
@@ -83,19 +114,22 @@ fn loads_from(draw: Draw, weekend: Weekend, slots: [Slot], team: Size, place: In
   loads
 }
 
-// The most that a team could play on each day. Two days may owe theirs to different places.
+// The most that a team could play on each day. Two days may owe theirs to different ways.
 pub fn most_by_day(draw: Draw, weekend: Weekend, slots: [Slot], team: Size) -> [Int; 3] {
   require slots.size == draw.matches.size
   claim every day: Day { has_load(result[Int(day)], draw, weekend, slots, team, day) }
-  claim every place in 0..qualifying_places(draw) {
+  claim every way: Way {
     every day: Day {
-      load_of(draw, weekend, slots, team, place, day) <= result[Int(day)]
+      if is_way(draw, way) {
+        load_of(draw, weekend, slots, team, way, day) <= result[Int(day)]
+      }
     }
   }
 
-  var most = loads_from(draw, weekend, slots, team, 0)
-  for place in 1..qualifying_places(draw) {
-    loads = loads_from(draw, weekend, slots, team, place)
+  ways = ways_through(draw)
+  var most = loads_from(draw, weekend, slots, team, ways[0])
+  for way in ways[1..] {
+    loads = loads_from(draw, weekend, slots, team, way)
     most = [max(most[0], loads[0]), max(most[1], loads[1]), max(most[2], loads[2])]
   }
 
@@ -132,13 +166,18 @@ pub fn is_within_limit(draw: Draw, weekend: Weekend, slots: [Slot]) -> Bool {
   heaviest_load(draw, weekend, slots) <= limit
 }
 
-// The matches that a team plays on `day` even if it loses them all.
+// The matches that a team plays on `day`, whatever the results.
 pub fn sure_on(timetable: Timetable, team: Int, day: Day) -> Int {
+  draw = timetable.draw
+  is_today = timetable.slots.map(slot => timetable.weekend.counts_for(slot.start, day))
   var sure = 0
-  for number, game in timetable.draw.matches {
-    is_today = timetable.weekend.counts_for(timetable.slots[number].start, day)
-    if is_today and game.has(:team(team)) { sure += 1 }
+  for number, game in draw.matches {
+    if is_today[number] and game.has(:team(team)) { sure += 1 }
   }
 
-  sure
+  // A semi-finalist is sure of one of the last two matches, but not of which.
+  has_both_endings = plays_on_regardless(draw.matches, team)
+    and is_today[draw.after_final - 1]
+    and is_today[draw.after_final]
+  sure + Int(has_both_endings)
 }

@@ -36,7 +36,8 @@ test "each team's days, and the busiest of them, are what a count by hand gives"
   pick: u8,
 ) {
   formats = formats_for(teams)
-  timetable = schedule(Draw(teams, formats[pick % formats.size]), weekend) else return
+  draw = Draw(teams, formats[pick % formats.size], wants_third_place: each(false, true))
+  timetable = schedule(draw, weekend) else return
   var loads = List<Int>()
   for team in 0..teams {
     most = most_by_day(timetable.draw, weekend, timetable.slots, team)
@@ -57,9 +58,28 @@ test "the ways from different places aren't added up, and each day takes its own
   starts = List.filled_by(9, number => at(:friday, 9 + number))
     + [at(:sunday, 9), at(:saturday, 9), at(:saturday, 10), at(:sunday, 10), at(:sunday, 11)]
   slots = starts.map(start => Slot { start, court: 0 })
-  expect loads_from(draw, weekend, slots, 0, 0) == [2, 1, 1]
-  expect loads_from(draw, weekend, slots, 0, 1) == [2, 0, 3]
+  expect loads_from(draw, weekend, slots, 0, Way { place: 0, loses_semi: false }) == [2, 1, 1]
+  expect loads_from(draw, weekend, slots, 0, Way { place: 1, loses_semi: false }) == [2, 0, 3]
   expect most_by_day(draw, weekend, slots, 0) == [2, 1, 3]
+}
+
+test "the final and the match for third place aren't added up, and each counts on its own day" {
+  draw = Draw(4, :knockout, wants_third_place: true)
+  (final, third, most, sure) = each(
+    (at(:saturday, 12), at(:saturday, 11), [0, 2, 0], [0, 2, 0]),
+    (at(:sunday, 9), at(:saturday, 11), [0, 2, 1], [0, 1, 0]),
+    (at(:sunday, 10), at(:sunday, 9), [0, 1, 1], [0, 1, 1]),
+  )
+  slots = [at(:saturday, 9), at(:saturday, 10), final, third].map(start => Slot { start, court: 0 })
+  timetable = Timetable.checked(draw, two_days(1, 60, 0), slots) else panic("refused")
+  for team in 0..4 {
+    expect most_by_day(draw, timetable.weekend, slots, team) == most
+    expect Day.all.map(day => sure_on(timetable, team, day)) == sure
+  }
+
+  // A semi-final's loser has its limit too.
+  one_a_day = Weekend { ..timetable.weekend, daily_limit: 1 }
+  expect (Timetable.checked(draw, one_a_day, slots) is not none) == (third >= at(:sunday, 0))
 }
 
 test "overtime counts for the last open day, even past midnight" {

@@ -86,6 +86,9 @@ fn play_at_random(draw: Draw, weekend: Weekend, edit rng: random.Rng) -> List<Sl
     }
   }
 
+  // The last two matches wait for the same ones, and the final has to be the later.
+  (final, third) = (draw.after_final - 1, draw.after_final)
+  if draw.has_third_place() and slots[third].start > slots[final].start { slots.swap(third, final) }
   slots
 }
 
@@ -116,8 +119,9 @@ test "counting never rules out a timetable that exists, under the tightest limit
     lunch: Hours { ..open(12, 13), is_on: rng.below(2) == 0 },
   }
 
+  wants_third_place = each(false, true)
   for format in formats_for(teams) {
-    draw = Draw(teams, format)
+    draw = Draw(teams, format, wants_third_place)
     if draw.matches.size > 70 { continue }
     slots = play_at_random(draw, roomy, edit rng)
     timetable = Timetable.checked(draw, roomy, slots) else continue

@@ -104,7 +104,7 @@ test "a limit that a timetable already keeps leaves it as it is" (
   pick: u8,
 ) {
   formats = formats_for(teams)
-  draw = Draw(teams, formats[pick % formats.size])
+  draw = Draw(teams, formats[pick % formats.size], wants_third_place: each(false, true))
   usual = schedule(draw, Weekend { ..weekend, daily_limit: none }) else return
   for limit in usual.busiest_day()..=min(usual.busiest_day() + 1, 10) {
     expect schedule(draw, Weekend { ..weekend, daily_limit: limit })?.slots == usual.slots
@@ -119,9 +119,10 @@ test "in a hall with time to spare, a draw fits unless counting puts it over the
     daily_limit: each(1..=10),
   }
 
+  wants_third_place = each(false, true)
   for teams in [4, 5, 6, 7, 9, 13, 17, 22, 25, 31, 43] {
     for format in formats_for(teams) {
-      draw = Draw(teams, format)
+      draw = Draw(teams, format, wants_third_place)
       fits = schedule(draw, weekend)?.is_on_time() == true
       expect fits == (excess_of(draw, weekend) is none)
     }
@@ -158,7 +159,8 @@ test "played out, every team gets its matches and its rest, and keeps the daily 
   seed: u8,
 ) {
   formats = formats_for(teams)
-  timetable = schedule(Draw(teams, formats[seed % formats.size]), weekend) else return
+  draw = Draw(teams, formats[seed % formats.size], wants_third_place: each(false, true))
+  timetable = schedule(draw, weekend) else return
   played = play_out(timetable.draw, seed)
   for team in 0..teams {
     var starts = List<Int>()
