@@ -3,8 +3,8 @@ import ./matches { Match, Side }
 import ./timetable { Slot, Timetable, decides, max_overtime }
 import ./weekend { Day, Weekend, is_inside_hours, minutes_per_day }
 
-// Numbers count from 0, and a `:winner` in `game` refers to them. Times are minutes since the
-// midnight that began `day`, and a match that's in overtime belongs to the last day.
+// Numbers count from 0, and a `:winner` or a `:loser` in `game` refers to them. Times are minutes
+// since the midnight that began `day`, and a match that's in overtime belongs to the last day.
 pub data Fixture {
   key number: Int,
   game: Match,
@@ -33,10 +33,11 @@ pub spec fn lists(fixtures: [Fixture], fixture: Fixture, timetable: Timetable, a
     and is_same_side(fixtures, fixture.game.away, timetable.slots, game.away)
 }
 
-// A winner has a new number, which has to be that of the same match.
+// A winner or a loser has a new number, which has to be that of the same match.
 spec fn is_same_side(fixtures: [Fixture], listed: Side, slots: [Slot], side: Side) -> Bool {
-  :winner(of) = side else return listed == side
-  listed is :winner(number)
+  (:winner(of) | :loser(of)) = side else return listed == side
+  listed is :winner(number) | :loser(number)
+    and (listed is :winner(_)) == (side is :winner(_))
     and 0 <= number < fixtures.size
     and 0 <= of < slots.size
     and is_at(fixtures[number], slots[of])
@@ -77,6 +78,15 @@ pub fn order_of_play(timetable: Timetable) -> List<Fixture> {
   // Read by itself, the list never double-books a court, cuts a rest or needs a result too soon.
   claim every a in result {
     every b in result { can_follow(a, b, timetable.weekend.rest_minutes) }
+  }
+
+  // The match for third place is never listed with a later start than the final.
+  claim every third in result {
+    every final in result {
+      if third.game.stage == :third_place and final.game.stage == :knockout(2) {
+        starts_at(third) <= starts_at(final)
+      }
+    }
   }
 
   // The chart draws only the days that are open, so a match on any other would be lost.
@@ -136,7 +146,11 @@ fn day_of(start: Int, weekend: Weekend) -> Day {
 }
 
 fn renumber(side: Side, numbers: [Int]) -> Side {
-  if side is :winner(of) { :winner(numbers[of]) } else { side }
+  match side {
+    :winner(of) => :winner(numbers[of])
+    :loser(of) => :loser(numbers[of])
+    else => side
+  }
 }
 
 proof fn keeps_clear(

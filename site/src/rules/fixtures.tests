@@ -35,7 +35,8 @@ test "the order of play has each match once, at the timetable's time and court" 
   pick: u8,
 ) {
   formats = formats_for(teams)
-  timetable = schedule(Draw(teams, formats[pick % formats.size]), weekend) else return
+  draw = Draw(teams, formats[pick % formats.size], wants_third_place: each(false, true))
+  timetable = schedule(draw, weekend) else return
   fixtures = order_of_play(timetable)
   at_slot = timetable.slots.map(slot => {
     fixtures.find_where(it => (it.day.midnight + it.start, it.court) == (slot.start, slot.court))
@@ -47,7 +48,14 @@ test "the order of play has each match once, at the timetable's time and court" 
     fixture = fixtures[at_slot[at]]
     expect fixture.game.stage == game.stage and fixture.end == fixture.start + weekend.match_minutes
     for (side, listed) in [(game.home, fixture.game.home), (game.away, fixture.game.away)] {
-      expect listed == (if side is :winner(of) { Side.winner(at_slot[of]) } else { side })
+      expect listed == match side {
+        :winner(of) => Side.winner(at_slot[of])
+        :loser(of) => Side.loser(at_slot[of])
+        else => side
+      }
     }
   }
+
+  // The final closes the tournament, and has the last number.
+  if draw.format.entrants(teams) > 0 { expect fixtures.last()?.game.stage == :knockout(2) }
 }

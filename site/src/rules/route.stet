@@ -14,8 +14,12 @@ pub spec fn can_reach(team: Int, format: Format, fixtures: [Fixture], number: In
   game = fixtures[number].game
   starts_as(team, format, game.home)
     or starts_as(team, format, game.away)
-    or (game.home is :winner(a) and 0 <= a < number and can_reach(team, format, fixtures, a))
-    or (game.away is :winner(b) and 0 <= b < number and can_reach(team, format, fixtures, b))
+    or (game.home is :winner(a) | :loser(a)
+      and 0 <= a < number
+      and can_reach(team, format, fixtures, a))
+    or (game.away is :winner(b) | :loser(b)
+      and 0 <= b < number
+      and can_reach(team, format, fixtures, b))
 }
 
 spec fn starts_as(team: Int, format: Format, side: Side) -> Bool {

@@ -20,6 +20,14 @@ test "a team can reach only the knockout matches that its group feeds" {
   expect (found.count(it => it == :sure), found.count(it => it == :possible)) == (2, 2)
 }
 
+test "any team may reach the match for third place, and none is sure of it" {
+  (teams, format) = each((4, Format.knockout), (5, :knockout), (12, :groups(4, 1)))
+  draw = Draw(teams, format, wants_third_place: true)
+  fixtures = order_of_play(schedule(draw, two_days(2, 60, 30)) else panic("this fits"))
+  third = fixtures.find_where(it => it.game.stage == :third_place) else panic("it's missing")
+  for team in 0..teams { expect chances(team, format, fixtures)[third] == :possible }
+}
+
 test "the shortest rest is the shortest" {
   // Three teams play at 09:00, 10:30 and 12:00, so one of them waits through a whole match.
   fixtures = fixtures_for(3, :groups(1, 0))

@@ -7,7 +7,7 @@ import ./guarantee { Fortune, plays }
 import ./route { can_reach }
 import ./timetable { Timetable }
 
-// Whether the team plays in match `at` if it takes the right place in its group, and keeps winning.
+// Whether the team plays in match `at` if it takes the right place in its group, and has the right results.
 spec fn has_a_way_to(draw: Draw, team: Int, at: Int) -> Bool {
   any place in 0..max(draw.format.advance(), 1) { may_play(draw, team, place, at) }
 }
@@ -36,12 +36,12 @@ pub proof fn lists_just_what_it_can_play(
   decreases at
 
   (game, row) = (draw.matches[at], fixtures[number].game)
-  if (game.home, row.home) is (:winner(of), :winner(earlier)) {
+  if (game.home, row.home) is (:winner(of) | :loser(of), :winner(earlier) | :loser(earlier)) {
     lists_just_what_it_can_play(timetable, fixtures, team, earlier, of)
     prove if has_a_way_to(draw, team, of) { has_a_way_to(draw, team, at) }
   }
 
-  if (game.away, row.away) is (:winner(of), :winner(earlier)) {
+  if (game.away, row.away) is (:winner(of) | :loser(of), :winner(earlier) | :loser(earlier)) {
     lists_just_what_it_can_play(timetable, fixtures, team, earlier, of)
     prove if has_a_way_to(draw, team, of) { has_a_way_to(draw, team, at) }
   }
