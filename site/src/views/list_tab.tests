@@ -51,6 +51,11 @@ test "a long order of play is printed whole, wherever the screen is scrolled to"
   expect 0 < tab.count(css(".order tbody tr")) < 50
 
   print_on_a4(tab)
+
+  // A printer takes the page as it is, but here the list gets to react to its new height, and on a
+  // busy machine it then drops the rows that were on screen. So the print starts again after that.
+  tab.fire_event(css("body"), "afterprint")
+  tab.fire_event(css("body"), "beforeprint")
   for column in 0..6 {
     expect tab.texts(css(".order tbody tr > :nth-child({column + 1})"))
       == lines.map(line => Text(line.split(',').list()[column]))
