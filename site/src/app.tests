@@ -114,5 +114,12 @@ test "every badge is one line, and the longest ones fit their cards at any width
 
 test "clicking and typing at random never breaks the page" {
   set_time_limit(240s)
-  open_tab("/").run_random_steps(60)
+  tab = open_tab("/")
+  for _ in 0..60 {
+    tab.run_random_steps(1)
+
+    // A page that's shorter after a reload is held at its foot until someone scrolls. A person has
+    // to do that to reach a control that's out of sight, but a test's click doesn't.
+    tab.scroll_by(css("main"), 0.0, -1.0)
+  }
 }
