@@ -19,8 +19,8 @@ var query_at_start = read_query()
 var plan = link.read_plan(@query_at_start) else Plan { setup: example }
 
 live setup = @plan.setup
-live comparison = Comparison(@setup.teams, @setup.weekend)
-live larger = Comparison(@setup.teams + 1, @setup.weekend)
+live comparison = Comparison(@setup.teams, @setup.weekend, @setup.wants_third_place)
+live larger = Comparison(@setup.teams + 1, @setup.weekend, @setup.wants_third_place)
 
 // The chosen format stays while the fields change, so that she can see what makes it fit.
 live shown = @comparison.find_or_suggest(@plan.chosen)

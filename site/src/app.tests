@@ -64,6 +64,27 @@ test "a link from before there was a daily limit opens with none" {
   expect tab.texts(css(".verdict dd"))[1..4] == ["31 matches", "Sun 15:00", "Up to 4 matches"]
 }
 
+test "a link keeps the match for third place, and is refused if it's cut short" {
+  warning = "That link couldn't be read, so this is the example instead."
+  sender = open_tab("/")
+  sender.click("Match for third place")
+  address = sender.address()
+  tab = open_tab(address, browser: "phone")
+  expect tab.is_checked("Match for third place") and not tab.is_visible(warning)
+  expect tab.texts(css(".verdict dd"))[1] == "32 matches"
+  refused = open_tab(each(address[..address.size - 1], address.cut_text("&format").0))
+  expect not refused.is_checked("Match for third place") and refused.is_visible(warning)
+}
+
+test "a link from before there was a match for third place opens without one" {
+  tab = open_tab(
+    "/?teams=16&courts=2&match=50&rest=30&limit=no&format=best&late=no&fri=no&sat=0900-1800&sun=0900-1600&lunch=no"
+  )
+  expect not tab.is_visible("That link couldn't be read, so this is the example instead.")
+  expect not tab.is_checked("Match for third place")
+  expect tab.texts(css(".verdict dd"))[1] == "31 matches"
+}
+
 test "the largest tournament in the largest hall is worked out" {
   set_time_limit(120s)
   tab = open_tab(
@@ -75,6 +96,8 @@ test "the largest tournament in the largest hall is worked out" {
   // Groups of 21, 21 and 22 have 651 matches, and the knockout of six has 5.
   tab.type("Most matches a day", "10")
   expect tab.texts(css(".verdict dd"))[..2] == ["20 matches", "656 matches"]
+  tab.click("Match for third place")
+  expect tab.texts(css(".verdict dd"))[..2] == ["20 matches", "657 matches"]
 }
 
 test "nothing spills off the side of a phone" {

@@ -10,10 +10,11 @@ pub data Plan { setup: Setup, chosen: Format? = none, draws_late_entry: Bool = f
 // The parameters of the query string.
 pub const names = [
   "teams", "courts", "match", "rest", "fri", "sat", "sun", "lunch", "format", "late", "limit",
+  "third",
 ]
 
-// A link can leave out the daily limit, the format and the late entry, so they don't come last.
-// That way, one that's cut short always loses something that's missed.
+// A link can leave out the daily limit, the match for third place, the format and the late entry,
+// so they don't come last. That way, one that's cut short always loses something that's missed.
 pub fn address(plan: Plan) -> Href {
   (teams, weekend) = (plan.setup.teams, plan.setup.weekend)
   (courts, length, rest) = (weekend.courts, weekend.match_minutes, weekend.rest_minutes)
@@ -23,8 +24,9 @@ pub fn address(plan: Plan) -> Href {
   sun = write_hours(weekend.days[2], usual.days[2])
   (lunch, format) = (write_hours(weekend.lunch, usual.lunch), write_format(plan.chosen))
   late = if plan.draws_late_entry { "yes" } else { "no" }
+  third = if plan.setup.wants_third_place { "yes" } else { "no" }
   limit = if weekend.daily_limit is some(most) { "{most}" } else { "no" }
-  "?teams={teams}&courts={courts}&match={length}&rest={rest}&limit={limit}&format={format}&late={late}&fri={fri}&sat={sat}&sun={sun}&lunch={lunch}"
+  "?teams={teams}&courts={courts}&match={length}&rest={rest}&limit={limit}&third={third}&format={format}&late={late}&fri={fri}&sat={sat}&sun={sun}&lunch={lunch}"
 }
 
 // This is none unless the whole plan can be read, since half of one would give a wrong answer.
@@ -51,6 +53,7 @@ pub fn read_plan(query: Map<Text, Text>) -> Plan? {
     plan.setup.weekend.daily_limit = try DailyLimit.of(try text.to_int())
   }
 
+  if query.get("third") is some(text) { plan.setup.wants_third_place = try read_yes_or_no(text) }
   if query.get("late") is some(text) { plan.draws_late_entry = try read_yes_or_no(text) }
   plan
 }

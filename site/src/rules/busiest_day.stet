@@ -17,17 +17,21 @@ spec fn played_on(timetable: Timetable, team: Int, fortune: Fortune, day: Day) -
 
 // Whether the team takes the way's place, and wins every match but a semi-final that the way loses.
 spec fn follows(draw: Draw, fortune: Fortune, way: Way) -> Bool {
-  fortune.place == way.place and (every number, game in draw.matches {
-    fortune.wins.has(number) == not (way.loses_semi and game.stage == :knockout(4))
-  })
+  fortune.place == way.place
+    and (every number, game in draw.matches {
+      fortune.wins.has(number) == not (way.loses_semi and game.stage == :knockout(4))
+    })
 }
 
 // Whether the team has just `matches` on `day` if its results take it along the right way.
 spec fn could_play(matches: Int, timetable: Timetable, team: Int, day: Day) -> Bool {
   any way: Way {
-    is_way(timetable.draw, way) and (every fortune: Fortune {
-      if follows(timetable.draw, fortune, way) { played_on(timetable, team, fortune, day) == matches }
-    })
+    is_way(timetable.draw, way)
+      and (every fortune: Fortune {
+        if follows(timetable.draw, fortune, way) {
+          played_on(timetable, team, fortune, day) == matches
+        }
+      })
   }
 }
 
@@ -82,8 +86,13 @@ proof fn stays_on_way(draw: Draw, team: Size, fortune: Fortune, place: Int, numb
   claim if plays(draw, team, fortune, number) { may_play(draw, team, place, number) }
   decreases number
 
-  if draw.matches[number].home is :winner(of) | :loser(of) { stays_on_way(draw, team, fortune, place, of) }
-  if draw.matches[number].away is :winner(of) | :loser(of) { stays_on_way(draw, team, fortune, place, of) }
+  if draw.matches[number].home is :winner(of) | :loser(of) {
+    stays_on_way(draw, team, fortune, place, of)
+  }
+
+  if draw.matches[number].away is :winner(of) | :loser(of) {
+    stays_on_way(draw, team, fortune, place, of)
+  }
 }
 
 spec fn is_load_played(timetable: Timetable, team: Int, day: Day) -> Bool {
@@ -104,7 +113,8 @@ proof fn winners_play_their_load(timetable: Timetable, team: Size, day: Day) {
     every fortune: Fortune {
       every number in 0..timetable.slots.size {
         if is_way(timetable.draw, way) and follows(timetable.draw, fortune, way) {
-          plays(timetable.draw, team, fortune, number) == is_on_way(timetable.draw, team, way, number)
+          plays(timetable.draw, team, fortune, number)
+            == is_on_way(timetable.draw, team, way, number)
         }
       }
     }

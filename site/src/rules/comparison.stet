@@ -72,20 +72,27 @@ spec fn is_best(outlooks: [Outlook], best: Size?) -> Bool {
     })
 }
 
-pub fn Comparison.new(teams: Size, weekend: Weekend) -> Comparison {
+pub fn Comparison.new(
+  teams: Size,
+  weekend: Weekend,
+  wants_third_place: Bool = false,
+) -> Comparison {
   claim result.outlooks.map(outlook => outlook.draw.format) == formats_for(teams)
   claim every format: Format {
     is_on_offer(format, teams) == (any outlook in result.outlooks { outlook.draw.format == format })
   }
 
   claim every outlook in result.outlooks {
-    outlook.draw.teams == teams and outlook.weekend == weekend
+    outlook.draw.teams == teams
+      and outlook.weekend == weekend
+      and outlook.draw.wants_third_place == wants_third_place
   }
 
   // No format is written off without the scheduler having tried it.
   claim every outlook in result.outlooks { outlook.timetable == schedule(outlook.draw, weekend) }
 
-  outlooks = formats_for(teams).map(format => Outlook(Draw(teams, format), weekend))
+  outlooks =
+    formats_for(teams).map(format => Outlook(Draw(teams, format, wants_third_place), weekend))
   Comparison { best: pick_best(outlooks), outlooks }
 }
 

@@ -6,6 +6,7 @@ import ./groups { group_of, group_size, members }
 pub type LateEntry { pub readonly before: Outlook, pub readonly after: Outlook }
   claim @after.draw.teams == @before.draw.teams + 1
   claim @after.draw.format == @before.draw.format and @after.weekend == @before.weekend
+  claim @after.draw.wants_third_place == @before.draw.wants_third_place
   // Nobody is moved, so each group match that was drawn still stands, in the same group.
   claim every game in @before.draw.matches[..@before.draw.first_knockout] {
     @after.draw.matches.has(game)
@@ -14,7 +15,8 @@ pub type LateEntry { pub readonly before: Outlook, pub readonly after: Outlook }
 pub fn LateEntry.new(take before: Outlook) -> LateEntry {
   claim result.before == before
 
-  after = Outlook(Draw(before.draw.teams + 1, before.draw.format), before.weekend)
+  draw = before.draw
+  after = Outlook(Draw(draw.teams + 1, draw.format, draw.wants_third_place), before.weekend)
   LateEntry { before, after }
 }
 

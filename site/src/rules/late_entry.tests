@@ -18,6 +18,11 @@ test "a knockout needs one more match, and a new round only if it was full" {
   expect not late_entry(15, :knockout).adds_a_round()
 }
 
+test "a fourth team brings a second semi-final, and with it the match for third place" {
+  three = Outlook(Draw(3, :knockout, wants_third_place: true), two_days(2, 60, 30))
+  expect LateEntry(three).extra_matches() == 2
+}
+
 test "a late entry takes no format off the list" {
   teams = each(2..=64)
   expect formats_for(teams).all(format => formats_for(teams + 1).has(format))

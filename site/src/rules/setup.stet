@@ -6,7 +6,7 @@ pub const max_teams = 64
 
 pub type Teams = Int where min_teams <= it <= max_teams, "Enter from 2 to 64 teams."
 
-pub data Setup { teams: Teams, weekend: Weekend }
+pub data Setup { teams: Teams, weekend: Weekend, wants_third_place: Bool = false }
 
 // What the page shows first.
 pub const example = Setup {

@@ -7,7 +7,8 @@ import ./guarantee { Fortune, plays }
 import ./route { can_reach }
 import ./timetable { Timetable }
 
-// Whether the team plays in match `at` if it takes the right place in its group, and has the right results.
+// Whether the team plays in match `at` if it takes the right place in its group, and has the right
+// results.
 spec fn has_a_way_to(draw: Draw, team: Int, at: Int) -> Bool {
   any place in 0..max(draw.format.advance(), 1) { may_play(draw, team, place, at) }
 }

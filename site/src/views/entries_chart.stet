@@ -9,22 +9,24 @@ const bars_before = 3
 pub view EntriesChart(setup: Setup, on.pick: Teams) {
   // The guarantee of the recommended format for each number of teams, or 0 where nothing fits.
   var guarantees = Map<Int, Int>()
-  var worked_out_for = setup.weekend
+  var worked_out_for = (setup.weekend, setup.wants_third_place)
   live first = (setup.teams - bars_before).clamp(min_teams, max_teams + 1 - bars)
   live weekend = setup.weekend
+  live wants_third_place = setup.wants_third_place
   live highest =
     max(List.filled_by(bars, at => @guarantees.get(@first + at) else 0).max() else 0, 1)
 
   // Each bar is a whole comparison, so they're worked out one at a time, between key presses.
   task work_out_bars {
-    restart on @first, @weekend
+    restart on @first, @weekend, @wants_third_place
 
-    if @weekend != @worked_out_for { @guarantees = Map() }
-    @worked_out_for = @weekend
+    if (@weekend, @wants_third_place) != @worked_out_for { @guarantees = Map() }
+    @worked_out_for = (@weekend, @wants_third_place)
     await sleep(150ms)
     for teams in @first..@first + bars {
       if @guarantees.has(teams) { continue }
-      @guarantees[teams] = Comparison(teams, @weekend).recommended()?.draw.guarantee else 0
+      comparison = Comparison(teams, @weekend, @wants_third_place)
+      @guarantees[teams] = comparison.recommended()?.draw.guarantee else 0
       await sleep(10ms)
     }
   }

@@ -35,3 +35,14 @@ test "the bars obey the daily limit" {
   // Three matches are a league of four, two groups of three and a final, or a knockout of eight.
   expect tab.texts(css(".bars b"))[..7] == ["2", "3", "1", "2", "1", "1", "✕"]
 }
+
+test "the bars count the match for third place" {
+  tab = open_tab("/?teams=6&courts=1&match=60&rest=0&fri=no&sat=0900-1900&sun=no&lunch=no")
+  wait(1s)
+  expect tab.is_visible("11 teams: 1 match each")
+  tab.click("Match for third place")
+  wait(1s)
+
+  // A knockout of eleven now needs eleven matches, and the hall holds ten.
+  expect tab.texts(css(".bars b")) == ["2", "3", "4", "2", "2", "1", "1", "1", "✕", "✕", "✕", "✕"]
+}

@@ -1,5 +1,5 @@
 import test_tabs { css, open_tab }
-import ./helpers { open_small_hall, open_with_limit, table_column }
+import ./helpers { open_small_hall, open_with_limit, open_with_third_place, table_column }
 
 with test_tabs
 
@@ -118,4 +118,19 @@ test "both of a row's badges are whole when they say that it's over the daily li
       expect badge.x + badge.width <= inside.x + inside.width + 5.0
     }
   }
+}
+
+test "a match for third place is counted in each format that has two semi-finals" {
+  tab = open_with_third_place()
+  tab.click("Show all 13 formats")
+  (names, counts) = (tab.texts(css("#formats .row-link")), table_column(tab, 3))
+  (name, count) = each(
+    ("Straight knockout", "16"),
+    ("4 groups + semi-finals", "28"),
+    ("3 groups + knockout of 3", "37"),
+    ("2 groups + final", "57"),
+    ("League", "120"),
+    ("League + final", "121"),
+  )
+  expect counts[names.find(name) else panic("it keeps its name")] == count
 }

@@ -32,3 +32,10 @@ pub fn open_with_limit(limit: Int) -> BrowserTab {
   tab.type("Most matches a day", "{limit}")
   tab
 }
+
+// The example plan, with a match for third place.
+pub fn open_with_third_place() -> BrowserTab {
+  tab = open_tab("/")
+  tab.click("Match for third place")
+  tab
+}

@@ -65,3 +65,29 @@ test "each remedy for a format that's over the daily limit makes it fit, and kee
   expect tab.texts(css("#timetable header .badge"))[0].starts_with("Fits")
   expect tab.value("Most matches a day") == "3" and tab.is_visible("Busiest day: up to 3 matches")
 }
+
+test "a match for third place that makes the final late is mended without clearing the box" {
+  tab = open_tab("/?teams=8&courts=1&match=60&rest=30&fri=no&sat=0900-1700&sun=no&lunch=no")
+  expect tab.texts(css(".verdict h2")) == ["Straight knockout"]
+  expect tab.texts(css(".verdict dd"))[2] == "Sat 16:30"
+  tab.click("Match for third place")
+  expect tab.texts(css(".verdict h2")) == ["No format fits 8 teams"]
+  expect tab.count(css(".doubt")) == 0
+  expect tab.attribute(css(".match[aria-label^='#7,']"), "aria-label")
+    == "#7, Third place: Loser of #6 v Loser of #5. Sat 15:30–16:30, court 1"
+  expect tab.attribute(css(".match.late"), "aria-label")
+    == "#8, Final: Winner of #6 v Winner of #5. Sat 16:30–17:30, court 1"
+  expect tab.texts(css("#timetable header .badge")) == ["30 min late"]
+
+  tab.click(
+    each(
+      "Close at 17:30 on Saturday",
+      "Cut matches to 55 min",
+      "Use 2 courts",
+      "Add Sunday, 09:00–16:00",
+    )
+  )
+  expect tab.is_visible("Timetable: Straight knockout") and tab.count(css(".match")) == 8
+  expect tab.texts(css("#timetable header .badge"))[0].starts_with("Fits")
+  expect tab.is_checked("Match for third place")
+}

@@ -26,6 +26,7 @@
 .limit { grid-column: 1 / -1; display: flex; gap: 0.5rem; align-items: center; justify-content: space-between }
 .limit label { font-weight: 600 }
 .limit select { width: 7rem }
+.third { grid-column: 1 / -1; margin-top: -0.4rem; font-weight: 600 }
 
 .hint { font-size: 0.8rem; line-height: 1.4; color: var(--muted-foreground) }
 

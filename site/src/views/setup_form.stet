@@ -82,6 +82,10 @@ pub view SetupForm(edit setup: Setup) {
         limit={@setup.weekend.daily_limit}
         on.change={@setup.weekend.daily_limit = value}
       />
+      <label class="third">
+        <input type="checkbox" checked={edit @setup.wants_third_place}/>
+        "Match for third place"
+      </label>
     </div>
     <p class="hint">
       "Count the warm-up and the change of court in a match's length. Rest is the least time that a team gets between two matches."

@@ -6,7 +6,7 @@ import ../rules/lower_bound { earliest_finish }
 import ../rules/samples { at, closed, open, two_days }
 import ../rules/setup { Setup }
 import ../rules/weekend { Weekend }
-import ./helpers { open_with_limit }
+import ./helpers { open_with_limit, open_with_third_place }
 
 with test_tabs
 
@@ -21,7 +21,7 @@ test "the first screen recommends a format" {
 }
 
 test "the example's five figures share one row in a window 1280 wide, even with a scroll bar" {
-  tab = open_tab("/")
+  tab = if each(false, true) { open_with_third_place() } else { open_tab("/") }
   tab.resize(each(1280, 1263), 800)
   figures = tab.bounding_boxes(css(".verdict dd"))
   expect figures.size == 5 and figures.all(figure => figure.y == figures[0].y)
@@ -200,4 +200,34 @@ test "a knockout in one day is over the limit once it has a round too many" {
   tab.click("Add Sunday, 09:00–16:00")
   expect tab.is_visible("Timetable: Straight knockout")
   expect tab.texts(css("#timetable header .badge"))[0].starts_with("Fits")
+}
+
+test "with a match for third place, the example has one more match and ends at the same time" {
+  expect not open_tab("/").is_checked("Match for third place")
+  tab = open_with_third_place()
+  expect tab.texts(css(".verdict h2")) == ["4 groups + quarter-finals"]
+  expect tab.texts(css(".verdict dd"))
+    == ["3 matches", "32 matches", "Sun 15:00", "Up to 4 matches", "40 min late"]
+  expect tab.texts(css(".summary p"))[3..] == ["17 teams", "36 matches", "At least 3 each"]
+  tab.click("With a late entry")
+  expect tab.count(css(".match")) == 36
+  expect tab.texts(css("#timetable header .badge")) == ["40 min late"]
+}
+
+test "on one court, a match for third place can change the recommendation" {
+  tab = open_tab("/?teams=8&courts=1&match=50&rest=30&fri=no&sat=0900-1800&sun=0900-1430&lunch=no")
+  expect sure_verdict(tab).starts_with("2 groups + semi-finals: 3 matches, 15 matches,")
+  tab.click("Match for third place")
+  expect sure_verdict(tab).starts_with("2 groups + final: 3 matches, 13 matches,")
+  tab.click("2 groups + semi-finals")
+  expect tab.is_visible("8 teams, 16 matches, at least 3 each")
+  expect tab.texts(css("#timetable header .badge")) == ["30 min late"]
+}
+
+test "a match for third place takes no team over a limit that the final keeps" {
+  tab = open_with_limit(2)
+  tab.click("Sunday")
+  tab.type("Teams", "4")
+  tab.click("Match for third place")
+  expect sure_verdict(tab) == "Straight knockout: 2 matches, 4 matches, Up to 2 matches"
 }
