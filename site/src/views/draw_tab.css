@@ -16,7 +16,8 @@
   font-weight: 700;
 }
 
-.bracket { --tie: 10.6rem; --link: 0.8rem; --line: 1.5px solid var(--input); display: grid; justify-content: start; overflow-x: auto }
+.bracket, .bronze { --tie: 10.6rem }
+.bracket { --link: 0.8rem; --line: 1.5px solid var(--input); display: grid; justify-content: start; overflow-x: auto }
 .rounds { display: flex; gap: calc(2 * var(--link)); margin-bottom: 0.3rem }
 .rounds span { flex: none; width: var(--tie) }
 
@@ -47,8 +48,10 @@
 .tie p { display: flex; justify-content: space-between; align-items: baseline; font-weight: 600; line-height: 1.4 }
 .tie small { font-size: 0.72rem; font-weight: 400; color: var(--muted-foreground); white-space: nowrap }
 
+.bronze { margin-top: 1rem; padding-top: 0.8rem; border-top: 1px solid var(--border) }
+
 /* Paper doesn't scroll, and is wide enough for three and a half rounds at their full size. */
 @media print {
   .bracket { zoom: min(1, 3.5 / var(--rounds)); overflow: visible }
-  .tie { break-inside: avoid }
+  .tie, .bronze { break-inside: avoid }
 }

@@ -1,4 +1,4 @@
-// Who is in which group, and the bracket that follows.
+// Who is in which group, the bracket that follows, and any match for third place.
 import ../labels
 import ../rules/draw { Draw }
 import ../rules/fixtures { Fixture }
@@ -26,6 +26,12 @@ pub view DrawTab(draw: Draw, fixtures: [Fixture]) {
         }
       </div>
       <Branch fixture={final} fixtures={fixtures} first_round={rounds[0]}/>
+    </div>
+  }
+  if fixtures.first_where(it => it.game.stage == :third_place) is some(third) {
+    <div class="bronze" role="group" aria-label="Third place">
+      <span class="eyebrow">{labels.stage(third.game.stage)}</span>
+      <Tie fixture={third}/>
     </div>
   }
 }
@@ -57,15 +63,18 @@ view Branch(fixture: Fixture, fixtures: [Fixture], first_round: Int) {
         }
       }
     </div>
-    <div class="tie" class.final={game.stage == :knockout(2)}>
-      <small>"#{fixture.number + 1} · {labels.start(fixture)} · Court {fixture.court + 1}"</small>
-      for at, side in [game.home, game.away] key at {
-        <Entrant
-          side={side}
-          had_bye={side is not :winner(_) and game.stage != :knockout(first_round)}
-        />
-      }
-    </div>
+    <Tie fixture={fixture} may_follow_bye={game.stage != :knockout(first_round)}/>
+  </div>
+}
+
+view Tie(fixture: Fixture, may_follow_bye: Bool = false) {
+  game = fixture.game
+
+  <div class="tie" class.final={game.stage == :knockout(2)}>
+    <small>"#{fixture.number + 1} · {labels.start(fixture)} · Court {fixture.court + 1}"</small>
+    for at, side in [game.home, game.away] key at {
+      <Entrant side={side} had_bye={may_follow_bye and side is not :winner(_)}/>
+    }
   </div>
 }
 

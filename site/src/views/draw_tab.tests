@@ -1,5 +1,5 @@
 import test_tabs { css, open_tab }
-import ./helpers { open_small_hall, print_on_a4 }
+import ./helpers { open_small_hall, open_with_third_place, print_on_a4 }
 
 with test_tabs
 
@@ -50,4 +50,25 @@ test "a printed bracket has its final on the paper" {
   final = tab.bounding_box(css(".tie.final"))
   expect final.width > 0.0 and final.x + final.width <= 718.0
   expect not tab.overflows_horizontally(css(".bracket"))
+}
+
+test "the match for third place is shown apart from the bracket, on screen and on paper" {
+  tab = open_with_third_place()
+  tab.click("The draw")
+  for is_on_paper in [false, true] {
+    if is_on_paper { print_on_a4(tab) }
+    expect tab.is_visible("Third place") and tab.count(css(".bracket .tie")) == 7
+    expect tab.texts(css(".bronze .tie > *"))
+      == ["#31 · Sun 14:10 · Court 1", "Loser of #29", "Loser of #30"]
+    (bracket, third) = (tab.bounding_box(css(".bracket")), tab.bounding_box(css(".bronze")))
+    expect bracket.y + bracket.height <= third.y and not tab.overflows_horizontally(css(".bronze"))
+  }
+}
+
+test "a draw without two semi-finals shows no match for third place" {
+  tab = open_with_third_place()
+  tab.type("Teams", "3")
+  tab.click(each("Straight knockout", "League", "League + final"))
+  tab.click("The draw")
+  expect tab.count(css(".bronze .tie")) == 0 and tab.is_checked("Match for third place")
 }
