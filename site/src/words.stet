@@ -81,7 +81,8 @@ pub fn format_name(format: Format) -> Text {
 pub fn format_detail(draw: Draw) -> Text {
   byes = draw.format.byes(draw.teams)
   with_byes = if byes == 0 { "" } else { ", {byes.with_noun("bye", "byes")}" }
-  :groups(count, advance) = draw.format else return "Lose once and go home{with_byes}"
+  exception = if draw.has_third_place() { ", except in a semi-final" } else { "" }
+  :groups(count, advance) = draw.format else return "Lose once and go home{exception}{with_byes}"
   size = draw.teams / count
   sizes = if draw.format.is_even(draw.teams) { "{size}" } else { "{size} and {size + 1}" }
   groups = if count == 1 { "Everyone plays everyone" } else { "Groups of {sizes}" }
@@ -114,3 +115,6 @@ expect format_name(:groups(1, 0)) == "League"
 expect format_name(:groups(5, 2)) == "5 groups + knockout of 10"
 expect format_detail(Draw(22, :groups(5, 2))) == "Groups of 4 and 5, top 2 go through, 6 byes"
 expect format_detail(Draw(7, :knockout)) == "Lose once and go home, 1 bye"
+
+expect format_detail(Draw(7, :knockout, wants_third_place: true))
+  == "Lose once and go home, except in a semi-final, 1 bye"

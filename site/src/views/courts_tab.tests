@@ -1,6 +1,6 @@
 import test_tabs { css, open_tab }
 import ../labels
-import ./helpers { open_small_hall, print_on_a4 }
+import ./helpers { open_small_hall, open_with_third_place, print_on_a4 }
 
 with test_tabs
 
@@ -183,4 +183,39 @@ test "a final after midnight counts toward Saturday's limit" {
   tab.type("Most matches a day", "1")
   expect tab.is_visible("Timetable: Straight knockout") and tab.count(css(".load")) == 0
   expect tab.texts(css("#timetable header .badge")) == ["Over the daily limit"]
+}
+
+test "the chart has the match for third place beside the final, and on a followed team's route" {
+  tab = open_with_third_place()
+  third = css(".match[aria-label*='Third place']")
+  expect tab.attribute(third, "aria-label")
+    == "#31, Third place: Loser of #29 v Loser of #30. Sun 14:10–15:00, court 1"
+  expect tab.attribute(css(".match.final"), "aria-label")
+    == "#32, Final: Winner of #29 v Winner of #30. Sun 14:10–15:00, court 2"
+  expect tab.texts(third)[0].ends_with("L29 v L30 3rd place")
+  expect tab.has_text(css(".follow p"), "W12 is the winner of match #12. L12 is its loser.")
+  for width in [360, 1280, 1920, 0] {
+    if width == 0 { print_on_a4(tab) } else { tab.resize(width, 900) }
+    expect not tab.overflows_horizontally(third)
+  }
+
+  tab.set_printing(false)
+  tab.type("Follow a team", "Team 5")
+  expect tab.texts(css(".match.possible b")).sorted()
+    == ["B1 v D2", "D1 v B2", "L29 v L30", "W25 v W28", "W27 v W26", "W29 v W30"]
+  expect tab.texts(css(".load")) == ["Saturday: 2 matches. Sunday: up to 4 matches."]
+}
+
+test "a team that starts in a semi-final is told that it plays again, win or lose" {
+  tab = open_small_hall()
+  tab.click("Match for third place")
+  tab.type("Follow a team", "Team 1")
+  expect tab.texts(css(".follow p")) == [
+    "Team 1 is sure of 1 match. The dashed matches depend on its results. Win or lose, it plays one of them.",
+  ]
+  expect tab.texts(css(".load")) == ["Saturday: 2 matches."]
+  tab.type("Follow a team", "Team 5")
+  expect tab.texts(css(".follow p"))
+    == ["Team 5 is sure of 1 match. The dashed matches depend on its results."]
+  expect tab.texts(css(".load")) == ["Saturday: up to 3 matches."]
 }

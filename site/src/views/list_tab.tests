@@ -1,5 +1,5 @@
 import test_tabs { css, open_tab, wait }
-import ./helpers { open_small_hall, print_on_a4 }
+import ./helpers { open_small_hall, open_with_third_place, print_on_a4 }
 
 with test_tabs
 
@@ -99,6 +99,7 @@ fn picked_by_hand(csv: Str, team: Int) -> List<(Text, Bool)> {
       for place in ["1st", "2nd", "3rd", "4th"] { names.push("{place} in {letter}") }
     } else {
       names.push("Winner of #{cells[0]}")
+      names.push("Loser of #{cells[0]}")
     }
   }
 
@@ -108,8 +109,9 @@ fn picked_by_hand(csv: Str, team: Int) -> List<(Text, Bool)> {
 test "each team's list has the matches that it can play, and marks those that it isn't sure of" {
   set_time_limit(120s)
   (teams, format) = each((6, "knockout"), (4, "1x0"), (6, "1x4"), (10, "3x1"), (11, "3x2"))
+  third = each("no", "yes")
   tab = open_tab(
-    "/?teams={teams}&courts=3&match=40&rest=20&fri=no&sat=0900-1800&sun=0900-1600&lunch=no&format={format}"
+    "/?teams={teams}&courts=3&match=40&rest=20&fri=no&sat=0900-1800&sun=0900-1600&lunch=no&format={format}&third={third}"
   )
   tab.click("Order of play")
   tab.click("Download CSV")
@@ -251,4 +253,24 @@ test "a limit that the timetable already keeps leaves the download as it is" {
   tab.click("Download CSV")
   [before, after] = tab.downloads() else panic("two clicks are two files")
   expect after.body == before.body
+}
+
+test "the match for third place is in the download, and in a team's list as depending on results" {
+  tab = open_with_third_place()
+  tab.click("Order of play")
+  tab.click("Download CSV")
+  lines = tab.downloads()[0].body.utf8_lossy().lines()[1..].map(line => Text(line))
+  expect lines.size == 32 and lines.count(line => line.contains("Third place")) == 1
+  expect lines[30..] == [
+    "31,Sunday,14:10–15:00,1,Third place,Loser of #29 v Loser of #30,",
+    "32,Sunday,14:10–15:00,2,Final,Winner of #29 v Winner of #30,",
+  ]
+
+  tab.type("Follow a team", "Team 5")
+  expect tab.texts(css(".whose")) == ["Team 5's matches: 3 are sure, and 6 depend on results."]
+  expect tab.texts(css(".order tbody tr > :nth-child(1)"))
+    == ["12", "17", "24", "27", "28", "29", "30", "31", "32"]
+  expect tab.texts(css(".order tbody tr > :nth-child(5)"))[7] == "Third place"
+  expect tab.texts(css(".order tbody tr > :nth-child(6)"))[7]
+    == "Loser of #29 v Loser of #30 Depends on results"
 }
