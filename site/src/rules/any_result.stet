@@ -35,6 +35,12 @@ spec fn seed_of(draw: Draw, team: Int, place: Int) -> Side {
   }
 }
 
+// The final and the match for third place need no rest between them, since no team plays in both.
+// guarantee.stet proves that.
+pub spec fn are_the_two_endings(draw: Draw, earlier: Int, later: Int) -> Bool {
+  earlier == draw.after_final - 1 and later == draw.after_final
+}
+
 pub proof fn every_team_rests(
   timetable: Timetable,
   team: Size,
@@ -42,7 +48,7 @@ pub proof fn every_team_rests(
   earlier: Int,
   later: Int,
 ) {
-  require earlier < later
+  require earlier < later and not are_the_two_endings(timetable.draw, earlier, later)
   require may_play(timetable.draw, team, place, earlier)
     and may_play(timetable.draw, team, place, later)
   claim (timetable.slots[later].start - timetable.slots[earlier].start).abs()
@@ -62,6 +68,7 @@ pub proof fn rests_before_knockout(
   later: Int,
 ) {
   require earlier < later and later >= timetable.draw.first_knockout
+  require not are_the_two_endings(timetable.draw, earlier, later)
   require may_play(timetable.draw, team, place, earlier)
     and may_play(timetable.draw, team, place, later)
   claim timetable.slots[later].start - timetable.slots[earlier].start
@@ -69,27 +76,40 @@ pub proof fn rests_before_knockout(
   decreases later
 
   draw = timetable.draw
-  if earlier >= draw.first_knockout { takes_one_path(draw, team, place, earlier, later) }
+
+  // The match for third place is reached from the same semi-finals as the final is.
+  in_bracket = min(later, draw.after_final - 1)
+  if earlier >= draw.first_knockout { takes_one_path(draw, team, place, earlier, in_bracket) }
   previous = previous_match(draw, team, place, later)
   if previous > earlier {
     rests_before_knockout(timetable, team, place, earlier, previous)
   }
 }
 
-// The match that the team won to reach match `number`, or -1 if it didn't get there by winning.
+// The match whose result took the team to match `number`, or -1 if no one result did.
 spec fn previous_match(draw: Draw, team: Int, place: Int, number: Int) -> Int {
   require 0 <= number < draw.matches.size
 
   game = draw.matches[number]
-  home = if game.home is :winner(of) and may_play(draw, team, place, of) { of } else { -1 }
-  away = if game.away is :winner(of) and may_play(draw, team, place, of) { of } else { -1 }
+  home = if game.home is :winner(of) | :loser(of) and may_play(draw, team, place, of) {
+    of
+  } else {
+    -1
+  }
+
+  away = if game.away is :winner(of) | :loser(of) and may_play(draw, team, place, of) {
+    of
+  } else {
+    -1
+  }
+
   max(home, away)
 }
 
 // A team has no knockout match between one that it wins and the one which that leads to, since a
 // bracket uses no side twice.
 proof fn takes_one_path(draw: Draw, team: Size, place: Int, earlier: Int, later: Int) {
-  require draw.first_knockout <= earlier < later
+  require draw.first_knockout <= earlier < later < draw.after_final
   require may_play(draw, team, place, earlier) and may_play(draw, team, place, later)
   claim previous_match(draw, team, place, later) >= earlier
   decreases earlier + later
@@ -102,25 +122,38 @@ proof fn takes_one_path(draw: Draw, team: Size, place: Int, earlier: Int, later:
   }
 }
 
-// A team that reaches the knockout and keeps winning plays in the last match, which is the final.
+pub proof fn plays_one_semi_final(draw: Draw, team: Size, place: Int) {
+  require draw.has_third_place()
+  claim not (may_play(draw, team, place, draw.after_final - 3)
+    and may_play(draw, team, place, draw.after_final - 2))
+
+  (first, second) = (draw.after_final - 3, draw.after_final - 2)
+  if may_play(draw, team, place, first) and may_play(draw, team, place, second) {
+    takes_one_path(draw, team, place, first, second)
+  }
+}
+
+// A team that reaches the knockout and keeps winning plays in the bracket's last match, the final.
 pub proof fn every_entrant_can_reach_the_final(draw: Draw, team: Size, place: Size) {
   require team < draw.teams and draw.format.entrants(draw.teams) >= 2
   require draw.format is :knockout or place < draw.format.advance()
-  claim may_play(draw, team, place, draw.matches.size - 1)
-  claim draw.matches[draw.matches.size - 1].stage == :knockout(2)
+  claim may_play(draw, team, place, draw.after_final - 1)
+  claim draw.matches[draw.after_final - 1].stage == :knockout(2)
 
   seed = seed_of(draw, team, place)
-  if draw.matches[draw.first_knockout..].find_where(game => game.has(seed)) is some(at) {
+  if draw.matches[draw.first_knockout..draw.after_final].find_where(game => game.has(seed))
+      is some(at) {
     wins_through(draw, team, place, draw.first_knockout + at)
   }
 }
 
 proof fn wins_through(draw: Draw, team: Size, place: Size, number: Int) {
-  require number >= draw.first_knockout and may_play(draw, team, place, number)
-  claim may_play(draw, team, place, draw.matches.size - 1)
+  require draw.first_knockout <= number < draw.after_final and may_play(draw, team, place, number)
+  claim may_play(draw, team, place, draw.after_final - 1)
   decreases draw.matches.size - number
 
-  if draw.matches[draw.first_knockout..].find_where(game => feeds(number, game)) is some(at) {
+  if draw.matches[draw.first_knockout..draw.after_final].find_where(game => feeds(number, game))
+      is some(at) {
     wins_through(draw, team, place, draw.first_knockout + at)
   }
 }

@@ -6,9 +6,15 @@ pub fn places_for(entrants: Int) -> Int {
   require entrants >= 1
   claim entrants <= result < 2 * entrants
   claim if entrants == 2 { result == 2 }
+  claim (result == 4) == (3 <= entrants <= 4)
 
   var places = 1
-  while places < entrants { places *= 2 }
+  while places < entrants {
+    invariant places == 1 or places == 2 or places == 4 or places >= 8
+
+    places *= 2
+  }
+
   places
 }
 
@@ -91,6 +97,18 @@ pub fn bracket(seeds: [Side], first: Size) -> List<Match> {
     }
 
     invariant every at, game in games { (game.stage == :knockout(2)) == (at == seeds.size - 2) }
+
+    // The semi-finals leave their winners at the top of the list, in order, for the final.
+    invariant every at, game in games {
+      (game.stage == :knockout(4)) == (seeds.size - 4 <= at < seeds.size - 2)
+    }
+
+    invariant if seeds.size >= 4 and 2 <= left.size <= 3 {
+      left[0] == :winner(first + seeds.size - 4)
+    }
+
+    invariant if seeds.size >= 4 and left.size == 2 { left[1] == :winner(first + seeds.size - 3) }
+    invariant if seeds.size >= 4 and left.size == 1 { ends_with_semis(games, first) }
 
     places = places_for(left.size)
     (high, low) = (places - left.size, left.size - 1)

@@ -3,7 +3,7 @@
 // just that many.
 import ./any_result { may_play }
 import ./draw { Draw }
-import ./guarantee { Fortune, plays }
+import ./guarantee { Fortune, never_plays_both_endings, plays }
 import ./load { Way, is_on_way, is_way, load_of, most_by_day, qualifying_places }
 import ./timetable { Timetable }
 import ./weekend { Day, is_on_day }
@@ -47,6 +47,7 @@ pub proof fn nobody_plays_more(timetable: Timetable, team: Size, fortune: Fortun
   draw = timetable.draw
   place = if 0 <= fortune.place < qualifying_places(draw) { fortune.place } else { 0 }
   way = Way { place, loses_semi: plays(draw, team, fortune, draw.after_final) }
+  never_plays_both_endings(draw, team, fortune)
   prove every number in 0..timetable.slots.size {
     if plays(draw, team, fortune, number) { is_on_way(draw, team, way, number) }
   } by {
@@ -68,8 +69,10 @@ pub proof fn a_team_could_play_its_most(timetable: Timetable, team: Size, day: D
 }
 
 pub proof fn somebody_could_play_the_busiest_day(timetable: Timetable) {
-  claim any team in 0..timetable.draw.teams {
-    any day: Day { could_play(timetable.busiest_day(), timetable, team, day) }
+  claim if timetable.busiest_day() returns most {
+    any team in 0..timetable.draw.teams {
+      any day: Day { could_play(most, timetable, team, day) }
+    }
   }
 
   prove every team in 0..timetable.draw.teams {
@@ -117,6 +120,29 @@ proof fn winners_play_their_load(timetable: Timetable, team: Size, day: Day) {
             == is_on_way(timetable.draw, team, way, number)
         }
       }
+    }
+  } by {
+    plays_all_of_way(timetable.draw, team, fortune, way, number)
+  }
+}
+
+proof fn plays_all_of_way(draw: Draw, team: Size, fortune: Fortune, way: Way, number: Size) {
+  require number < draw.matches.size and is_way(draw, way) and follows(draw, fortune, way)
+  claim plays(draw, team, fortune, number) == is_on_way(draw, team, way, number)
+  decreases number
+
+  game = draw.matches[number]
+  if game.home is :winner(of) | :loser(of) {
+    plays_all_of_way(draw, team, fortune, way, of)
+    prove if draw.has_third_place() {
+      (draw.matches[of].stage == :knockout(4)) == (number >= draw.after_final - 1)
+    }
+  }
+
+  if game.away is :winner(of) | :loser(of) {
+    plays_all_of_way(draw, team, fortune, way, of)
+    prove if draw.has_third_place() {
+      (draw.matches[of].stage == :knockout(4)) == (number >= draw.after_final - 1)
     }
   }
 }

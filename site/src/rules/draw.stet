@@ -66,13 +66,15 @@ pub fn Draw.new(teams: Size, format: Format, wants_third_place: Bool = false) ->
   }
 
   first_knockout = group_games.size
-  var matches = group_games + bracket(seeds, first_knockout)
-  after_final = matches.size
-  if wants_third_place and seeds.size >= 4 {
-    (home, away) = (Side.loser(after_final - 3), Side.loser(after_final - 2))
-    matches.push(Match { stage: :third_place, home, away })
+  knockout = bracket(seeds, first_knockout)
+  after_final = first_knockout + knockout.size
+  third_place: List<Match> = if wants_third_place and seeds.size >= 4 {
+    [Match { stage: :third_place, home: :loser(after_final - 3), away: :loser(after_final - 2) }]
+  } else {
+    []
   }
 
+  matches = group_games + knockout + third_place
   guarantee = fewest_matches(matches, teams)
   Draw { teams, format, wants_third_place, matches, first_knockout, after_final, seeds, guarantee }
 }
@@ -82,9 +84,8 @@ pub fn Draw.has_third_place(self) -> Bool { @matches.size > @after_final }
 // Whether the team is named in a semi-final whose loser plays for third place, so that it has one
 // more match whether it wins or not.
 pub fn plays_on_regardless(games: [Match], team: Int) -> Bool {
-  last = games.last() else return false
-  (:loser(home), :loser(away)) = (last.home, last.away) else return false
-  games[home].has(:team(team)) or games[away].has(:team(team))
+  games.last()?.stage == :third_place
+    and games.any(game => game.stage == :knockout(4) and game.has(:team(team)))
 }
 
 // How many matches the team plays, however badly it does.

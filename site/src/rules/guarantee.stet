@@ -1,10 +1,12 @@
-// A draw's guarantee counts the matches that name a team. This proves that it's also the fewest
-// that a team can really end up playing, once the groups are over and the knockout is played.
-import ./any_result { enters_as, may_play }
-import ./draw { Draw }
+// A draw's guarantee counts the matches that name a team, and the one that follows a semi-final
+// whether it's won or lost. This proves that it's also the fewest that a team can really end up
+// playing, once the groups are over and the knockout is played.
+import ./any_result { enters_as, every_team_rests, may_play, plays_one_semi_final }
+import ./draw { Draw, plays_on_regardless, sure_matches }
 import ./format { is_on_offer }
 import ./groups { group_of, group_size }
 import ./matches { appearances }
+import ./timetable { Timetable }
 
 // How a team's tournament goes: its place in its group, and the numbers of the matches that it
 // wins.
@@ -44,7 +46,13 @@ pub proof fn nobody_plays_fewer(draw: Draw, team: Size, fortune: Fortune) {
   require team < draw.teams
   claim played(draw, team, fortune, draw.matches.size) >= draw.guarantee
 
-  plays_where_named(draw, team, fortune, draw.matches.size)
+  if plays_on_regardless(draw.matches, team) {
+    plays_where_named(draw, team, fortune, draw.after_final - 1)
+    prove plays(draw, team, fortune, draw.after_final - 1)
+      or plays(draw, team, fortune, draw.after_final)
+  } else {
+    plays_where_named(draw, team, fortune, draw.matches.size)
+  }
 }
 
 // No larger guarantee would be true, since there's a team that plays no more if it loses
@@ -54,14 +62,14 @@ pub proof fn somebody_may_play_no_more(draw: Draw) {
   claim any team in 0..draw.teams { is_held_to_guarantee(draw, team) }
 
   prove every team in 0..draw.teams {
-    if appearances(draw.matches, :team(team)) == draw.guarantee { is_held_to_guarantee(draw, team) }
+    if sure_matches(draw.matches, team) == draw.guarantee { is_held_to_guarantee(draw, team) }
   } by {
     prove every fortune: Fortune {
       if loses_everything(draw, team, fortune) {
         played(draw, team, fortune, draw.matches.size) == draw.guarantee
       }
     } by {
-      plays_only_where_named(draw, team, fortune, draw.matches.size)
+      plays_only_what_is_sure(draw, team, fortune)
     }
   }
 }
@@ -80,6 +88,43 @@ pub proof fn plays_only_what_it_may(draw: Draw, team: Size, fortune: Fortune, nu
   claim may_play(draw, team, fortune.place, number)
 }
 
+pub proof fn never_plays_both_endings(draw: Draw, team: Size, fortune: Fortune) {
+  claim not (plays(draw, team, fortune, draw.after_final - 1)
+    and plays(draw, team, fortune, draw.after_final))
+
+  if draw.has_third_place() {
+    plays_one_semi_final(draw, team, fortune.place)
+    for_semi = (draw.after_final - 3, draw.after_final - 2)
+    if plays(draw, team, fortune, for_semi.0) {
+      plays_only_what_it_may(draw, team, fortune, for_semi.0)
+    }
+
+    if plays(draw, team, fortune, for_semi.1) {
+      plays_only_what_it_may(draw, team, fortune, for_semi.1)
+    }
+  }
+}
+
+// Any two matches that a team really plays are a full rest apart, with no exception.
+pub proof fn rests_whatever_happens(
+  timetable: Timetable,
+  team: Size,
+  fortune: Fortune,
+  earlier: Int,
+  later: Int,
+) {
+  require earlier < later
+  require plays(timetable.draw, team, fortune, earlier)
+    and plays(timetable.draw, team, fortune, later)
+  claim (timetable.slots[later].start - timetable.slots[earlier].start).abs()
+    >= timetable.weekend.match_minutes + timetable.weekend.rest_minutes
+
+  never_plays_both_endings(timetable.draw, team, fortune)
+  plays_only_what_it_may(timetable.draw, team, fortune, earlier)
+  plays_only_what_it_may(timetable.draw, team, fortune, later)
+  every_team_rests(timetable, team, fortune.place, earlier, later)
+}
+
 proof fn plays_where_named(draw: Draw, team: Size, fortune: Fortune, matches: Size) {
   require matches <= draw.matches.size
   claim played(draw, team, fortune, matches) >= appearances(draw.matches[..matches], :team(team))
@@ -87,8 +132,21 @@ proof fn plays_where_named(draw: Draw, team: Size, fortune: Fortune, matches: Si
   if matches > 0 { plays_where_named(draw, team, fortune, matches - 1) }
 }
 
+proof fn plays_only_what_is_sure(draw: Draw, team: Size, fortune: Fortune) {
+  require is_on_offer(draw.format, draw.teams) and loses_everything(draw, team, fortune)
+  claim played(draw, team, fortune, draw.matches.size) == sure_matches(draw.matches, team)
+
+  plays_only_where_named(draw, team, fortune, draw.after_final)
+  if draw.has_third_place() {
+    plays_only_where_named(draw, team, fortune, draw.after_final - 1)
+    plays_only_where_named(draw, team, fortune, draw.after_final - 2)
+    plays_only_where_named(draw, team, fortune, draw.after_final - 3)
+    prove plays(draw, team, fortune, draw.after_final) == plays_on_regardless(draw.matches, team)
+  }
+}
+
 proof fn plays_only_where_named(draw: Draw, team: Size, fortune: Fortune, matches: Size) {
-  require matches <= draw.matches.size
+  require matches <= draw.after_final
   require is_on_offer(draw.format, draw.teams) and loses_everything(draw, team, fortune)
   claim played(draw, team, fortune, matches) == appearances(draw.matches[..matches], :team(team))
 

@@ -22,6 +22,8 @@ fn ways_through(draw: Draw) -> List<Way> {
 
   var ways = List<Way>()
   for place in 0..qualifying_places(draw) {
+    invariant every way: Way { ways.has(way) == (is_way(draw, way) and way.place < place) }
+
     ways.push(Way { place, loses_semi: false })
     if draw.has_third_place() { ways.push(Way { place, loses_semi: true }) }
   }
@@ -128,8 +130,15 @@ pub fn most_by_day(draw: Draw, weekend: Weekend, slots: [Slot], team: Size) -> [
 
   ways = ways_through(draw)
   var most = loads_from(draw, weekend, slots, team, ways[0])
-  for way in ways[1..] {
-    loads = loads_from(draw, weekend, slots, team, way)
+  for at in 1..ways.size {
+    invariant every day: Day { has_load(most[Int(day)], draw, weekend, slots, team, day) }
+    invariant every seen in 0..at {
+      every day: Day {
+        load_of(draw, weekend, slots, team, ways[seen], day) <= most[Int(day)]
+      }
+    }
+
+    loads = loads_from(draw, weekend, slots, team, ways[at])
     most = [max(most[0], loads[0]), max(most[1], loads[1]), max(most[2], loads[2])]
   }
 
@@ -146,6 +155,7 @@ pub fn heaviest_load(draw: Draw, weekend: Weekend, slots: [Slot]) -> Int {
 
   var heaviest = 0
   for team in 0..draw.teams {
+    invariant every seen in 0..team { has_no_load_over(heaviest, draw, weekend, slots, seen) }
     invariant (team == 0 and heaviest == 0)
       or (any seen in 0..team {
         any day: Day { has_load(heaviest, draw, weekend, slots, seen, day) }
