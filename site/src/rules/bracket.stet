@@ -9,12 +9,7 @@ pub fn places_for(entrants: Int) -> Int {
   claim (result == 4) == (3 <= entrants <= 4)
 
   var places = 1
-  while places < entrants {
-    invariant places == 1 or places == 2 or places == 4 or places >= 8
-
-    places *= 2
-  }
-
+  while places < entrants { places *= 2 }
   places
 }
 
@@ -108,7 +103,6 @@ pub fn bracket(seeds: [Side], first: Size) -> List<Match> {
     }
 
     invariant if seeds.size >= 4 and left.size == 2 { left[1] == :winner(first + seeds.size - 3) }
-    invariant if seeds.size >= 4 and left.size == 1 { ends_with_semis(games, first) }
 
     places = places_for(left.size)
     (high, low) = (places - left.size, left.size - 1)

@@ -92,15 +92,13 @@ pub proof fn never_plays_both_endings(draw: Draw, team: Size, fortune: Fortune) 
   claim not (plays(draw, team, fortune, draw.after_final - 1)
     and plays(draw, team, fortune, draw.after_final))
 
+  // It would have to win one semi-final and lose the other.
   if draw.has_third_place() {
     plays_one_semi_final(draw, team, fortune.place)
-    for_semi = (draw.after_final - 3, draw.after_final - 2)
-    if plays(draw, team, fortune, for_semi.0) {
-      plays_only_what_it_may(draw, team, fortune, for_semi.0)
-    }
-
-    if plays(draw, team, fortune, for_semi.1) {
-      plays_only_what_it_may(draw, team, fortune, for_semi.1)
+    prove every number in 0..draw.after_final {
+      if plays(draw, team, fortune, number) { may_play(draw, team, fortune.place, number) }
+    } by {
+      plays_only_what_it_may(draw, team, fortune, number)
     }
   }
 }
@@ -120,6 +118,8 @@ pub proof fn rests_whatever_happens(
     >= timetable.weekend.match_minutes + timetable.weekend.rest_minutes
 
   never_plays_both_endings(timetable.draw, team, fortune)
+
+  // Both matches are among those that any_result.stet speaks of.
   plays_only_what_it_may(timetable.draw, team, fortune, earlier)
   plays_only_what_it_may(timetable.draw, team, fortune, later)
   every_team_rests(timetable, team, fortune.place, earlier, later)
@@ -138,7 +138,6 @@ proof fn plays_only_what_is_sure(draw: Draw, team: Size, fortune: Fortune) {
 
   plays_only_where_named(draw, team, fortune, draw.after_final)
   if draw.has_third_place() {
-    plays_only_where_named(draw, team, fortune, draw.after_final - 1)
     plays_only_where_named(draw, team, fortune, draw.after_final - 2)
     plays_only_where_named(draw, team, fortune, draw.after_final - 3)
     prove plays(draw, team, fortune, draw.after_final) == plays_on_regardless(draw.matches, team)
