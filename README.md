@@ -79,8 +79,14 @@ that the page can't panic.
 **Match counts are exact, and a bye is never a match** (draw.stet, groups.stet). It's proved that
 the seeds are dealt in a snake, that each pair of teams in a group meets exactly once, that the
 groups differ by one team at most, and that a late entry joins a smallest one and moves nobody else
-(late_entry.stet). A knockout has one match fewer than it has entrants, each between two real sides,
-and any entrant that keeps winning reaches the one final (any_result.stet).
+(late_entry.stet). A bracket has one match fewer than it has entrants, each between two real sides,
+and any entrant that keeps winning reaches the one final (any_result.stet). There's one match more
+just when third place is asked for and there are at least four entrants. It's between the losers of
+the two semi-finals, and no team plays both it and the final (guarantee.stet).
+
+**The match for third place never starts after the final** (timetable.stet, fixtures.stet). This is
+checked at run time, on every timetable. It's proved that the check lets none through that breaks
+the rule, and that the order of play keeps it too.
 
 **The guarantee is the fewest matches that a team can end up playing** (guarantee.stet). It's proved
 that no team plays fewer, whatever the results, and that in each format on offer there's a team that
@@ -90,21 +96,24 @@ plays just that many if it loses everything.
 scheduler isn't proved, so this is checked at run time, on every timetable that it proposes. The
 check is proved to accept just those in which every match has a court while the hall is open or in
 overtime, no court has two at once, every match waits for the rests and the results that it needs,
-and any daily limit is kept. From that it's proved that each real team gets its rest, whoever wins
-and however the groups end (any_result.stet).
+any daily limit is kept, and the final starts no earlier than any match for third place. From that
+it's proved that each real team gets its rest, whoever wins and however the groups end
+(any_result.stet, guarantee.stet).
 
 **No team goes over the daily limit, whatever the results** (load.stet, busiest_day.stet). This is
 checked at run time too, on every timetable. The check is proved to accept just those that keep the
-limit on every way to the final, and from that it's proved that no real team plays more in a day.
+limit on every way to the final or to third place, and from that it's proved that no real team plays
+more in a day.
 
 **The busiest day is exact** (busiest_day.stet). It's proved that no team plays more in one day, and
-that some team plays just that many if it takes the right place and keeps winning. The same is
-proved of a followed team's figure for each day. Where that says "up to" is only tested.
+that some team plays just that many if it takes the right place and has the right results. The same
+is proved of a followed team's figure for each day. Where that says "up to" is only tested.
 
 **The order of play says what the timetable does** (fixtures.stet). It's proved to list each match
-once, with its time, court, stage and sides, numbered by time and then by court. "Winner of #12"
-names the right match, which comes earlier and ends a full rest before. A match is marked late just
-when it's outside the hours. Turning that list into words, a chart or a file is only tested.
+once, with its time, court, stage and sides, numbered by time and then by court. "Winner of #12" or
+"Loser of #12" names the right match, which comes earlier and ends a full rest before. A match is
+marked late just when it's outside the hours. Turning that list into words, a chart or a file is
+only tested.
 
 **A format fits only when a complete timetable has been built for it** (comparison.stet). It's
 proved that a format fits just when it has such a timetable, with every minute of each match inside
@@ -112,8 +121,8 @@ one day's hours and outside lunch. The claims say that in their own terms, which
 the check (weekend.stet).
 
 **A remedy does what it says** (remedies.stet). It's proved to come with a timetable that fits the
-same draw, in a weekend that has the change that it names and no other. It never cuts the rest, or
-changes the daily limit.
+same draw, in a weekend that has the change that it names and no other. It never cuts the rest,
+changes the daily limit or drops the match for third place.
 
 **The recommendation guarantees the most** (comparison.stet, format.stet). It's proved that the
 formats compared are just those listed below, that the scheduler tries each, that the recommended
@@ -131,7 +140,7 @@ That no timetable can beat the bound, with or without a daily limit, is only tes
 **A team's list has every match that it can play, and no other** (route.stet, team_list.stet). It's
 proved to keep the numbers and order of the order of play, to have each match that the team plays
 under any results, and to have only those that it would play by taking some qualifying place and
-winning on. Which of them are marked "Depends on results" is only tested.
+having the right results. Which of them are marked "Depends on results" is only tested.
 
 **A team's shortest rest is its shortest** (route.stet). It's proved to be the least gap between any
 two matches that the team is sure of, even on different days.
@@ -147,6 +156,11 @@ two matches that the team is sure of, even on different days.
 - **That a limit leaves alone a timetable that keeps it,** and that those with no limit are what
   they were before there was one. The scheduler searches with no limit first. If its timetable
   breaks the limit, it searches again, and chooses each day's matches before it gives them courts.
+- **That timetables with the box clear are what they were,** by a checksum of a sample. In a one-off
+  run, 1,200 random setups gave the same verdicts, reasons and downloads as the code before it.
+- **What the match for third place costs.** With two courts or more, the scheduler plans the draw
+  without it and puts it beside the final. On one court it plans them all together, and in a sample
+  the draw fits whenever there's time for one more match after the usual timetable.
 - **How early the scheduler finishes.** It tries several orders, and stops if one reaches the bound.
   If they're all late and the bound isn't, it squeezes them by planning backward from closing time
   and forward again. Last, it tries playing the rounds strictly in turn. With no daily limit, the
@@ -154,7 +168,7 @@ two matches that the team is sure of, even on different days.
   - On draws of up to eight matches, it finishes as early as an exhaustive search.
   - A draw fits if there's time to play it one match after another, with a rest after each.
   - A draw fits if there's time to play it round by round from a Berger table, and is never said
-    to run later than that would.
+    to run later than that would. This and the next are tested with no match for third place.
   - Of 620 cases with 20 to 90 matches that the bound leaves a chance, 599 fit, and 442 end on the
     bound. In three halls, a second search ends no such draw sooner. 25 cases that only just fit
     are found.
