@@ -73,83 +73,84 @@ that could keep the limit only by running late is ruled out as well, and is call
 
 ## The rules, and what's proved
 
-The proofs are about the values that the views are given, and about calls that return. None says
-that the page can't panic.
+Three limits apply to all of these rules:
 
-**Match counts are exact, and a bye is never a match** (draw.stet, groups.stet). It's proved that
-the seeds are dealt in a snake, that each pair of teams in a group meets exactly once, that the
-groups differ by one team at most, and that a late entry joins a smallest one and moves nobody else
-(late_entry.stet). A bracket has one match fewer than it has entrants, each between two real sides,
-and any entrant that keeps winning reaches the one final (any_result.stet). There's one match more
-just when third place is asked for and there are at least four entrants. It's between the losers of
-the two semi-finals, and no team plays both it and the final (guarantee.stet).
+- **The search for a timetable isn't proved, and can miss one.** Each timetable that it proposes is
+  checked before it's shown, and it's that check that's proved. One that failed the check would
+  cause a panic, and nothing proves that the page can't panic.
+- **The bound is only tested.** It's the earliest that a format could finish, found by counting
+  courts, rests and rounds. "Over 6 h late" and "Not ruled out" rest on it, and "Over the daily
+  limit" on the same kind of counting.
+- **The proofs are about the answers that the page works out.** Reading the form or a link, and
+  turning an answer into words, a chart or a file, are only tested.
 
-**The match for third place never starts after the final** (timetable.stet, fixtures.stet). This is
-checked at run time, on every timetable. It's proved that the check lets none through that breaks
-the rule, and that the order of play keeps it too.
+**Match counts are exact, and a bye is never a match** (draw.stet, groups.stet, late_entry.stet,
+any_result.stet). It's proved that:
+
+- The seeds are dealt in a snake, and the groups differ by one team at most. A late entry joins a
+  smallest group, and moves nobody else.
+- Each pair of teams in a group meets exactly once.
+- A bracket has one match fewer than it has entrants, each between two real sides. Any entrant that
+  keeps winning reaches the final.
+- There's a match for third place just when it's asked for and the knockout has at least four
+  entrants. It's between the losers of the semi-finals, and no team plays both it and the final.
 
 **The guarantee is the fewest matches that a team can end up playing** (guarantee.stet). It's proved
-that no team plays fewer, whatever the results, and that in each format on offer there's a team that
-plays just that many if it loses everything.
+that no team plays fewer, whatever the results, and that some team plays just that many if it loses
+everything.
 
-**No team plays without its rest, or before its qualifying matches end** (timetable.stet). The
-scheduler isn't proved, so this is checked at run time, on every timetable that it proposes. The
-check is proved to accept just those in which every match has a court while the hall is open or in
-overtime, no court has two at once, every match waits for the rests and the results that it needs,
-any daily limit is kept, and the final starts no earlier than any match for third place. From that
-it's proved that each real team gets its rest, whoever wins and however the groups end
-(any_result.stet, guarantee.stet).
+**Every timetable is checked against these rules** (timetable.stet, load.stet). The check is proved
+to pass a timetable just when it keeps them all:
 
-**No team goes over the daily limit, whatever the results** (load.stet, busiest_day.stet). This is
-checked at run time too, on every timetable. The check is proved to accept just those that keep the
-limit on every way to the final or to third place, and from that it's proved that no real team plays
-more in a day.
+- Every match has a court to itself, while the hall is open or in overtime.
+- No team plays without its rest, or before its qualifying matches end.
+- No team goes over the daily limit.
+- The match for third place never starts after the final.
+
+The rests and the limit are proved to hold whoever wins and however the groups end (guarantee.stet,
+busiest_day.stet).
 
 **The busiest day is exact** (busiest_day.stet). It's proved that no team plays more in one day, and
-that some team plays just that many if it takes the right place and has the right results. The same
-is proved of a followed team's figure for each day. Where that says "up to" is only tested.
+that with the right results some team plays just that many. The same is proved of a followed team's
+figure for each day. Whether that figure should say "up to" is only tested.
 
 **The order of play says what the timetable does** (fixtures.stet). It's proved to list each match
 once, with its time, court, stage and sides, numbered by time and then by court. "Winner of #12" or
-"Loser of #12" names the right match, which comes earlier and ends a full rest before. A match is
-marked late just when it's outside the hours. Turning that list into words, a chart or a file is
-only tested.
+"Loser of #12" names the right match, which ends a full rest before. A match is marked late just
+when it's outside the hours.
 
-**A format fits only when a complete timetable has been built for it** (comparison.stet). It's
-proved that a format fits just when it has such a timetable, with every minute of each match inside
-one day's hours and outside lunch. The claims say that in their own terms, which share no code with
-the check (weekend.stet).
+**A format fits only when a complete timetable has been built for it** (comparison.stet,
+weekend.stet). It's proved that a format fits just when the search found a timetable with every
+minute of each match inside one day's hours and outside lunch.
 
-**A remedy does what it says** (remedies.stet). It's proved to come with a timetable that fits the
-same draw, in a weekend that has the change that it names and no other. It never cuts the rest,
-changes the daily limit or drops the match for third place.
+**A remedy does what it says** (remedies.stet). It's proved that each one that's offered makes the
+same draw fit, with the change that it names and no other. It never cuts the rest, changes the daily
+limit or drops the match for third place. A change that would work isn't always offered.
 
-**The recommendation guarantees the most** (comparison.stet, format.stet). It's proved that the
-formats compared are just those listed below, that the scheduler tries each, that the recommended
-one fits, that none that fits guarantees more, and that there is one whenever any fits. Here too
-"fits" means that the scheduler found a timetable. That it finds one where one exists isn't proved,
-and isn't always so.
+**The recommendation guarantees the most of the formats that were found to fit** (comparison.stet,
+format.stet). It's proved that all the formats listed below are compared, that the recommended one
+fits, that none that fits guarantees more, and that there's one whenever any fits.
 
-**The verdict says when it may have missed** (comparison.stet). A format is *not ruled out* if no
-on-time timetable was found for it, and the bound doesn't show that there's none. It's proved that
-one is named just when such a format guarantees more than the recommended one, or nothing is
-recommended. The one that's named has the greatest guarantee, is the first of its equals in the full
-table, and doesn't fit. So with no such line, the bound rules out every format that guarantees more.
-That no timetable can beat the bound, with or without a daily limit, is only tested.
+**The verdict says when it may have missed a greater guarantee** (comparison.stet). A format is *not
+ruled out* if no on-time timetable was found for it, but the bound leaves it a chance. It's proved
+that the verdict names one just when such a format guarantees more than the recommended one, or
+nothing is recommended. Of several, it names the greatest guarantee, and between equals the first in
+the full table. This is for the teams entered. What the page says of a late entry has no such
+warning.
 
 **A team's list has every match that it can play, and no other** (route.stet, team_list.stet). It's
-proved to keep the numbers and order of the order of play, to have each match that the team plays
-under any results, and to have only those that it would play by taking some qualifying place and
-having the right results. Which of them are marked "Depends on results" is only tested.
+proved to have just the matches that some results would give the team, with their usual numbers and
+order. Which of them are marked "Depends on results" is only tested.
 
-**A team's shortest rest is its shortest** (route.stet). It's proved to be the least gap between any
-two matches that the team is sure of, even on different days.
+**A team's shortest rest is the shortest between the matches that it's sure of** (route.stet).
+That's proved, even across days. Before a match that depends on results it may get less, though
+never less than the required rest.
 
 ## What's only tested
 
-- **The bound,** which is a finish that no timetable can beat, found by counting courts, rests and
-  rounds. No order of a draw of up to seven matches beats it, even with a lunch, a short day or a
-  midnight. On larger draws, neither the scheduler's orders nor a Berger table's do.
+- **That no timetable beats the bound.** No order of a draw of up to seven matches does, even with a
+  lunch, a short day or a midnight. On larger draws, neither the scheduler's orders nor a Berger
+  table's do.
 - **The counting under a daily limit.** Random timetables of up to 70 matches are given the tightest
   limit and hours that they keep, and none is ruled out. In a hall with time to spare, each draw of
   eleven field sizes fits at each limit, unless counting puts it over.
@@ -173,8 +174,9 @@ two matches that the team is sure of, even on different days.
     bound. In three halls, a second search ends no such draw sooner. 25 cases that only just fit
     are found.
 
-  **It can still call a format late that could be made to fit,** and the page doesn't search for
-  longer. Such a format isn't said to fit, and is never recommended. Nor does "Not ruled out" mean
+  **It can still call a format late that could be made to fit,** or find no timetable for it, and
+  the page doesn't search for longer. So a later closing can, rarely, lose a format that fitted.
+  Such a format isn't said to fit, and is never recommended. Nor does "Not ruled out" mean
   that it can be played, since the bound can't always be reached. In a one-off survey of 3,000
   setups, 205 had that line, and a search fifty times as long bettered the recommendation in 8.
 
