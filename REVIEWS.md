@@ -47,3 +47,50 @@ Smaller things:
   their names too, and the printed draw has it.
 - The slowest plan that was found holds the page for about 6 seconds at a change:
   `?teams=64&courts=9&match=30&rest=80&limit=8&third=yes&format=5x2&fri=0900-2000&sat=1000-1530&sun=0830-2030&lunch=no`.
+
+## 2027-01-09, a second look, where the first didn't go (cf3adb8)
+
+**No bug was found.** The first review checked the downloads and the bound, so this one checked what
+the page draws and says, and what it does as it's used. The gaps below were all seen in the built
+page, in Chromium.
+
+### What was tried
+
+- About 4,000 random clicks and edits, on a laptop's screen and a phone's. At 800 points the page was
+  compared with a fresh load of its own address, and nothing was ever stale.
+- About 1,000 random plans, with 1,800 charts and 1,600 brackets. Each block was measured against the
+  hours above it and the closed shading. Each bracket was checked against its chart, and for its
+  rounds, byes, groups and first-round rematches.
+- In those plans, "Accept the entry" and a bar of the entries chart were pressed, and each gave what
+  the page had foretold. The table's sorting and the recommendation's tie-breaks held too.
+- 10,000 ordinary plans, run through the rules alone, and each eased in seven ways: another court,
+  shorter matches, less rest, Friday, an earlier opening, no lunch and a higher limit. None of those
+  lowered the guarantee.
+- Printing in dark mode, from a phone and in landscape. A held arrow key, a tooltip during an edit,
+  and links with a tracker's parameter, an anchor, or a format that isn't on offer.
+
+### For the owner to decide
+
+1. **"Accept the entry" can redraw the groups, though the format on show still fits.** In the
+   example, set 20 teams. The verdict says "Still fits", and "Show it in the timetable" draws 6
+   groups, with team 21 added to D and nobody moved. Accept the entry, and there are 7 groups, with
+   the same guarantee, and 14 of the 20 teams are in another group. The panel does name that as
+   "the format to play", and she can pick the old one again. But picking it beforehand doesn't
+   hold it, since it's the recommended one. If the draw has been announced, should accepting keep
+   the format that she was shown?
+2. **The search can't pick out a court, a team or some of the groups.** README.md says that it looks
+   for each word anywhere in a row. In the example's order of play:
+   - "Court 1" finds nothing, and "#29" finds only the final, and not match 29.
+   - "Group A" and "Group D" each find all 24 group matches, where "Group B" finds its 6.
+   - "Team 5" finds 17 matches, though that team is named in 3. "Follow a team" gets it right.
+
+   A search narrows the printout, so she may try these to make a sheet for a court or a group.
+   Should it match such a phrase as a whole?
+
+Smaller things:
+
+- A double click on a bar of the entries chart picks another number, since the bars move after the
+  first click. In the example, 20 gives 24 teams.
+- On A4 in landscape, a day of 12 courts spills a sliver of its last court onto a sheet of its own.
+- The printed list can wrap a team's number onto the next line, as in "Team 1 v Team" and then "48",
+  though the other columns have room to spare.
