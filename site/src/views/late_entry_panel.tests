@@ -39,6 +39,27 @@ test "accepting a late entry gives what the page said it would" {
   expect tab.count(css(".match")) == 31
 }
 
+test "accepting a late entry that still fits keeps the timetable that was previewed" {
+  tab = open_tab("/")
+  tab.type("Teams", "20")
+  expect tab.texts(css(".verdict dd"))[4] == "Still fits"
+  tab.click("Show it in the timetable")
+  previewed = tab.texts(css(".match"))
+  tab.click("Accept the entry")
+  for is_reloaded in [false, true] {
+    if is_reloaded { tab.reload() }
+    expect tab.is_visible("Timetable: 6 groups + knockout of 6") and tab.value("Teams") == "21"
+    expect tab.texts(css(".match")) == previewed and previewed.size == 32
+    expect tab.texts(css(".summary b"))[0] == "Sun 15:50"
+    expect tab.texts(css(".verdict h2")) == ["7 groups + knockout of 7"]
+    expect tab.is_visible("Back to the recommended format")
+  }
+
+  tab.click("The draw")
+  expect [1, 4].map(group => tab.texts(css(".group:nth-child({group}) li")).join(" "))
+    == ["1 12 13", "4 9 16 21"]
+}
+
 test "a late entry is worked out for the format that's picked, and for the largest field" {
   tab = open_tab("/")
   tab.click("Straight knockout")
