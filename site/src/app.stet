@@ -25,6 +25,7 @@ live larger = Comparison(@setup.teams + 1, @setup.weekend, @setup.wants_third_pl
 // The chosen format stays while the fields change, so that she can see what makes it fit.
 live shown = @comparison.find_or_suggest(@plan.chosen)
 live late_entry = LateEntry(@shown)
+live choice_on_accepting = @late_entry.choice_on_accepting(@plan.chosen, @larger)
 
 fn read_query() -> Map<Text, Text> {
   var query = Map<Text, Text>()
@@ -65,7 +66,9 @@ fn draw_late_entry() {
 }
 
 fn accept_late_entry() {
-  @plan.setup.teams = Teams.of(@plan.setup.teams + 1) else return
+  teams = Teams.of(@plan.setup.teams + 1) else return
+  @plan.chosen = @choice_on_accepting
+  @plan.setup.teams = teams
   @plan.draws_late_entry = false
 }
 

@@ -88,6 +88,10 @@ pub fn Comparison.new(
       and outlook.draw.wants_third_place == wants_third_place
   }
 
+  claim every outlook in result.outlooks {
+    outlook.draw == Draw(teams, outlook.draw.format, wants_third_place)
+  }
+
   // No format is written off without the scheduler having tried it.
   claim every outlook in result.outlooks { outlook.timetable == schedule(outlook.draw, weekend) }
 

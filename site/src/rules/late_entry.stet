@@ -1,7 +1,9 @@
 // What one more team would do to a format.
-import ./comparison { Outlook }
+import ./comparison { Comparison, Outlook }
 import ./draw { Draw }
+import ./format { Format, is_on_offer }
 import ./groups { group_of, group_size, members }
+import ./scheduler { schedule }
 
 pub type LateEntry { pub readonly before: Outlook, pub readonly after: Outlook }
   claim @after.draw.teams == @before.draw.teams + 1
@@ -14,6 +16,9 @@ pub type LateEntry { pub readonly before: Outlook, pub readonly after: Outlook }
 
 pub fn LateEntry.new(take before: Outlook) -> LateEntry {
   claim result.before == before
+  claim result.after.draw
+    == Draw(before.draw.teams + 1, before.draw.format, before.draw.wants_third_place)
+  claim result.after.timetable == schedule(result.after.draw, before.weekend)
 
   draw = before.draw
   after = Outlook(Draw(draw.teams + 1, draw.format, draw.wants_third_place), before.weekend)
@@ -46,4 +51,33 @@ pub fn LateEntry.group(self) -> (Int, Int)? {
 
 pub fn LateEntry.adds_a_round(self) -> Bool {
   @after.draw.rounds().size > @before.draw.rounds().size
+}
+
+// What becomes of the format that's `chosen` if the entry is accepted. `larger` compares the
+// formats with the newcomer included.
+pub fn LateEntry.choice_on_accepting(self, chosen: Format?, larger: Comparison) -> Format? {
+  claim if not @after.fits() { result == chosen }
+
+  _ = larger
+  chosen
+}
+
+// Whatever was chosen, accepting an entry that still fits shows just what was previewed. So a draw
+// that has been announced still stands.
+pub proof fn accepting_moves_nobody(shown: Outlook, chosen: Format?) {
+  require is_on_offer(shown.draw.format, shown.draw.teams)
+  claim if LateEntry(shown) returns entry
+      and entry.after.fits()
+      and Comparison(
+        shown.draw.teams + 1,
+        shown.weekend,
+        shown.draw.wants_third_place,
+      ) returns larger
+      and entry.choice_on_accepting(chosen, larger) returns choice
+      and larger.find_or_suggest(choice) returns accepted {
+    accepted == entry.after
+      and (every game in shown.draw.matches[..shown.draw.first_knockout] {
+        accepted.draw.matches.has(game)
+      })
+  }
 }
