@@ -13,7 +13,8 @@ each size between them. It recommends the one that guarantees the most matches a
 - "Most matches a day" limits what any team could play in one day. With or without it, the page
   gives the busiest day, and a followed team's matches on each day.
 - "Match for third place" has the losers of the semi-finals play each other.
-- Turn on "With a late entry" to see what one more team would do.
+- Turn on "With a late entry" to see what one more team would do. If the format on show still fits,
+  accepting the entry keeps it on show and in the link, even if another is now recommended.
 - Where a format runs late, the page offers single changes that make it fit, such as one more court.
 - The plan is kept in the address, so bookmark it or use "Copy link". Nothing else is saved.
 
@@ -94,6 +95,10 @@ any_result.stet). It's proved that:
   keeps winning reaches the final.
 - There's a match for third place just when it's asked for and the knockout has at least four
   entrants. It's between the losers of the semi-finals, and no team plays both it and the final.
+
+**Accepting a late entry that still fits moves nobody** (late_entry.stet). It's proved that the draw
+and the timetable that are then on show are those that were previewed, whichever format was picked.
+An entry that doesn't fit leaves her pick, or the lack of one, as it was.
 
 **The guarantee is the fewest matches that a team can end up playing** (guarantee.stet). It's proved
 that no team plays fewer, whatever the results, and that some team plays just that many if it loses

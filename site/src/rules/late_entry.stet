@@ -58,8 +58,12 @@ pub fn LateEntry.adds_a_round(self) -> Bool {
 pub fn LateEntry.choice_on_accepting(self, chosen: Format?, larger: Comparison) -> Format? {
   claim if not @after.fits() { result == chosen }
 
-  _ = larger
-  chosen
+  format = @after.draw.format
+  if @after.fits() and larger.find_or_suggest(chosen).draw.format != format {
+    format
+  } else {
+    chosen
+  }
 }
 
 // Whatever was chosen, accepting an entry that still fits shows just what was previewed. So a draw
