@@ -14,7 +14,8 @@ each size between them. It recommends the one that guarantees the most matches a
   gives the busiest day, and a followed team's matches on each day.
 - "Match for third place" has the losers of the semi-finals play each other.
 - Turn on "With a late entry" to see what one more team would do. If the format on show still fits,
-  accepting the entry keeps it on show and in the link, even if another is now recommended.
+  accepting the entry keeps it on show and in the link, even if another is now recommended. The
+  panel says beforehand which format accepting will show.
 - Where a format runs late, the page offers single changes that make it fit, such as one more court.
 - The plan is kept in the address, so bookmark it or use "Copy link". Nothing else is saved.
 

@@ -2,12 +2,19 @@
 import icons { Icon }
 import ../labels
 import ../rules/comparison { Comparison, Outlook }
+import ../rules/format { Format }
 import ../rules/late_entry { LateEntry }
+import ../rules/setup { max_teams }
 import ../words
 import ./fit_badge { FitBadge }
 
 // `larger` compares the formats with the newcomer included. `children` are the buttons.
-pub view LateEntryPanel(entry: LateEntry, larger: Comparison, children: view()) {
+pub view LateEntryPanel(
+  entry: LateEntry,
+  larger: Comparison,
+  choice_on_accepting: Format?,
+  children: view(),
+) {
   <section id="late-entry" class="panel" aria-label="A late entry">
     <header>
       <hgroup>
@@ -21,6 +28,11 @@ pub view LateEntryPanel(entry: LateEntry, larger: Comparison, children: view()) 
       <Summary outlook={entry.after}/>
     </div>
     <p class="advice">{advice(entry, larger)}</p>
+    if entry.after.draw.teams <= max_teams {
+      <p class="accepting">
+        {what_accepting_shows(entry, larger.find_or_suggest(choice_on_accepting))}
+      </p>
+    }
     <div class="row">children()</div>
   </section>
 }
@@ -65,4 +77,13 @@ fn advice(entry: LateEntry, larger: Comparison) -> Text {
 
   guarantee = words.matches(best.draw.guarantee)
   "With {teams} teams, the format to play is {words.format_name(best.draw.format)}, which fits and guarantees {guarantee}."
+}
+
+fn what_accepting_shows(entry: LateEntry, next: Outlook) -> Text {
+  name = words.format_name(next.draw.format)
+  if next.draw.format == entry.after.draw.format {
+    "Accepting the entry keeps {name} on show."
+  } else {
+    "Accepting the entry will show {name} instead."
+  }
 }

@@ -60,6 +60,35 @@ test "accepting a late entry that still fits keeps the timetable that was previe
     == ["1 12 13", "4 9 16 21"]
 }
 
+test "the panel says beforehand which format accepting will show" {
+  (teams, picked, is_kept, name) = each(
+    (20, "best", true, "6 groups + knockout of 6"),
+    (16, "best", false, "4 groups + semi-finals"),
+    // A format that she picked stays on show, even if the entry makes it late.
+    (16, "4x2", true, "4 groups + quarter-finals"),
+    // These picks are for one team more than there are, so the recommendation is on show.
+    (20, "7x1", true, "6 groups + knockout of 6"),
+    (14, "5x1", false, "5 groups + knockout of 5"),
+    // Nothing fits, so the nearest miss is shown.
+    (40, "best", true, "Straight knockout"),
+  )
+  tab = open_tab(
+    "/?teams={teams}&courts=2&match=50&rest=30&format={picked}&fri=no&sat=0900-1800&sun=0900-1600&lunch=no"
+  )
+  outcome = if is_kept { "keeps {name} on show" } else { "will show {name} instead" }
+  expect tab.texts(css(".accepting")) == ["Accepting the entry {outcome}."]
+  tab.click("Accept the entry")
+  expect tab.is_visible("Timetable: {name}")
+}
+
+test "the page goes on following its recommendation if accepting leaves that as it was" {
+  tab = open_tab("/")
+  tab.type("Teams", "26")
+  expect tab.texts(css(".verdict dd"))[4] == "Still fits"
+  tab.click("Accept the entry")
+  expect tab.value("Teams") == "27" and tab.address().contains("format=best")
+}
+
 test "a late entry is worked out for the format that's picked, and for the largest field" {
   tab = open_tab("/")
   tab.click("Straight knockout")
@@ -69,7 +98,7 @@ test "a late entry is worked out for the format that's picked, and for the large
   )
   tab.type("Teams", "64")
   expect tab.texts(css(".advice")) == ["No format fits 65 teams."]
-  expect tab.is_disabled("Accept the entry")
+  expect tab.is_disabled("Accept the entry") and tab.count(css(".accepting")) == 0
 }
 
 test "a late entry takes the snake's next place" {
