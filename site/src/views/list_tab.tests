@@ -1,4 +1,4 @@
-import test_tabs { css, open_tab, wait }
+import test_tabs { BrowserTab, css, open_tab, wait }
 import ./helpers { open_small_hall, open_with_third_place, print_on_a4 }
 
 with test_tabs
@@ -26,6 +26,29 @@ test "the order of play gives each match its day and court, and can be searched"
   wait(1s)
   expect tab.texts(css(".order tbody tr > :nth-child(2)")) == ["Sunday", "Sunday"]
   expect tab.texts(css(".order tbody tr > :nth-child(4)")) == ["1", "2"]
+}
+
+// The numbers of the matches that a search leaves.
+fn found_by(tab: BrowserTab, search: Str) -> List<Int> {
+  tab.type("Search the matches", search)
+  wait(1s)
+  tab.texts(css(".order tbody tr > :first-child")).map(it => it.to_int() else panic("a number"))
+}
+
+test "a search takes a group, a team, a court or a match number as a whole" {
+  tab = open_tab("/")
+  tab.click("Order of play")
+  expect found_by(tab, "Group A") == [1, 2, 6, 7, 14, 15]
+  expect found_by(tab, "team 5") == [12, 17, 24] and found_by(tab, "Team 1") == [1, 7, 15]
+  expect found_by(tab, "#29") == [29, 31] and found_by(tab, "#2") == [2]
+  expect found_by(tab, "Court 1") == List.filled_by(16, at => 2 * at + 1)
+  expect found_by(tab, "sunday court 1") == [21, 23, 25, 27, 29, 31]
+  expect tab.texts(css(".partial")) == ["The search for “sunday court 1” leaves 6 of 31 matches."]
+  expect found_by(tab, "Court 3").is_empty() and found_by(tab, "semi") == [29, 30]
+  tab.type("Follow a team", "Team 5")
+  expect found_by(tab, "Group D") == [12, 17, 24]
+  tab.click("Download CSV")
+  expect tab.downloads()[0].text().lines().size == 1 + 31
 }
 
 test "a match that starts after midnight is given the next day" {
