@@ -51,6 +51,50 @@ test "a search takes a group, a team, a court or a match number as a whole" {
   expect tab.downloads()[0].text().lines().size == 1 + 31
 }
 
+// The day and the phrases that a line of the download answers, as someone would read them off it.
+fn phrases_of(line: Str) -> List<Text> {
+  cells = line.split(',').list()
+  var phrases: List<Text> = ["#{cells[0]}", "Court {cells[3]}", cells[1]]
+  if cells[4].starts_with("Group ") { phrases.push(cells[4]) }
+  for side in cells[5].split_text(" v ") {
+    if side.starts_with("Team ") { phrases.push(side) }
+    if side.cut('#').1 is some(number) { phrases.push("#{number}") }
+  }
+
+  phrases
+}
+
+test "a search for any team, court, group or match number lists just those matches" {
+  set_time_limit(240s)
+
+  // Each has teams, courts and matches whose numbers begin alike, as 1, 10 and 11 do.
+  (teams, format) = each((12, "2x2"), (21, "7x1"), (22, "knockout"))
+  tab = open_tab(
+    "/?teams={teams}&courts=11&match=40&rest=0&third=yes&format={format}&fri=no&sat=0900-1100&sun=0900-1600&lunch=no"
+  )
+  tab.click("Order of play")
+  tab.click("Download CSV")
+  lines = tab.downloads()[0].text().lines()[1..].map(line => Text(line))
+  var searches = List<List<Text>>()
+  for number in 0..=lines.size + 1 { searches.push(["#{number}"]) }
+  for team in 0..=teams + 1 { searches.push(["Team {team}"]) }
+  for court in 0..=12 { searches.push(["Court {court}"]) }
+  for letter in "ABCDEFGH".chars { searches.push(["Group {letter}"]) }
+
+  // They narrow each other, whether they're from one match or from two.
+  for at in 1..lines.size by 4 {
+    searches.push(phrases_of(lines[at]))
+    searches.push([phrases_of(lines[at])[1], phrases_of(lines[at - 1])[3]])
+  }
+
+  numbers = List.filled_by(lines.size, row => row + 1)
+  for at, phrases in searches {
+    typed = phrases.join(" ")
+    expect found_by(tab, [typed, typed.lower_ascii(), typed.upper_ascii()][at % 3])
+      == numbers.filter(number => phrases.all(it => phrases_of(lines[number - 1]).has(it)))
+  }
+}
+
 test "a match that starts after midnight is given the next day" {
   tab = open_tab("/?teams=4&courts=1&match=60&rest=0&fri=no&sat=2300-2400&sun=no&lunch=no")
   expect tab.attribute(css(".match.final"), "aria-label")
