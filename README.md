@@ -195,6 +195,8 @@ never less than the required rest.
 - Which remedies are tried, the hall's capacity and the time to spare.
 - All that the page draws, words, downloads or puts in a link. Page tests read those back. A link
   gives back the whole plan, and one that's cut short is refused.
+- The search of the order of play. In three plans, it's asked for each team, court, group and match
+  number, and lists just the matches that the download has for it.
 - Printing. With the print styles on, at the width of A4, a list of 193 matches has every row, and
   a bracket of up to 65 teams has its final. No text in the chart is cut off, and a group match
   keeps its letter, though it's tiny for short matches on a long day, where the list prints better.
@@ -222,7 +224,11 @@ never less than the required rest.
 - The busiest day always says "up to", even in a league, since other teams may play fewer.
 - Nine groups have a color each. After that the colors repeat, and only the letters differ.
 - Following a team or searching narrows the printed order of play, which then says so. The download
-  always has it all. The search looks for each word anywhere in a row, but not in its marks.
+  always has it all.
+- The search takes "Team 1", "Court 1", "Group A" and "#2" each as a whole, in capitals or not. They
+  find the matches that name that team, those on that court, that group's own, and match 2 with any
+  that names it. Any other word is looked for anywhere in a row, but not in its marks. A match has
+  to answer every word and phrase.
 - The followed team isn't kept in the link. If it leaves the plan and comes back, as a late entry
   can, it's followed again.
 

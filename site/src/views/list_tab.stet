@@ -1,11 +1,12 @@
 // The order of play, to read, print or take to a spreadsheet.
 import browser
 import icons { Icon }
-import extra/data_table { column }
+import extra/data_table { Query, column }
 import ../listing { Line, to_csv }
 import ../rules/comparison { Outlook }
 import ../rules/fixtures { Fixture }
 import ../rules/route { matches_of }
+import ../search { Search }
 import ../words
 
 const columns = [
@@ -19,17 +20,37 @@ const columns = [
 
 // With a `followed` team, the list has just its matches. `children` is the control that chooses it.
 pub view ListTab(outlook: Outlook, fixtures: [Fixture], followed: Int?, children: view()) {
+  var query = Query {}
   live listed = if followed is some(team) {
     matches_of(team, outlook.draw.format, fixtures)
   } else {
     fixtures
   }
 
-  live lines = @listed.map(fixture => Line(fixture))
   live unsure = @listed
     .filter(it => followed is some(team) and not it.game.has(:team(team)))
     .map(it => it.number + 1)
-  live table = data_table.table(@lines, line => "{line.number}", columns, is_paged: false)
+
+  // A table can only look for each word by itself. So the phrases narrow the list, a table that
+  // isn't drawn looks for the other words, and the one that's drawn is given the answer, as by a
+  // server.
+  live search = Search(@query.search)
+  live sieve = data_table.table(
+    @listed.filter(fixture => @search.phrases_allow(fixture)).map(fixture => Line(fixture)),
+    id_of,
+    columns,
+    Query { search: @search.words },
+  )
+  live found = @sieve.matching_rows()
+  live table = data_table.table(
+    @found,
+    id_of,
+    columns,
+    @query,
+    is_paged: false,
+    server_total: @found.size,
+    on.query: @query = value,
+  )
 
   fn download() {
     Files.download(File([to_csv(fixtures.map(fixture => Line(fixture)))], "timetable.csv"))
@@ -46,12 +67,12 @@ pub view ListTab(outlook: Outlook, fixtures: [Fixture], followed: Int?, children
 
   // The tools aren't printed, so without these a part of the list would pass for all of it.
   if followed is some(team) and outlook.timetable is some(timetable) {
-    <p class="whose">{describe_list(team, @lines.size - @unsure.size, @unsure.size)}</p>
+    <p class="whose">{describe_list(team, @listed.size - @unsure.size, @unsure.size)}</p>
     <p class="load">{words.team_days(timetable, team)}</p>
   }
-  if @table.total is some(found) and found < @lines.size {
+  if @found.size < @listed.size {
     <p class="partial muted">
-      "The search for “{@table.shown_query.search}” leaves {found} of {words.matches(@lines.size)}."
+      "The search for “{@table.shown_query.search}” leaves {@found.size} of {words.matches(@listed.size)}."
     </p>
   }
   <data_table.Table table={@table} label="Order of play" class="order" cards={false}>
@@ -65,6 +86,8 @@ pub view ListTab(outlook: Outlook, fixtures: [Fixture], followed: Int?, children
     }
   </data_table.Table>
 }
+
+fn id_of(line: Line) -> Text { "{line.number}" }
 
 fn describe_list(team: Int, sure: Int, unsure: Int) -> Text {
   rest = if unsure == 0 { "" } else { ", and {unsure.with_noun("depends", "depend")} on results" }

@@ -32,7 +32,8 @@ test "the order of play gives each match its day and court, and can be searched"
 fn found_by(tab: BrowserTab, search: Str) -> List<Int> {
   tab.type("Search the matches", search)
   wait(1s)
-  tab.texts(css(".order tbody tr > :first-child")).map(it => it.to_int() else panic("a number"))
+  tab.texts(css(".order tbody tr > :first-child"))
+    .map(it => it.replace(",", "").to_int() else panic("a number"))
 }
 
 test "a search takes a group, a team, a court or a match number as a whole" {
@@ -49,6 +50,35 @@ test "a search takes a group, a team, a court or a match number as a whole" {
   expect found_by(tab, "Group D") == [12, 17, 24]
   tab.click("Download CSV")
   expect tab.downloads()[0].text().lines().size == 1 + 31
+}
+
+test "other words are still looked for anywhere in a row" {
+  tab = open_tab("/")
+  tab.click("Order of play")
+  expect found_by(tab, "winner") == [29, 30, 31] and found_by(tab, "14:10 sun") == [31]
+  expect found_by(tab, "gro sunday") == [21, 22, 23, 24]
+  expect found_by(tab, "court 2 quarter") == [26, 28]
+}
+
+test "a search reaches the end of the longest list" {
+  set_time_limit(120s)
+  tab = open_tab(
+    "/?teams=64&courts=12&match=15&rest=0&fri=0000-2400&sat=0000-2400&sun=0000-2400&lunch=no"
+  )
+  tab.click("Order of play")
+  expect tab.attribute(css(".order table"), "aria-rowcount") == "2020"
+  expect found_by(tab, "#2017") == [2017, 2019] and found_by(tab, "final") == [2017, 2018, 2019]
+}
+
+test "a search that finds nothing says so, and can be cleared" {
+  tab = open_tab("/")
+  tab.click("Order of play")
+  expect found_by(tab, each("Court 3", "Court 1 monday", "monday")).is_empty()
+  expect tab.is_visible("No results")
+  tab.click("Clear filters")
+  expect tab.is_focused("Search the matches")
+  expect tab.value("Search the matches") == "" and tab.count(css(".partial")) == 0
+  expect tab.texts(css(".order tbody tr > :first-child"))[..3] == ["1", "2", "3"]
 }
 
 // The day and the phrases that a line of the download answers, as someone would read them off it.
@@ -72,6 +102,7 @@ test "a search for any team, court, group or match number lists just those match
   tab = open_tab(
     "/?teams={teams}&courts=11&match=40&rest=0&third=yes&format={format}&fri=no&sat=0900-1100&sun=0900-1600&lunch=no"
   )
+  tab.set_frame_rate(2)
   tab.click("Order of play")
   tab.click("Download CSV")
   lines = tab.downloads()[0].text().lines()[1..].map(line => Text(line))
