@@ -91,3 +91,14 @@ test "a match for third place that makes the final late is mended without cleari
   expect tab.texts(css("#timetable header .badge"))[0].starts_with("Fits")
   expect tab.is_checked("Match for third place")
 }
+
+test "a late timetable under a daily limit fits once the hall stays open until it ends" {
+  tab = open_tab(
+    "/?teams=22&courts=4&match=35&rest=75&limit=6&third=yes&format=2x1&fri=no&sat=0830-1930&sun=0830-1530&lunch=no"
+  )
+  expect tab.texts(css("#timetable header .badge")) == ["3 h 55 min late"]
+  tab.click("Close at 19:30 on Sunday")
+  expect tab.texts(css("#timetable header .badge")) == ["Fits, 5 min to spare"]
+  expect tab.texts(css(".verdict h2")) == ["2 groups + final"]
+  expect tab.texts(css(".verdict dd"))[0] == "10 matches"
+}

@@ -173,6 +173,14 @@ test "seventeen teams get the most that each limit allows" {
   expect sure_verdict(tab) == "3 groups + knockout of 6: 4 matches, 45 matches, Up to 4 matches"
 }
 
+test "a league that fits under a daily limit still fits when the hall closes later" {
+  sunday_until = each("1800", "1830", "1900", "2400")
+  tab = open_tab(
+    "/?teams=12&courts=4&match=25&rest=50&limit=6&fri=no&sat=0830-1430&sun=1000-{sunday_until}&lunch=no"
+  )
+  expect sure_verdict(tab).starts_with("League: 11 matches,")
+}
+
 test "an odd league can use all of an even limit, but not of an odd one" {
   tab = open_with_limit(2)
   tab.type("Teams", "5")
