@@ -52,7 +52,8 @@ The limit is from 1 to 10, or none, and is the same for every team and day.
   final, or to the match for third place. Of the places in which it could qualify, and those two
   endings, the way with the most that day counts. A bye counts for nothing.
 - A match counts for the day on which it starts, and overtime for the last open day.
-- Every timetable keeps it, even a late one. A timetable that keeps it anyway is left as it is.
+- Every timetable keeps it, even a late one. A timetable that keeps it anyway is left as it is,
+  unless that's late and one is found that's on time.
 - A format that counting shows can't keep it is "Over the daily limit". It has no timetable, and is
   ruled out.
 - No remedy changes it. With a limit, closing later on an earlier day is tried as a remedy too.
@@ -162,7 +163,17 @@ never less than the required rest.
   eleven field sizes fits at each limit, unless counting puts it over.
 - **That a limit leaves alone a timetable that keeps it,** and that those with no limit are what
   they were before there was one. The scheduler searches with no limit first. If its timetable
-  breaks the limit, it searches again, and chooses each day's matches before it gives them courts.
+  breaks the limit, or is late, it searches again, and chooses each day's matches before it gives
+  them courts. So a limit can find what "No limit" misses, and calls not ruled out.
+- **That closing later keeps a timetable.** What the search finds depends on the closing time. So
+  before it gives up on a format, it asks what it would find if the last day closed 15 or 30 minutes
+  earlier. Under a limit it goes further back, for as long as the search with no limit is on time,
+  in case one of those timetables keeps the limit. In eighteen halls where luck matters, each format
+  fits at every closing by which a timetable for an earlier one had ended.
+
+  **A later closing can still, very rarely, lose a format that fitted,** chiefly if it was found
+  only for a closing more than half an hour earlier. Nothing looks back at the hours of an earlier
+  day, so that can happen when one of those closes later too.
 - **That timetables with the box clear are what they were,** by a checksum of a sample. In a one-off
   run, 1,200 random setups gave the same verdicts, reasons and downloads as the code before it.
 - **What the match for third place costs.** With two courts or more, the scheduler plans the draw
@@ -181,13 +192,13 @@ never less than the required rest.
     are found.
 
   **It can still call a format late that could be made to fit,** or find no timetable for it, and
-  the page doesn't search for longer. So a later closing can, rarely, lose a format that fitted.
-  Such a format isn't said to fit, and is never recommended. Nor does "Not ruled out" mean
-  that it can be played, since the bound can't always be reached. In a one-off survey of 3,000
-  setups, 205 had that line, and a search fifty times as long bettered the recommendation in 8.
+  the page doesn't search for longer. Such a format isn't said to fit, and is never recommended. Nor
+  does "Not ruled out" mean that it can be played, since the bound can't always be reached. In a
+  one-off survey of 3,000 setups, 205 had that line, and a search fifty times as long bettered the
+  recommendation in 8.
 
   The page gives its reason as no timetable "was found", unless there are more matches than the hall
-  holds, or it's over the daily limit. "40 min late" is the best timetable that was found, and only
+  holds, or it's over the daily limit. "40 min late" is the timetable that's drawn, and only
   the bound can say "Over 6 h late". Only the verdict says what's not ruled out. The late entry's
   panel and the chart of where to close the entries go by the timetables that were found.
 - How ties between formats are broken, which are on the short list, the seeding of brackets, the

@@ -6,7 +6,7 @@ import ./lower_bound { earliest_finish }
 import ./placing { Placer }
 import ./priority { order_of_urgency, plain_attempts, round_by_round }
 import ./timetable { Slot, Timetable, max_overtime }
-import ./weekend { Weekend }
+import ./weekend { Weekend, clock_step }
 
 // The search tries fewer orders for a large draw, so that the page keeps up with the typing.
 const matches_to_place = 1500
@@ -20,16 +20,65 @@ const near_miss_effort = 12
 const matches_to_squeeze = 30_000
 const passes_per_order = 16
 
-// The earliest-finishing timetable that the search finds, or none if they all run out of overtime.
+// The search goes back this far for a closing time at which it has more luck. It only goes further
+// while it's on time, since each failure costs a whole squeeze.
+const minutes_to_look_back = 30
+
+// The timetable that the search finds, or none if they all run out of overtime.
 pub fn schedule(draw: Draw, weekend: Weekend) -> Timetable? {
   claim if result is some(made) { made.draw == draw and made.weekend == weekend }
 
-  if earliest_finish(draw, weekend) is none { return none }
+  Timetable.checked(draw, weekend, try best_slots(draw, weekend))
+    else panic("the scheduler broke a rule")
+}
 
-  // A limit that the usual timetable keeps anyway changes nothing.
-  usual = try slots_for(draw, Weekend { ..weekend, daily_limit: none })
-  slots = if is_within_limit(draw, weekend, usual) { usual } else { try slots_for(draw, weekend) }
-  Timetable.checked(draw, weekend, slots) else panic("the scheduler broke a rule")
+fn best_slots(draw: Draw, weekend: Weekend) -> List<Slot>? {
+  unbeatable = try earliest_finish(draw, weekend)
+
+  // A limit that the usual timetable keeps anyway changes nothing, unless that would be late.
+  var halls: List<Weekend> = [Weekend { ..weekend, daily_limit: none }]
+  if weekend.daily_limit is not none { halls.push(weekend) }
+  var late: List<Slot>? = none, over_the_limit: List<Slot>? = none
+  for hall in halls {
+    slots = slots_for(draw, hall) else break
+    if not is_within_limit(draw, weekend, slots) {
+      over_the_limit = slots
+      continue
+    }
+
+    if late_by(slots, weekend) <= 0 or unbeatable > weekend.closing() { return slots }
+    if look_back(draw, weekend, unbeatable, hall, slots) is some(on_time) { return on_time }
+    if late is none { late = slots }
+  }
+
+  // The usual timetable for another closing time may happen to keep the limit.
+  usual = over_the_limit else return late
+  look_back(draw, weekend, unbeatable, halls[0], usual) else late
+}
+
+// What the search finds depends on when the hall closes, but a timetable that's good for one
+// closing is good for any later one. So if its `first` answer for `hall` won't do in `weekend`,
+// this asks it again and again for one that ends sooner.
+fn look_back(
+  draw: Draw,
+  weekend: Weekend,
+  unbeatable: Int,
+  hall: Weekend,
+  first: [Slot],
+) -> List<Slot>? {
+  day = hall.last_day()
+  var earlier = copy hall, late = late_by(first, hall)
+  while earlier.closing() >= unbeatable {
+    if late > 0 and hall.closing() - earlier.closing() >= minutes_to_look_back { break }
+    closes = earlier.hours(day).to - clock_step * max(-late / clock_step, 1)
+    if closes <= earlier.hours(day).from { break }
+    earlier.days[Int(day)].to = closes
+    slots = try slots_for(draw, earlier)
+    if late_by(slots, weekend) <= 0 and is_within_limit(draw, weekend, slots) { return slots }
+    late = late_by(slots, earlier)
+  }
+
+  none
 }
 
 fn slots_for(draw: Draw, weekend: Weekend) -> List<Slot>? {

@@ -98,7 +98,7 @@ test "on one court, the match for third place costs no more than its own turn" {
   }
 }
 
-test "a limit that a timetable already keeps leaves it as it is" (
+test "a limit that a timetable already keeps leaves it as it is, unless that makes a late one fit" (
   teams: FieldSize,
   weekend: Weekend,
   pick: u8,
@@ -107,7 +107,9 @@ test "a limit that a timetable already keeps leaves it as it is" (
   draw = Draw(teams, formats[pick % formats.size], wants_third_place: each(false, true))
   usual = schedule(draw, Weekend { ..weekend, daily_limit: none }) else return
   for limit in usual.busiest_day()..=min(usual.busiest_day() + 1, 10) {
-    expect schedule(draw, Weekend { ..weekend, daily_limit: limit })?.slots == usual.slots
+    limited = schedule(draw, Weekend { ..weekend, daily_limit: limit })
+    if limited?.is_on_time() == true and not usual.is_on_time() { continue }
+    expect limited?.slots == usual.slots
   }
 }
 
