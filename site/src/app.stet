@@ -105,7 +105,11 @@ view Page() {
         on.choose={choose(value)}
       />
       <div class="pair">
-        <LateEntryPanel entry={@late_entry} larger={@larger} choice_on_accepting={@choice_on_accepting}>
+        <LateEntryPanel
+          entry={@late_entry}
+          larger={@larger}
+          choice_on_accepting={@choice_on_accepting}
+        >
           <button on.click={draw_late_entry()}>"Show it in the timetable"</button>
           <button disabled={Teams.of(@plan.setup.teams + 1) is none} on.click={accept_late_entry()}>
             "Accept the entry"

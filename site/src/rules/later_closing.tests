@@ -1,8 +1,10 @@
 // A timetable that the page has drawn is still good when the hall closes later. No claim covers
 // this, since a search that misses it breaks no rule.
 import ../link
+import ./comparison { Outlook }
 import ./draw { Draw }
 import ./format { formats_for }
+import ./remedies { remedies }
 import ./scheduler { schedule }
 import ./setup { Setup }
 import ./weekend { clock_step, minutes_per_day }
@@ -47,6 +49,21 @@ test "a draw fits at each closing by which a timetable for an earlier one had en
       if soonest <= weekend.closing() { expect found?.is_on_time() == true }
       soonest = min(soonest, found?.finish() else soonest)
     }
+  }
+}
+
+test "staying open until a late timetable ends is among its remedies" {
+  set_time_limit(120s)
+  plan = plan_of(each(touchy_plans))
+  format = plan.chosen else panic("each link names a format")
+  draw = Draw(plan.setup.teams, format, plan.setup.wants_third_place)
+  var weekend = copy plan.setup.weekend
+  for closes in weekend.days[2].from + 60..minutes_per_day by 60 {
+    weekend.days[2].to = closes
+    outlook = Outlook(draw, weekend)
+    finish = outlook.timetable?.finish() else continue
+    if outlook.fits() or finish > 3 * minutes_per_day { continue }
+    expect remedies(outlook).any(it => it.change is :close_at(:sunday, _))
   }
 }
 

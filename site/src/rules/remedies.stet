@@ -3,6 +3,7 @@
 import ./comparison { Outlook }
 import ./draw { Draw }
 import ./lower_bound { earliest_finish }
+import ./scheduler { fits_at_once }
 import ./weekend {
   ClockTime, Courts, Day, Hours, MatchMinutes, Weekend, clock_step, minutes_per_day,
 }
@@ -78,6 +79,10 @@ fn first_that_fits(draw: Draw, weekend: Weekend, changes: [Change]) -> Remedy? {
     if draw.matches.size > changed.capacity() { continue }
     bound = earliest_finish(draw, changed) else continue
     if bound > changed.closing() { continue }
+
+    // Dozens of changes may miss, so they get the quick search. But a later last closing gets the
+    // whole one, since she can already see a timetable that would fit it.
+    if changed.closing() == weekend.closing() and not fits_at_once(draw, changed) { continue }
     outlook = Outlook(draw, changed)
     if outlook.fits() { return Remedy { change, outlook } }
   }

@@ -28,11 +28,16 @@ const minutes_to_look_back = 30
 pub fn schedule(draw: Draw, weekend: Weekend) -> Timetable? {
   claim if result is some(made) { made.draw == draw and made.weekend == weekend }
 
-  Timetable.checked(draw, weekend, try best_slots(draw, weekend))
+  Timetable.checked(draw, weekend, try best_slots(draw, weekend, looks_back: true))
     else panic("the scheduler broke a rule")
 }
 
-fn best_slots(draw: Draw, weekend: Weekend) -> List<Slot>? {
+// Whether the draw fits with no looking back, which is several times as quick to find out if not.
+pub fn fits_at_once(draw: Draw, weekend: Weekend) -> Bool {
+  best_slots(draw, weekend, looks_back: false) is some(slots) and late_by(slots, weekend) <= 0
+}
+
+fn best_slots(draw: Draw, weekend: Weekend, looks_back: Bool) -> List<Slot>? {
   unbeatable = try earliest_finish(draw, weekend)
 
   // A limit that the usual timetable keeps anyway changes nothing, unless that would be late.
@@ -47,13 +52,19 @@ fn best_slots(draw: Draw, weekend: Weekend) -> List<Slot>? {
     }
 
     if late_by(slots, weekend) <= 0 or unbeatable > weekend.closing() { return slots }
-    if look_back(draw, weekend, unbeatable, hall, slots) is some(on_time) { return on_time }
+    if looks_back and look_back(draw, weekend, unbeatable, hall, slots) is some(on_time) {
+      return on_time
+    }
+
     if late is none { late = slots }
   }
 
   // The usual timetable for another closing time may happen to keep the limit.
-  usual = over_the_limit else return late
-  look_back(draw, weekend, unbeatable, halls[0], usual) else late
+  if looks_back and over_the_limit is some(usual) {
+    return look_back(draw, weekend, unbeatable, halls[0], usual) else late
+  }
+
+  late
 }
 
 // What the search finds depends on when the hall closes, but a timetable that's good for one
