@@ -93,15 +93,14 @@ pub fn Placer.fill_courts(self, take order: List<Int>, patience: Int = 0) -> Lis
     var now = -not_yet, waiting = @within_limit(order, unsettled)
     while not waiting.is_empty() {
       now = @next_start(sessions, max(now, court_free_at.min() else now)) else break
-      position = waiting.find_where(
-        number => @jobs[number].ready_at(rested_at) <= now + patience
-      ) else {
-        now = waiting.map(number => @jobs[number].ready_at(rested_at)).min() else now
+      (found, ready_at) = @first_ready(waiting, rested_at, now + patience)
+      position = found else {
+        now = ready_at
         continue
       }
 
       number = waiting.remove(position)
-      now = @next_start(sessions, max(now, @jobs[number].ready_at(rested_at))) else break
+      now = @next_start(sessions, max(now, ready_at)) else break
       court =
         court_free_at.find_where(free_at => free_at <= now) else panic("a court is free by now")
       slots[number] = Slot { start: now, court }
@@ -118,6 +117,19 @@ pub fn Placer.fill_courts(self, take order: List<Int>, patience: Int = 0) -> Lis
   }
 
   if order.is_empty() { slots } else { none }
+}
+
+// The position of the first of `waiting` that's ready by `deadline`, and when it's ready. If there's
+// none, the moment is the soonest that any is.
+fn Placer.first_ready(self, waiting: [Int], rested_at: [Int], deadline: Int) -> (Int?, Int) {
+  var soonest = not_yet
+  for position, number in waiting {
+    ready_at = @jobs[number].ready_at(rested_at)
+    if ready_at <= deadline { return (position, ready_at) }
+    soonest = min(soonest, ready_at)
+  }
+
+  (none, soonest)
 }
 
 // The matches of `order` that one day may have. They're chosen before any is given a court, so a
