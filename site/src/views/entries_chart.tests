@@ -46,3 +46,30 @@ test "the bars count the match for third place" {
   // A knockout of eleven now needs eleven matches, and the hall holds ten.
   expect tab.texts(css(".bars b")) == ["2", "3", "4", "2", "2", "1", "1", "1", "✕", "✕", "✕", "✕"]
 }
+
+test "a bar is marked if a greater guarantee isn't ruled out, and the mark is explained" {
+  tab = open_tab("/?teams=10&courts=2&match=40&rest=30&fri=no&sat=0900-1700&sun=no&lunch=1200-1300")
+  wait(1s)
+  expect tab.count(css(".bars button")) == 12 and tab.texts(css(".bars small"))[0] == "7"
+  expect tab.texts(css(".bars button:has(.mark) small")) == ["9", "11"]
+  expect tab.is_visible("11 teams: 1 match each. Not ruled out: 2 matches each")
+  expect tab.has_text(css("#entries"), "A question mark means")
+
+  // Those bars are still remembered, but they're no longer on show.
+  tab.type("Teams", "30")
+  wait(1s)
+  expect tab.count(css(".mark")) == 0 and not tab.has_text(css("#entries"), "A question mark means")
+}
+
+test "a cross is marked too, and the example has no doubt about any number of teams" {
+  tab = open_tab(
+    "/?teams=19&courts=3&match=30&rest=120&fri=no&sat=0900-1100&sun=0900-1700&lunch=no"
+  )
+  wait(1s)
+  expect tab.texts(css(".bars button:nth-child(5) > :not(.bar)")) == ["?", "✕", "20"]
+  expect tab.is_visible("20 teams: nothing fits. Not ruled out: 1 match each")
+
+  tab.visit("/")
+  wait(1s)
+  expect tab.count(css(".mark")) == 0 and not tab.has_text(css(".pair"), "ruled out")
+}

@@ -20,6 +20,20 @@ test "a late entry breaks the recommended format, and the page names the one to 
   expect table_column(tab, 6)[..5] == ["Fits", "Fits", "Fits", "Fits", "40 min late"]
 }
 
+test "the advice names a better format that isn't ruled out" {
+  (query, advice) = each(
+    (
+      "teams=10&courts=2&match=40&rest=30&sat=0900-1700&sun=no&lunch=1200-1300",
+      "With 11 teams, the format to play is Straight knockout, which fits and guarantees 1 match. Not ruled out: 3 groups + knockout of 3, with 2 matches each.",
+    ),
+    (
+      "teams=19&courts=3&match=30&rest=120&sat=0900-1100&sun=0900-1700&lunch=no",
+      "No format fits 20 teams. Not ruled out: Straight knockout, with 1 match each.",
+    ),
+  )
+  expect open_tab("/?{query}&fri=no").texts(css(".advice")) == [advice]
+}
+
 test "a late entry can be drawn without being accepted" {
   tab = open_tab("/")
   tab.click("Show it in the timetable")
