@@ -73,3 +73,36 @@ test "a cross is marked too, and the example has no doubt about any number of te
   wait(1s)
   expect tab.count(css(".mark")) == 0 and not tab.has_text(css(".pair"), "ruled out")
 }
+
+test "for each number of teams, the late entry's advice and the bar have just the verdict's doubt" {
+  set_time_limit(120s)
+  (first, hall) = each(
+    (7, "courts=2&match=40&rest=30&sat=0900-1700&sun=no&lunch=1200-1300"),
+    (7, "courts=2&match=40&rest=30&third=yes&sat=0900-1700&sun=no&lunch=1200-1300"),
+    (14, "courts=3&match=30&rest=120&sat=0900-1100&sun=0900-1700&lunch=no"),
+    (9, "courts=6&match=35&rest=20&sat=0900-1800&sun=0800-1800&lunch=1200-1300"),
+    (18, "courts=8&match=55&rest=45&limit=3&sat=1000-1500&sun=1000-2000&lunch=no"),
+  )
+  tab = open_tab("/?teams={first + 3}&fri=no&{hall}")
+  wait(1s)
+  labels = List.filled_by(12, at => tab.name_of(css(".bars button:nth-child({at + 1})")))
+  marked = tab.texts(css(".bars button:has(.mark) small"))
+  var doubtful = List<Text>()
+  tab.type("Teams", "{first - 1}")
+  for at, label in labels {
+    advice = tab.texts(css(".advice"))[0]
+    tab.click("One team more")
+    doubt = tab.texts(css(".verdict .doubt")).first() else {
+      expect not advice.contains("ruled out") and not label.contains("ruled out")
+      continue
+    }
+
+    // As in "Not ruled out: League, with 16 matches each".
+    named = doubt.cut('.').0
+    expect advice.ends_with(" {named}.")
+    expect label.ends_with(". Not ruled out: {named.cut_text(", with ").1 else ""}")
+    doubtful.push("{first + at}")
+  }
+
+  expect marked == doubtful and not doubtful.is_empty()
+}
