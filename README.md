@@ -7,7 +7,8 @@ The page builds a timetable for a straight knockout, a league, and group stages 
 each size between them. It recommends the one that guarantees the most matches and ends on time.
 
 - The search is quick, and can miss a timetable. Where a better format might fit, the verdict names
-  it as "Not ruled out".
+  it as "Not ruled out". So does the advice on a late entry, and the chart of entries gives that
+  number of teams a question mark.
 - Pick any format to see it on the courts, as groups and a bracket, or as a list to print or download.
 - "Follow a team" picks out its matches in the chart, and narrows the list to them, for its captain.
 - "Most matches a day" limits what any team could play in one day. With or without it, the page
@@ -142,8 +143,8 @@ fits, that none that fits guarantees more, and that there's one whenever any fit
 ruled out* if no on-time timetable was found for it, but the bound leaves it a chance. It's proved
 that the verdict names one just when such a format guarantees more than the recommended one, or
 nothing is recommended. Of several, it names the greatest guarantee, and between equals the first in
-the full table. This is for the teams entered. What the page says of a late entry has no such
-warning.
+the full table. The late entry's advice and the chart of entries use the same answer, for
+their own numbers of teams.
 
 **A team's list has every match that it can play, and no other** (route.stet, team_list.stet). It's
 proved to have just the matches that some results would give the team, with their usual numbers and
@@ -199,8 +200,8 @@ never less than the required rest.
 
   The page gives its reason as no timetable "was found", unless there are more matches than the hall
   holds, or it's over the daily limit. "40 min late" is the timetable that's drawn, and only
-  the bound can say "Over 6 h late". Only the verdict says what's not ruled out. The late entry's
-  panel and the chart of where to close the entries go by the timetables that were found.
+  the bound can say "Over 6 h late". The table of formats and the late entry's badges go by the
+  timetables that were found.
 - How ties between formats are broken, which are on the short list, the seeding of brackets, the
   number of byes and the names of the rounds.
 - Which remedies are tried, the hall's capacity and the time to spare.

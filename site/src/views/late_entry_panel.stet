@@ -27,7 +27,7 @@ pub view LateEntryPanel(
       <Icon name={icons.arrow_down}/>
       <Summary outlook={entry.after}/>
     </div>
-    <p class="advice">{advice(entry, larger)}</p>
+    <p class="advice">"{advice(entry, larger)}{doubt(larger)}"</p>
     if entry.after.draw.teams <= max_teams {
       <p class="accepting">
         {what_accepting_shows(entry, larger.find_or_suggest(choice_on_accepting))}
@@ -77,6 +77,11 @@ fn advice(entry: LateEntry, larger: Comparison) -> Text {
 
   guarantee = words.matches(best.draw.guarantee)
   "With {teams} teams, the format to play is {words.format_name(best.draw.format)}, which fits and guarantees {guarantee}."
+}
+
+fn doubt(larger: Comparison) -> Text {
+  draw = larger.not_ruled_out()?.draw else return ""
+  " Not ruled out: {words.format_name(draw.format)}, with {words.matches(draw.guarantee)} each."
 }
 
 fn what_accepting_shows(entry: LateEntry, next: Outlook) -> Text {
