@@ -165,6 +165,26 @@ test "a long order of play is printed whole, wherever the screen is scrolled to"
   expect not tab.overflows_horizontally(css(".order"))
 }
 
+// Expects each match's six parts to be whole, on one line and inside the margins of A4.
+fn expect_one_line_each(tab: BrowserTab, matches: Int) {
+  parts = tab.bounding_boxes(css(".order td > :first-child"))
+  expect parts.size == 6 * matches
+  for row in parts.chunks(6) {
+    expect row.all(part => part.height == row[0].height and part.y == row[0].y)
+    expect row[0].x >= 0.0 and row[5].x + row[5].width <= 718.0
+  }
+
+  expect not tab.overflows_horizontally(css(".order, .order td"))
+}
+
+test "on A4, each of the example's matches has one line" {
+  tab = open_tab("/")
+  tab.click("Order of play")
+  print_on_a4(tab)
+  expect tab.is_visible("Winner of #29 v Winner of #30")
+  expect_one_line_each(tab, 31)
+}
+
 test "a printout of a search says that it isn't the whole order of play" {
   tab = open_tab("/")
   tab.click("Order of play")
