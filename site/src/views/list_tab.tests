@@ -185,6 +185,20 @@ test "on A4, each of the example's matches has one line" {
   expect_one_line_each(tab, 31)
 }
 
+test "on A4, a match has one line even with the longest names, and beside any mark" {
+  set_time_limit(120s)
+  late = "teams=40&courts=1&match=30&rest=0&format=knockout&fri=no&sat=0800-2400&sun=no"
+  largest = "teams=64&courts=12&match=15&rest=0&fri=0000-2400&sat=0000-2400&sun=0000-2400"
+  (query, followed, matches, marks) =
+    each((late, "Follow a team…", 40, 8), (late, "Team 40", 7, 6 + 4), (largest, "Team 64", 67, 4))
+  tab = open_tab("/?{query}&third=yes&lunch=no")
+  tab.click("Order of play")
+  tab.type("Follow a team", followed)
+  print_on_a4(tab)
+  expect tab.count(css(".order .badge, .order .unsure")) == marks
+  expect_one_line_each(tab, matches)
+}
+
 test "a printout of a search says that it isn't the whole order of play" {
   tab = open_tab("/")
   tab.click("Order of play")
