@@ -10,6 +10,10 @@
 @media print {
   .tools { display: none }
 
-  /* The teams' column gets only the width that's left, unless something in it asks for more. */
-  .unsure { min-width: 9rem }
+  /* The screen's widths would leave no room for the teams, so each column goes by its text. Only a
+     mark can go on a second line. */
+  .order { margin-inline: 0; padding-inline: 0 }
+  .order :global(th) { width: auto }
+  .order :global(td) { height: auto; vertical-align: baseline; white-space: normal }
+  span { white-space: nowrap }
 }

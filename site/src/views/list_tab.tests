@@ -174,7 +174,7 @@ fn expect_one_line_each(tab: BrowserTab, matches: Int) {
     expect row[0].x >= 0.0 and row[5].x + row[5].width <= 718.0
   }
 
-  expect not tab.overflows_horizontally(css(".order, .order td"))
+  expect not tab.overflows_horizontally(css("html, .order, .order td"))
 }
 
 test "on A4, each of the example's matches has one line" {
