@@ -212,8 +212,9 @@ never less than the required rest.
 - Printing. With the print styles on, at the width of A4, a list of 193 matches has every row, and
   a bracket of up to 65 teams has its final. Each match in the list has one line, and only "Late" and
   "Depends on results" can go below it. No text in the chart is cut off, and a group match keeps its
-  letter, though it's tiny for short matches on a long day, where the list prints better. Where the
-  sheets break isn't tested.
+  letter, though it's tiny for short matches on a long day, where the list prints better. A list
+  that's scrolled has every row at the moment that printing starts, which is checked before the
+  print styles go on. Where the sheets break isn't tested.
 
 ## What was decided where the brief is silent
 

@@ -136,6 +136,13 @@ test "a match that starts after midnight is given the next day" {
     == ["23:00–24:00", "00:00–01:00 Late"]
 }
 
+fn expect_every_row(tab: BrowserTab, downloaded: [Text]) {
+  for column in 0..6 {
+    expect tab.texts(css(".order tbody tr > :nth-child({column + 1})"))
+      == downloaded.map(line => Text(line.split(',').list()[column]))
+  }
+}
+
 test "a long order of play is printed whole, wherever the screen is scrolled to" {
   set_time_limit(120s)
 
@@ -148,16 +155,16 @@ test "a long order of play is printed whole, wherever the screen is scrolled to"
   tab.scroll_by(css(".order"), 0.0, each(0.0, 3000.0))
   expect 0 < tab.count(css(".order tbody tr")) < 50
 
-  print_on_a4(tab)
+  // A printer takes the rows as they are once the page has heard that printing starts.
+  tab.fire_event(css("body"), "beforeprint")
+  expect_every_row(tab, lines)
 
-  // A printer takes the page as it is, but here the list gets to react to its new height, and on a
-  // busy machine it then drops the rows that were on screen. So the print starts again after that.
+  // Unlike a printer, a test leaves the page running under its print styles. On a busy machine the
+  // list then reacts to its new height by dropping rows, so the print starts again after that.
+  print_on_a4(tab)
   tab.fire_event(css("body"), "afterprint")
   tab.fire_event(css("body"), "beforeprint")
-  for column in 0..6 {
-    expect tab.texts(css(".order tbody tr > :nth-child({column + 1})"))
-      == lines.map(line => Text(line.split(',').list()[column]))
-  }
+  expect_every_row(tab, lines)
 
   // Paper doesn't scroll, so the last row has to lie inside the list's box.
   (list, final) = (tab.bounding_box(css(".order")), tab.bounding_boxes(css(".order tbody tr"))[192])
