@@ -101,7 +101,8 @@ any_result.stet). It's proved that:
 
 **Accepting a late entry that still fits moves nobody** (late_entry.stet). It's proved that the draw
 and the timetable that are then on show are those that were previewed, whichever format was picked.
-An entry that doesn't fit leaves her pick, or the lack of one, as it was.
+An entry that doesn't fit leaves her pick, or the lack of one, as it was. The button that applies
+this, and the link, are only tested.
 
 **The guarantee is the fewest matches that a team can end up playing** (guarantee.stet). It's proved
 that no team plays fewer, whatever the results, and that some team plays just that many if it loses
@@ -143,8 +144,8 @@ fits, that none that fits guarantees more, and that there's one whenever any fit
 ruled out* if no on-time timetable was found for it, but the bound leaves it a chance. It's proved
 that the verdict names one just when such a format guarantees more than the recommended one, or
 nothing is recommended. Of several, it names the greatest guarantee, and between equals the first in
-the full table. The late entry's advice and the chart of entries use the same answer, for
-their own numbers of teams.
+the full table. That the late entry's advice and the chart of entries say the same, for their own
+numbers of teams, is only tested.
 
 **A team's list has every match that it can play, and no other** (route.stet, team_list.stet). It's
 proved to have just the matches that some results would give the team, with their usual numbers and
@@ -165,16 +166,18 @@ never less than the required rest.
 - **That a limit leaves alone a timetable that keeps it,** and that those with no limit are what
   they were before there was one. The scheduler searches with no limit first. If its timetable
   breaks the limit, or is late, it searches again, and chooses each day's matches before it gives
-  them courts. So a limit can find what "No limit" misses, and calls not ruled out.
-- **That closing later keeps a timetable.** What the search finds depends on the closing time. So
-  before it gives up on a format, it asks what it would find if the last day closed 15 or 30 minutes
-  earlier. Under a limit it goes further back, for as long as the search with no limit is on time,
-  in case one of those timetables keeps the limit. In eighteen halls where luck matters, each format
-  fits at every closing by which a timetable for an earlier one had ended.
+  them courts. So a limit can find a format that "No limit" only says is not ruled out.
+- **That closing later on the last day keeps a timetable.** What the search finds depends on the
+  closing time. So before it gives up on a format that the bound leaves a chance, it looks back at
+  what it would find for a closing 15 or 30 minutes earlier, and for the earliest that the bound
+  allows. Under a limit it tries others too, in case the timetable with no limit keeps it there. In
+  nineteen halls where luck matters, each format fits at every closing by which a timetable for an
+  earlier one had ended.
 
-  **A later closing can still, very rarely, lose a format that fitted,** chiefly if it was found
-  only for a closing more than half an hour earlier. Nothing looks back at the hours of an earlier
-  day, so that can happen when one of those closes later too.
+  **A later closing can still, rarely, lose a format that fitted,** since not every earlier one is
+  tried. In a one-off survey of 8,000 random plans, that happened to one format at one closing time.
+  Nothing looks back at an earlier day's hours, and closing later on Saturday lost 9. A late
+  timetable may also end later than the one that was drawn for an earlier closing.
 - **That timetables with the box clear are what they were,** by a checksum of a sample. In a one-off
   run, 1,200 random setups gave the same verdicts, reasons and downloads as the code before it.
 - **What the match for third place costs.** With two courts or more, the scheduler plans the draw
@@ -199,8 +202,8 @@ never less than the required rest.
   recommendation in 8.
 
   The page gives its reason as no timetable "was found", unless there are more matches than the hall
-  holds, or it's over the daily limit. "40 min late" is the timetable that's drawn, and only
-  the bound can say "Over 6 h late". The table of formats and the late entry's badges go by the
+  holds, or it's over the daily limit. "40 min late" is the timetable that's drawn, and only the
+  bound can say "Over 6 h late". The table of formats and the late entry's badges go by the
   timetables that were found.
 - How ties between formats are broken, which are on the short list, the seeding of brackets, the
   number of byes and the names of the rounds.
@@ -210,9 +213,9 @@ never less than the required rest.
 - The search of the order of play. In three plans, it's asked for each team, court, group and match
   number, and lists just the matches that the download has for it.
 - Printing. With the print styles on, at the width of A4, a list of 193 matches has every row, and
-  a bracket of up to 65 teams has its final. Each match in the list has one line, and only "Late" and
-  "Depends on results" can go below it. No text in the chart is cut off, and a group match keeps its
-  letter, though it's tiny for short matches on a long day, where the list prints better. A list
+  a bracket of up to 65 teams has its final. Each match in the list has one line, and only "Late"
+  and "Depends on results" can go below it. No text in the chart is cut off, and a group match keeps
+  its letter, though it's tiny for short matches on a long day, where the list prints better. A list
   that's scrolled has every row at the moment that printing starts, which is checked before the
   print styles go on. Where the sheets break isn't tested.
 

@@ -21,6 +21,7 @@ const touchy_plans: List<Text> = [
   "teams=16&courts=2&match=20&rest=85&limit=4&format=2x2&fri=1630-2100&sat=0900-1400&sun=0800-2400&lunch=1200-1300",
   "teams=17&courts=2&match=25&rest=75&limit=7&format=2x2&fri=no&sat=0930-1630&sun=1000-2400&lunch=1200-1300",
   "teams=19&courts=3&match=30&rest=70&limit=6&format=2x1&fri=no&sat=0830-1630&sun=0900-2400&lunch=1200-1300",
+  "teams=21&courts=3&match=45&rest=55&limit=4&format=5x2&fri=no&sat=0900-1730&sun=0930-2400&lunch=no",
   "teams=23&courts=4&match=20&rest=65&limit=7&format=2x1&fri=no&sat=0900-1700&sun=0900-2400&lunch=1200-1300",
   "teams=23&courts=8&match=45&rest=25&limit=7&format=2x1&fri=1600-2100&sat=0930-1900&sun=0900-2400&lunch=no",
   "teams=23&courts=7&match=40&rest=15&limit=6&format=3x1&fri=1630-2000&sat=no&sun=1000-2400&lunch=no",
@@ -84,5 +85,5 @@ test "the timetables of the other formats in those halls stay as they are" {
     }
   }
 
-  expect checksum == 86_210_498
+  expect checksum == 736_775_748
 }

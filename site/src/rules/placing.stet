@@ -119,8 +119,8 @@ pub fn Placer.fill_courts(self, take order: List<Int>, patience: Int = 0) -> Lis
   if order.is_empty() { slots } else { none }
 }
 
-// The position of the first of `waiting` that's ready by `deadline`, and when it's ready. If there's
-// none, the moment is the soonest that any is.
+// The position of the first of `waiting` that's ready by `deadline`, and when it's ready. If
+// there's none, the moment is the soonest that any is.
 fn Placer.first_ready(self, waiting: [Int], rested_at: [Int], deadline: Int) -> (Int?, Int) {
   var soonest = not_yet
   for position, number in waiting {

@@ -20,8 +20,9 @@ const near_miss_effort = 12
 const matches_to_squeeze = 30_000
 const passes_per_order = 16
 
-// The search goes back this far for a closing time at which it has more luck. It only goes further
-// while it's on time, since each failure costs a whole squeeze.
+// The search goes back this far for a closing time at which it has more luck. Each failure costs a
+// whole squeeze, so after that it skips to the earliest closing that counting allows, where the
+// squeeze is tightest.
 const minutes_to_look_back = 30
 
 // The timetable that the search finds, or none if they all run out of overtime.
@@ -52,11 +53,14 @@ fn best_slots(draw: Draw, weekend: Weekend, looks_back: Bool) -> List<Slot>? {
     }
 
     if late_by(slots, weekend) <= 0 or unbeatable > weekend.closing() { return slots }
+
+    // If both searches are late, looking back for the second is seldom worth the wait.
+    if late is not none { break }
     if looks_back and look_back(draw, weekend, unbeatable, hall, slots) is some(on_time) {
       return on_time
     }
 
-    if late is none { late = slots }
+    late = slots
   }
 
   // The usual timetable for another closing time may happen to keep the limit.
@@ -80,9 +84,13 @@ fn look_back(
   day = hall.last_day()
   var earlier = copy hall, late = late_by(first, hall)
   while earlier.closing() >= unbeatable {
-    if late > 0 and hall.closing() - earlier.closing() >= minutes_to_look_back { break }
-    closes = earlier.hours(day).to - clock_step * max(-late / clock_step, 1)
-    if closes <= earlier.hours(day).from { break }
+    var steps = max(-late / clock_step, 1)
+    if late > 0 and hall.closing() - earlier.closing() >= minutes_to_look_back {
+      steps = (earlier.closing() - unbeatable) / clock_step
+    }
+
+    closes = earlier.hours(day).to - steps * clock_step
+    if steps == 0 or closes <= earlier.hours(day).from { break }
     earlier.days[Int(day)].to = closes
     slots = try slots_for(draw, earlier)
     if late_by(slots, weekend) <= 0 and is_within_limit(draw, weekend, slots) { return slots }
