@@ -106,3 +106,11 @@ test "for each number of teams, the late entry's advice and the bar have just th
 
   expect marked == doubtful and not doubtful.is_empty()
 }
+
+test "the chart stays between the fewest teams and the most" {
+  (teams, first, last) = each((2, "2", "13"), (64, "53", "64"))
+  tab = open_tab("/")
+  tab.type("Teams", "{teams}")
+  numbers = tab.texts(css(".bars small"))
+  expect numbers.size == 12 and numbers.first() == first and numbers.last() == last
+}

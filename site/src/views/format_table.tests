@@ -134,3 +134,20 @@ test "a match for third place is counted in each format that has two semi-finals
   )
   expect counts[names.find(name) else panic("it keeps its name")] == count
 }
+
+test "picking the recommended format goes back to following the recommendation" {
+  tab = open_tab("/")
+  tab.click("Straight knockout")
+  expect tab.address().contains("&format=knockout&")
+  tab.click("4 groups + quarter-finals")
+  expect tab.address().contains("&format=best&")
+  tab.click("One court more")
+  expect tab.is_visible("Timetable: 3 groups + knockout of 6")
+}
+
+test "sorting the table keeps \"Recommended\" beside its format" {
+  tab = open_tab("/")
+  for _ in 0..2 { tab.click("Matches") }
+  expect table_column(tab, 3) == ["40", "37", "31", "27", "27", "22", "15"]
+  expect tab.texts(css("tr:has(.best) .row-link")) == ["4 groups + quarter-finals"]
+}

@@ -136,3 +136,9 @@ test "a long time to spare stays on one line" {
   one_line = tab.bounding_box(css("#formats .best")).height
   expect tab.bounding_boxes(css(".summary .badge"))[0].height < 1.5 * one_line
 }
+
+test "the advice says so when the format on show is still the one to play" {
+  tab = open_tab("/")
+  tab.type("Teams", "26")
+  expect tab.texts(css(".advice")) == ["With 27 teams, this is the format to play."]
+}

@@ -413,3 +413,52 @@ test "the match for third place is in the download, and in a team's list as depe
   expect tab.texts(css(".order tbody tr > :nth-child(6)"))[7]
     == "Loser of #29 v Loser of #30 Depends on results"
 }
+
+test "overtime after Sunday is downloaded as Monday, and counts in a team's Sunday" {
+  tab = open_tab("/?teams=4&courts=1&match=60&rest=0&fri=no&sat=no&sun=2300-2400&lunch=no")
+  expect tab.is_visible("Timetable: Straight knockout")
+  expect tab.texts(css("#timetable header .badge")) == ["2 h late"]
+  tab.click("Order of play")
+  tab.click("Download CSV")
+  file = tab.downloads()[0]
+  lines = file.text().lines().map(line => Text(line))
+  expect file.body.starts_with("\u{feff}Match,")
+  expect lines.first() == "Match,Day,Time,Court,Stage,Teams,Note"
+  expect lines.last()
+    == "3,Monday,01:00–02:00,1,Final,Winner of #1 v Winner of #2,Ends after closing"
+  tab.type("Follow a team", "Team 1")
+  expect tab.texts(css(".load")) == ["Sunday: up to 2 matches."]
+}
+
+test "a search doesn't look in a row's marks" {
+  tab = open_small_hall()
+  tab.click("Order of play")
+  tab.type("Follow a team", "Team 5")
+  expect tab.texts(css(".order tbody tr > :first-child")) == ["1", "3", "4"]
+  expect tab.texts(css(".order tbody tr:has(.badge) > :first-child")) == ["4"]
+  expect tab.texts(css(".order tbody tr:has(.unsure) > :first-child")) == ["3", "4"]
+  expect tab.texts(css(".order .badge, .order .unsure"))
+    == ["Depends on results", "Late", "Depends on results"]
+  for mark in ["late", "depends"] {
+    expect found_by(tab, mark).is_empty()
+    expect tab.texts(css(".partial")) == ["The search for “{mark}” leaves 0 of 3 matches."]
+  }
+
+  expect found_by(tab, "final") == [1, 3, 4]
+}
+
+test "a late entry that leaves the plan and comes back is followed again, but not after a reload" {
+  whose = "Team 17's matches: 4 are sure, and 5 depend on results."
+  tab = open_tab("/")
+  tab.click("With a late entry")
+  tab.type("Follow a team", "Team 17")
+  tab.click("Order of play")
+  expect tab.texts(css(".whose")) == [whose]
+  tab.click("With a late entry")
+  tab.click("With a late entry")
+  expect tab.texts(css(".whose")) == [whose]
+  tab.reload()
+  tab.click("Order of play")
+  expect tab.is_checked("With a late entry")
+  expect tab.value("Follow a team") == "" and tab.count(css(".whose")) == 0
+}

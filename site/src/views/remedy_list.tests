@@ -102,3 +102,13 @@ test "a late timetable under a daily limit fits once the hall stays open until i
   expect tab.texts(css(".verdict h2")) == ["2 groups + final"]
   expect tab.texts(css(".verdict dd"))[0] == "10 matches"
 }
+
+test "a remedy keeps the format on show, even if another is then recommended" {
+  tab = open_tab("/")
+  tab.click("With a late entry")
+  tab.click("Use 3 courts")
+  expect tab.address().contains("&format=4x2&")
+  expect tab.is_visible("Timetable: 4 groups + quarter-finals")
+  expect tab.texts(css(".verdict h2")) == ["3 groups + knockout of 6"]
+  expect tab.is_visible("Back to the recommended format")
+}

@@ -239,3 +239,15 @@ test "a match for third place takes no team over a limit that the final keeps" {
   tab.click("Match for third place")
   expect sure_verdict(tab) == "Straight knockout: 2 matches, 4 matches, Up to 2 matches"
 }
+
+test "a daily limit can find a league that no limit only says isn't ruled out" {
+  tab = open_tab(
+    "/?teams=10&courts=3&match=30&rest=20&fri=no&sat=0830-1330&sun=0800-1330&lunch=1200-1300"
+  )
+  expect tab.texts(css(".verdict h2")) == ["2 groups + semi-finals"]
+  expect tab.texts(css(".verdict dd"))[0] == "4 matches"
+  expect tab.texts(css(".verdict .doubt button")) == ["League"]
+  tab.type("Most matches a day", "5")
+  expect tab.texts(css(".verdict h2")) == ["League"]
+  expect tab.texts(css(".verdict dd"))[..3] == ["9 matches", "45 matches", "Sun 13:30"]
+}
