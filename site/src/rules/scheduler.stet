@@ -29,75 +29,101 @@ const minutes_to_look_back = 30
 pub fn schedule(draw: Draw, weekend: Weekend) -> Timetable? {
   claim if result is some(made) { made.draw == draw and made.weekend == weekend }
 
-  Timetable.checked(draw, weekend, try best_slots(draw, weekend, looks_back: true))
+  Timetable.checked(draw, weekend, try best_slots(draw, weekend))
     else panic("the scheduler broke a rule")
 }
 
 // Whether the draw fits with no looking back, which is several times as quick to find out if not.
 pub fn fits_at_once(draw: Draw, weekend: Weekend) -> Bool {
-  best_slots(draw, weekend, looks_back: false) is some(slots) and late_by(slots, weekend) <= 0
+  usual = usual_search(draw, weekend) else return false
+  usual.fits(draw, weekend) or limited_search(draw, weekend)?.fits(draw, weekend) == true
 }
 
-fn best_slots(draw: Draw, weekend: Weekend, looks_back: Bool) -> List<Slot>? {
+// The searches run in the order that they're written here, and the first timetable that fits wins.
+// If none does, the first that keeps the daily limit is shown as late.
+fn best_slots(draw: Draw, weekend: Weekend) -> List<Slot>? {
   unbeatable = try earliest_finish(draw, weekend)
+  is_hopeless = unbeatable > weekend.closing()
+  usual = try usual_search(draw, weekend)
 
   // A limit that the usual timetable keeps anyway changes nothing, unless that would be late.
-  var halls: List<Weekend> = [Weekend { ..weekend, daily_limit: none }]
-  if weekend.daily_limit is not none { halls.push(weekend) }
-  var late: List<Slot>? = none, over_the_limit: List<Slot>? = none
-  for hall in halls {
-    slots = slots_for(draw, hall) else break
-    if not is_within_limit(draw, weekend, slots) {
-      over_the_limit = slots
-      continue
-    }
-
-    if late_by(slots, weekend) <= 0 or unbeatable > weekend.closing() { return slots }
+  if is_within_limit(draw, weekend, usual.slots) {
+    if usual.is_on_time() or is_hopeless { return usual.slots }
+    if look_back(usual, draw, weekend, unbeatable) is some(slots) { return slots }
 
     // If both searches are late, looking back for the second is seldom worth the wait.
-    if late is not none { break }
-    if looks_back and look_back(draw, weekend, unbeatable, hall, slots) is some(on_time) {
-      return on_time
-    }
+    limited = limited_search(draw, weekend) else return usual.slots
+    return if limited.is_on_time() { limited.slots } else { usual.slots }
+  }
 
-    late = slots
+  limited = limited_search(draw, weekend)
+  if limited is some(found) {
+    if found.is_on_time() or is_hopeless { return found.slots }
+    if look_back(found, draw, weekend, unbeatable) is some(slots) { return slots }
   }
 
   // The usual timetable for another closing time may happen to keep the limit.
-  if looks_back and over_the_limit is some(usual) {
-    return look_back(draw, weekend, unbeatable, halls[0], usual) else late
-  }
-
-  late
+  look_back(usual, draw, weekend, unbeatable) else limited?.slots
 }
 
-// What the search finds depends on when the hall closes, but a timetable that's good for one
-// closing is good for any later one. So if its `first` answer for `hall` won't do in `weekend`,
-// this asks it again and again for one that ends sooner.
-fn look_back(
-  draw: Draw,
-  weekend: Weekend,
-  unbeatable: Int,
-  hall: Weekend,
-  first: [Slot],
-) -> List<Slot>? {
-  day = hall.last_day()
-  var earlier = copy hall, late = late_by(first, hall)
-  while earlier.closing() >= unbeatable {
-    var steps = max(-late / clock_step, 1)
-    if late > 0 and hall.closing() - earlier.closing() >= minutes_to_look_back {
-      steps = (earlier.closing() - unbeatable) / clock_step
-    }
+// A timetable, and the `hall` that it was found for. That may differ from the organizer's weekend,
+// by having no daily limit or by closing earlier.
+data Found { hall: Weekend, slots: List<Slot> }
 
-    closes = earlier.hours(day).to - steps * clock_step
-    if steps == 0 or closes <= earlier.hours(day).from { break }
-    earlier.days[Int(day)].to = closes
-    slots = try slots_for(draw, earlier)
-    if late_by(slots, weekend) <= 0 and is_within_limit(draw, weekend, slots) { return slots }
-    late = late_by(slots, earlier)
+fn search_in(take hall: Weekend, draw: Draw) -> Found? {
+  Found { slots: try slots_for(draw, hall), hall }
+}
+
+// The usual timetable is the one that the weekend would get with no daily limit.
+fn usual_search(draw: Draw, weekend: Weekend) -> Found? {
+  search_in(Weekend { ..weekend, daily_limit: none }, draw)
+}
+
+// A timetable that's planned around the daily limit, if there's a limit and it keeps it.
+fn limited_search(draw: Draw, weekend: Weekend) -> Found? {
+  if weekend.daily_limit is none { return none }
+  found = try search_in(weekend, draw)
+  if is_within_limit(draw, weekend, found.slots) { found } else { none }
+}
+
+fn Found.is_on_time(self) -> Bool { late_by(@slots, @hall) <= 0 }
+
+// Whether it will do for the organizer's `weekend`, whichever hall it was found for.
+fn Found.fits(self, draw: Draw, weekend: Weekend) -> Bool {
+  late_by(@slots, weekend) <= 0 and is_within_limit(draw, weekend, @slots)
+}
+
+// What a search finds depends on when the hall closes, but a timetable that's good for one closing
+// is good for any later one. So this repeats the search that found `first`, with the hall closing
+// earlier and earlier, until it gets one that fits `weekend`.
+fn look_back(first: Found, draw: Draw, weekend: Weekend, unbeatable: Int) -> List<Slot>? {
+  var latest = copy first
+  while latest.earlier_hall(weekend.closing(), unbeatable) is some(hall) {
+    latest = try search_in(hall, draw)
+    if latest.fits(draw, weekend) { return latest.slots }
   }
 
   none
+}
+
+// The hall to try after this one, or none if it can close no earlier.
+fn Found.earlier_hall(self, real_closing: Int, unbeatable: Int) -> Weekend? {
+  if @hall.closing() < unbeatable { return none }
+  steps = if @is_on_time() {
+    // Time that the timetable left spare is skipped.
+    max(-late_by(@slots, @hall) / clock_step, 1)
+  } else if real_closing - @hall.closing() < minutes_to_look_back {
+    1
+  } else {
+    (@hall.closing() - unbeatable) / clock_step
+  }
+
+  day = @hall.last_day()
+  closes = @hall.hours(day).to - steps * clock_step
+  if steps == 0 or closes <= @hall.hours(day).from { return none }
+  var earlier = copy @hall
+  earlier.days[Int(day)].to = closes
+  earlier
 }
 
 fn slots_for(draw: Draw, weekend: Weekend) -> List<Slot>? {
