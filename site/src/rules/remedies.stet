@@ -81,13 +81,22 @@ fn first_that_fits(draw: Draw, weekend: Weekend, changes: [Change]) -> Remedy? {
     if bound > changed.closing() { continue }
 
     // Dozens of changes may miss, so they get the quick search. But a later last closing gets the
-    // whole one, since she can already see a timetable that would fit it.
-    if changed.closing() == weekend.closing() and not fits_at_once(draw, changed) { continue }
+    // whole one, since she may already see a timetable that would fit it.
+    if not change.puts_off_last_closing(weekend) and not fits_at_once(draw, changed) { continue }
     outlook = Outlook(draw, changed)
     if outlook.fits() { return Remedy { change, outlook } }
   }
 
   none
+}
+
+// The weekend ends later if its last day stays open longer, or a day is added after it.
+fn Change.puts_off_last_closing(self, weekend: Weekend) -> Bool {
+  match self {
+    :close_at(day, _) => day == weekend.last_day()
+    :open_on(day) => Int(day) > Int(weekend.last_day())
+    :shorten_to(_) | :use_courts(_) | :skip_lunch => false
+  }
 }
 
 fn apply(change: Change, take weekend: Weekend) -> Weekend {

@@ -40,6 +40,19 @@ test "closing later on an earlier day is offered only under a daily limit" {
     == [:close_at(:friday, 22 * 60), :close_at(:saturday, 12 * 60), sunday]
 }
 
+test "a change puts off the last closing just when the weekend then ends later" {
+  weekend = Weekend {
+    ..two_days(1, 60, 0),
+    days: each([open(9, 17), closed, closed], [closed, open(9, 17), closed], [open(9, 17); 3]),
+  }
+
+  closings = weekend.open_days().map(day => Change.close_at(day, 18 * 60))
+  for change in closings + more_days(weekend) + [:shorten_to(50), :use_courts(2), :skip_lunch] {
+    expect change.puts_off_last_closing(weekend)
+      == (apply(change, weekend).closing() > weekend.closing())
+  }
+}
+
 type FieldSize = Int where 2 <= it <= 14
 
 test "closing later is offered for every late timetable that ends by midnight" (
