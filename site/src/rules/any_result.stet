@@ -38,7 +38,7 @@ spec fn seed_of(draw: Draw, team: Int, place: Int) -> Side {
 // The final and the match for third place need no rest between them, since no team plays in both.
 // guarantee.stet proves that.
 pub spec fn are_the_two_endings(draw: Draw, earlier: Int, later: Int) -> Bool {
-  earlier == draw.after_final - 1 and later == draw.after_final
+  earlier == draw.final() and later == draw.third_place()
 }
 
 pub proof fn every_team_rests(
@@ -78,7 +78,7 @@ pub proof fn rests_before_knockout(
   draw = timetable.draw
 
   // The match for third place is reached from the same semi-finals as the final is.
-  in_bracket = min(later, draw.after_final - 1)
+  in_bracket = min(later, draw.final())
   if earlier >= draw.first_knockout { takes_one_path(draw, team, place, earlier, in_bracket) }
   previous = previous_match(draw, team, place, later)
   if previous > earlier {
@@ -124,10 +124,10 @@ proof fn takes_one_path(draw: Draw, team: Size, place: Int, earlier: Int, later:
 
 pub proof fn plays_one_semi_final(draw: Draw, team: Size, place: Int) {
   require draw.has_third_place()
-  claim not (may_play(draw, team, place, draw.after_final - 3)
-    and may_play(draw, team, place, draw.after_final - 2))
+  claim not (may_play(draw, team, place, draw.first_semi())
+    and may_play(draw, team, place, draw.second_semi()))
 
-  (first, second) = (draw.after_final - 3, draw.after_final - 2)
+  (first, second) = (draw.first_semi(), draw.second_semi())
   if may_play(draw, team, place, first) and may_play(draw, team, place, second) {
     takes_one_path(draw, team, place, first, second)
   }
@@ -137,8 +137,8 @@ pub proof fn plays_one_semi_final(draw: Draw, team: Size, place: Int) {
 pub proof fn every_entrant_can_reach_the_final(draw: Draw, team: Size, place: Size) {
   require team < draw.teams and draw.format.entrants(draw.teams) >= 2
   require draw.format is :knockout or place < draw.format.advance()
-  claim may_play(draw, team, place, draw.after_final - 1)
-  claim draw.matches[draw.after_final - 1].stage == :knockout(2)
+  claim may_play(draw, team, place, draw.final())
+  claim draw.matches[draw.final()].stage == :knockout(2)
 
   seed = seed_of(draw, team, place)
   if draw.matches[draw.first_knockout..draw.after_final].find_where(game => game.has(seed))
@@ -149,7 +149,7 @@ pub proof fn every_entrant_can_reach_the_final(draw: Draw, team: Size, place: Si
 
 proof fn wins_through(draw: Draw, team: Size, place: Size, number: Int) {
   require draw.first_knockout <= number < draw.after_final and may_play(draw, team, place, number)
-  claim may_play(draw, team, place, draw.after_final - 1)
+  claim may_play(draw, team, place, draw.final())
   decreases draw.matches.size - number
 
   if draw.matches[draw.first_knockout..draw.after_final].find_where(game => feeds(number, game))

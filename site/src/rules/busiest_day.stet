@@ -46,7 +46,7 @@ pub proof fn nobody_plays_more(timetable: Timetable, team: Size, fortune: Fortun
 
   draw = timetable.draw
   place = if 0 <= fortune.place < qualifying_places(draw) { fortune.place } else { 0 }
-  way = Way { place, loses_semi: plays(draw, team, fortune, draw.after_final) }
+  way = Way { place, loses_semi: plays(draw, team, fortune, draw.third_place()) }
   never_plays_both_endings(draw, team, fortune)
   prove every number in 0..timetable.slots.size {
     if plays(draw, team, fortune, number) { is_on_way(draw, team, way, number) }
@@ -135,14 +135,14 @@ proof fn plays_all_of_way(draw: Draw, team: Size, fortune: Fortune, way: Way, nu
   if game.home is :winner(of) | :loser(of) {
     plays_all_of_way(draw, team, fortune, way, of)
     prove if draw.has_third_place() {
-      (draw.matches[of].stage == :knockout(4)) == (number >= draw.after_final - 1)
+      (draw.matches[of].stage == :knockout(4)) == (number >= draw.final())
     }
   }
 
   if game.away is :winner(of) | :loser(of) {
     plays_all_of_way(draw, team, fortune, way, of)
     prove if draw.has_third_place() {
-      (draw.matches[of].stage == :knockout(4)) == (number >= draw.after_final - 1)
+      (draw.matches[of].stage == :knockout(4)) == (number >= draw.final())
     }
   }
 }

@@ -65,6 +65,8 @@ pub fn Draw.new(teams: Size, format: Format, wants_third_place: Bool = false) ->
     :groups(count, advance) => (group_stage(teams, count), seed_qualifiers(count, advance))
   }
 
+  prove seeds.size == format.entrants(teams)
+
   first_knockout = group_games.size
   knockout = bracket(seeds, first_knockout)
   after_final = first_knockout + knockout.size
@@ -80,6 +82,34 @@ pub fn Draw.new(teams: Size, format: Format, wants_third_place: Bool = false) ->
 }
 
 pub fn Draw.has_third_place(self) -> Bool { @matches.size > @after_final }
+
+// These four give the numbers of a draw's last matches. A number means nothing in a draw that lacks
+// that match, as a league lacks them all.
+pub fn Draw.first_semi(self) -> Int {
+  claim if @has_third_place() { @matches[result].stage == :knockout(4) }
+
+  @after_final - 3
+}
+
+pub fn Draw.second_semi(self) -> Int {
+  claim if @has_third_place() {
+    @matches[result].stage == :knockout(4) and result != @first_semi()
+  }
+
+  @after_final - 2
+}
+
+pub fn Draw.final(self) -> Int {
+  claim if @after_final > @first_knockout { @matches[result].stage == :knockout(2) }
+
+  @after_final - 1
+}
+
+pub fn Draw.third_place(self) -> Int {
+  claim if @has_third_place() { @matches[result].stage == :third_place }
+
+  @after_final
+}
 
 // Whether the team is named in a semi-final whose loser plays for third place, so that it has one
 // more match whether it wins or not.

@@ -47,9 +47,9 @@ pub proof fn nobody_plays_fewer(draw: Draw, team: Size, fortune: Fortune) {
   claim played(draw, team, fortune, draw.matches.size) >= draw.guarantee
 
   if plays_on_regardless(draw.matches, team) {
-    plays_where_named(draw, team, fortune, draw.after_final - 1)
-    prove plays(draw, team, fortune, draw.after_final - 1)
-      or plays(draw, team, fortune, draw.after_final)
+    plays_where_named(draw, team, fortune, draw.final())
+    prove plays(draw, team, fortune, draw.final())
+      or plays(draw, team, fortune, draw.third_place())
   } else {
     plays_where_named(draw, team, fortune, draw.matches.size)
   }
@@ -89,8 +89,8 @@ pub proof fn plays_only_what_it_may(draw: Draw, team: Size, fortune: Fortune, nu
 }
 
 pub proof fn never_plays_both_endings(draw: Draw, team: Size, fortune: Fortune) {
-  claim not (plays(draw, team, fortune, draw.after_final - 1)
-    and plays(draw, team, fortune, draw.after_final))
+  claim not (plays(draw, team, fortune, draw.final())
+    and plays(draw, team, fortune, draw.third_place()))
 
   // It would have to win one semi-final and lose the other.
   if draw.has_third_place() {
@@ -138,9 +138,9 @@ proof fn plays_only_what_is_sure(draw: Draw, team: Size, fortune: Fortune) {
 
   plays_only_where_named(draw, team, fortune, draw.after_final)
   if draw.has_third_place() {
-    plays_only_where_named(draw, team, fortune, draw.after_final - 2)
-    plays_only_where_named(draw, team, fortune, draw.after_final - 3)
-    prove plays(draw, team, fortune, draw.after_final) == plays_on_regardless(draw.matches, team)
+    plays_only_where_named(draw, team, fortune, draw.second_semi())
+    plays_only_where_named(draw, team, fortune, draw.first_semi())
+    prove plays(draw, team, fortune, draw.third_place()) == plays_on_regardless(draw.matches, team)
   }
 }
 

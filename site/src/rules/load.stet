@@ -187,7 +187,7 @@ pub fn sure_on(timetable: Timetable, team: Int, day: Day) -> Int {
 
   // A semi-finalist is sure of one of the last two matches, but not of which.
   has_both_endings = plays_on_regardless(draw.matches, team)
-    and is_today[draw.after_final - 1]
-    and is_today[draw.after_final]
+    and is_today[draw.final()]
+    and is_today[draw.third_place()]
   sure + Int(has_both_endings)
 }

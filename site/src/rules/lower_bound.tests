@@ -87,7 +87,7 @@ fn play_at_random(draw: Draw, weekend: Weekend, edit rng: random.Rng) -> List<Sl
   }
 
   // The last two matches wait for the same ones, and the final has to be the later.
-  (final, third) = (draw.after_final - 1, draw.after_final)
+  (final, third) = (draw.final(), draw.third_place())
   if draw.has_third_place() and slots[third].start > slots[final].start { slots.swap(third, final) }
   slots
 }

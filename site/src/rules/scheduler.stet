@@ -128,7 +128,7 @@ fn Found.earlier_hall(self, real_closing: Int, unbeatable: Int) -> Weekend? {
 
 fn slots_for(draw: Draw, weekend: Weekend) -> List<Slot>? {
   if not draw.has_third_place() { return search(draw, weekend) }
-  (final, third) = (draw.after_final - 1, draw.after_final)
+  (final, third) = (draw.final(), draw.third_place())
 
   // The final has the hall to itself, so with a second court no match needs to change its time.
   if weekend.courts > 1 {

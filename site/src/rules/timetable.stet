@@ -98,7 +98,7 @@ pub fn Timetable.checked(
     }
   }
 
-  if draw.has_third_place() and slots[draw.after_final].start > slots[draw.after_final - 1].start {
+  if draw.has_third_place() and slots[draw.third_place()].start > slots[draw.final()].start {
     return none
   }
 
