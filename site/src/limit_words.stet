@@ -1,7 +1,6 @@
 // How the page gives the count that puts a format over the daily limit.
 import ./rules/allowance { Allowance, allowance_of }
 import ./rules/draw { Draw }
-import ./rules/groups { group_size }
 import ./rules/lower_bound { Excess }
 import ./rules/weekend { Day, Weekend }
 import ./words
@@ -27,11 +26,11 @@ fn too_many_for_a_team(matches: Int, weekend: Weekend, allowance: Allowance) -> 
 }
 
 fn too_many_for_a_group(group: Int, draw: Draw, weekend: Weekend, allowance: Allowance) -> Text {
-  size = group_size(group, draw.teams, draw.format.group_count())
+  size = draw.teams_in(group)
   kind = if draw.format.group_count() == 1 { "league" } else { "group" }
   knockout = if draw.format.advance() > 0 { " with the knockout to follow" } else { "" }
   shares = weekend.open_days().map(day => "{allowance.room_for(draw, group, day)} on {day.title}")
-  "A {kind} of {size} has {words.matches(size * (size - 1) / 2)}, and {allowance.limit} a day{knockout} allows only {in_a_row(shares)}."
+  "A {kind} of {size} has {words.matches(draw.matches_in(group))}, and {allowance.limit} a day{knockout} allows only {in_a_row(shares)}."
 }
 
 fn too_many_for_days(days: [Day], draw: Draw, weekend: Weekend, allowance: Allowance) -> Text {

@@ -1,6 +1,5 @@
 // What a daily limit leaves room for on each day, found by counting.
 import ./draw { Draw }
-import ./groups { group_size }
 import ./matches { Match }
 import ./priority { knockout_rounds_after, rounds_after_match }
 import ./weekend { Day, Weekend, next_start }
@@ -36,8 +35,7 @@ fn Allowance.leaving(self, rounds: Int, day: Day) -> Int {
 
 // How many of a group's matches `day` can take. Each needs two teams, so an odd one out is lost.
 pub fn Allowance.room_for(self, draw: Draw, group: Int, day: Day) -> Int {
-  size = group_size(group, draw.teams, draw.format.group_count())
-  size * @leaving(knockout_rounds_after(draw, group), day) / 2
+  draw.teams_in(group) * @leaving(knockout_rounds_after(draw, group), day) / 2
 }
 
 // For each knockout match, the most that a team can have played once it's over.
@@ -46,7 +44,7 @@ fn ways_to_knockout(draw: Draw) -> List<Int> {
   for game in draw.matches[draw.first_knockout..] {
     before = [game.home, game.away].map(side => match side {
       :team(_) => 0
-      :qualifier(group, _) => group_size(group, draw.teams, draw.format.group_count()) - 1
+      :qualifier(group, _) => draw.teams_in(group) - 1
       :winner(of) | :loser(of) => ways[of - draw.first_knockout]
     })
 

@@ -3,7 +3,7 @@ import ./bracket {
   bracket, ends_with_semis, is_bracket, is_qualifier, leads_to_final, seed_qualifiers, seed_teams,
 }
 import ./format { Format }
-import ./groups { group_stage, is_group_stage }
+import ./groups { group_size, group_stage, is_group_stage }
 import ./matches { Match, Side, appearances }
 
 // The group matches come first, and the bracket runs from `first_knockout` to `after_final`. Any
@@ -79,6 +79,14 @@ pub fn Draw.new(teams: Size, format: Format, wants_third_place: Bool = false) ->
   matches = group_games + knockout + third_place
   guarantee = fewest_matches(matches, teams)
   Draw { teams, format, wants_third_place, matches, first_knockout, after_final, seeds, guarantee }
+}
+
+pub fn Draw.teams_in(self, group: Int) -> Int { group_size(group, @teams, @format.group_count()) }
+
+// Each pair of a group's teams meets once.
+pub fn Draw.matches_in(self, group: Int) -> Int {
+  size = @teams_in(group)
+  size * (size - 1) / 2
 }
 
 pub fn Draw.has_third_place(self) -> Bool { @matches.size > @after_final }

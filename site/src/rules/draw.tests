@@ -53,6 +53,18 @@ test "every format's counts agree with the textbook's" {
   }
 }
 
+test "a group's size and its number of matches are what the draw holds" {
+  teams = each(3..=33)
+  for format in formats_for(teams) {
+    draw = Draw(teams, format)
+    for group in 0..format.group_count() {
+      games = draw.matches.filter(game => game.stage == :group(group))
+      expect draw.matches_in(group) == games.size
+      expect draw.teams_in(group) == Set.of(games.flat_map(game => [game.home, game.away])).size
+    }
+  }
+}
+
 test "the losers of the two semi-finals play for third place, and no other match changes" {
   teams = each(2..=65)
   for format in formats_for(teams) {

@@ -1,7 +1,6 @@
 // A finish that no timetable can beat, found by counting. It tells the scheduler when to stop.
 import ./allowance { Allowance, allowance_of, longest_way, parts_of }
 import ./draw { Draw }
-import ./groups { group_size }
 import ./matches { Match }
 import ./priority { knockout_rounds_after, rounds_after_match }
 import ./timetable { max_overtime }
@@ -35,9 +34,8 @@ pub fn excess_of(draw: Draw, weekend: Weekend) -> Excess? {
   allowance = try allowance_of(weekend)
   if longest_way(draw) > allowance.most.sum() { return :team(longest_way(draw)) }
   for group in 0..draw.format.group_count() {
-    size = group_size(group, draw.teams, draw.format.group_count())
     room = Day.all.sum(day => allowance.room_for(draw, group, day))
-    if size * (size - 1) / 2 > room { return :group(group) }
+    if draw.matches_in(group) > room { return :group(group) }
   }
 
   for days in parts_of(weekend).filter(it => not it.has(weekend.last_day())) {
@@ -72,7 +70,7 @@ fn finish_of_all(games: [Match], draw: Draw, weekend: Weekend, window: Window) -
   // A group takes this long even with the hall to itself.
   for group, rounds in after_group {
     matches = games.count(game => game.stage is :group(its_group) and its_group == group)
-    size = group_size(group, draw.teams, groups)
+    size = draw.teams_in(group)
     finish = max(finish, try finish_of(matches, size, rounds, draw, weekend, window))
   }
 

@@ -1,7 +1,6 @@
 // Which matches should get a court first. This only decides how early a timetable finishes.
 import random
 import ./draw { Draw }
-import ./groups { group_size }
 import ./matches { Match }
 
 // Urgency is counted in hundredths of a round.
@@ -87,7 +86,7 @@ pub fn knockout_rounds_after(draw: Draw, group: Int) -> Int {
 
 // In a group of an odd size, one team sits out each round.
 fn rounds_in(draw: Draw, group: Int) -> Int {
-  size = group_size(group, draw.teams, draw.format.group_count())
+  size = draw.teams_in(group)
   if size % 2 == 1 { size } else { size - 1 }
 }
 
@@ -99,8 +98,8 @@ fn urgency_in_group(draw: Draw, game: Match, group: Int) -> Int {
 
 // The matches that the group's average team has left, counting this one.
 fn level_urgency(draw: Draw, game: Match, group: Int) -> Int {
-  size = group_size(group, draw.teams, draw.format.group_count())
-  left = size * (size - 1) / 2 - level_position(draw, game, group, size)
+  size = draw.teams_in(group)
+  left = draw.matches_in(group) - level_position(draw, game, group, size)
   (2 * left * one_round).ceil_div(size)
 }
 
