@@ -1,7 +1,7 @@
 // What a daily limit leaves room for on each day, found by counting.
 import ./draw { Draw }
 import ./matches { Match }
-import ./priority { knockout_rounds_after, rounds_after_match }
+import ./rounds { knockout_rounds_after, rounds_after_match }
 import ./weekend { Day, Weekend, next_start }
 
 // The most that one team can play on each day. A short day may allow less than the limit, but the

@@ -1,8 +1,12 @@
-// A finish that no timetable can beat, found by counting. It tells the scheduler when to stop.
+// What counting shows that no timetable can do: end before the bound, or keep the daily limit.
+//
+// The page believes both, and they're only tested. They decide "Not ruled out", "Over 6 h late" and
+// "Over the daily limit", which remedies are tried, and when the scheduler stops. So a count that's
+// too strict writes off a format that can be played.
 import ./allowance { Allowance, allowance_of, longest_way, parts_of }
 import ./draw { Draw }
 import ./matches { Match }
-import ./priority { knockout_rounds_after, rounds_after_match }
+import ./rounds { knockout_rounds_after, rounds_after_match }
 import ./timetable { max_overtime }
 import ./weekend { Day, Session, Weekend, next_start }
 

@@ -1,7 +1,9 @@
-// Which matches should get a court first. This only decides how early a timetable finishes.
+// Which matches should get a court first. This only steers the search, so a slip here can lose a
+// timetable, but can't break a rule or rule a format out.
 import random
 import ./draw { Draw }
 import ./matches { Match }
+import ./rounds { knockout_rounds_after, rounds_after_match }
 
 // Urgency is counted in hundredths of a round.
 const one_round = 100
@@ -60,28 +62,6 @@ pub fn round_by_round(draw: Draw) -> List<Int> {
       (true, 0, 0)
     }
   })
-}
-
-// The rounds that are left, counting the one that has this many places.
-pub fn rounds_from(places: Int) -> Int {
-  if places <= 1 { 0 } else { 1 + rounds_from(places / 2) }
-}
-
-// The rounds that follow a knockout match. None follows the one for third place.
-pub fn rounds_after_match(game: Match) -> Int {
-  if game.stage is :knockout(places) { rounds_from(places) - 1 } else { 0 }
-}
-
-// The longest road from a group to the title, which a bye shortens.
-pub fn knockout_rounds_after(draw: Draw, group: Int) -> Int {
-  for game in draw.matches[draw.first_knockout..] {
-    :knockout(places) = game.stage else continue
-    if [game.home, game.away].any(side => side is :qualifier(from, _) and from == group) {
-      return rounds_from(places)
-    }
-  }
-
-  0
 }
 
 // In a group of an odd size, one team sits out each round.
