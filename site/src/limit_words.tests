@@ -17,7 +17,7 @@ fn reason(
 
 const usual = [closed, open(9, 18), open(9, 16)]
 
-test "a team's way is set against what the days allow" {
+test "a team's matches are set against what the days allow" {
   expect reason(16, :groups(1, 0), 3, 2, [closed, open(9, each(10, 18)), open(9, 16)])
     == "A team could play 15 matches, and 3 a day for 2 days allows 6."
   expect reason(5, :knockout, 2, 2, [closed, open(9, 18), closed])
@@ -33,7 +33,7 @@ test "a group's matches are set against what each day can take" {
     == "A group of 9 has 36 matches, and 5 a day with the knockout to follow allows only 22 on Saturday and 13 on Sunday."
 }
 
-test "a match for third place is in a format's count, but makes no team's way longer" {
+test "a match for third place is in a format's count, but adds nothing to the most that a team could play" {
   draw = Draw(32, :knockout, wants_third_place: true)
   weekend = Weekend { ..two_days(1, 50, 30), days: usual, daily_limit: 2 }
   expect words.why_not(Outlook(draw, weekend))

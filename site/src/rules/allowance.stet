@@ -39,29 +39,31 @@ pub fn Allowance.room_for(self, draw: Draw, group: Int, day: Day) -> Int {
 }
 
 // For each knockout match, the most that a team can have played once it's over.
-fn ways_to_knockout(draw: Draw) -> List<Int> {
-  var ways = List<Int>()
+fn most_played_after_each(draw: Draw) -> List<Int> {
+  var played = List<Int>()
   for game in draw.matches[draw.first_knockout..] {
     before = [game.home, game.away].map(side => match side {
       :team(_) => 0
       :qualifier(group, _) => draw.teams_in(group) - 1
-      :winner(of) | :loser(of) => ways[of - draw.first_knockout]
+      :winner(of) | :loser(of) => played[of - draw.first_knockout]
     })
 
-    ways.push(max(before[0], before[1]) + 1)
+    played.push(max(before[0], before[1]) + 1)
   }
 
-  ways
+  played
 }
 
 // The most matches that a team could play in all. Only a league has no final.
-pub fn longest_way(draw: Draw) -> Int { ways_to_knockout(draw).last() else (draw.teams - 1) }
+pub fn most_for_a_team(draw: Draw) -> Int {
+  most_played_after_each(draw).last() else (draw.teams - 1)
+}
 
 // The matches that have to be played on `days`, since the other days can't take them. Of a group's
 // matches it's only the number that's forced, so any of them stand in.
 pub fn Allowance.confined_to(self, days: [Day], draw: Draw) -> List<Match> {
   others = Day.all.filter(day => not days.has(day))
-  ways = ways_to_knockout(draw)
+  most_played = most_played_after_each(draw)
   var room = List.filled_by(
     draw.format.group_count(),
     group => others.sum(day => @room_for(draw, group, day)),
@@ -71,9 +73,9 @@ pub fn Allowance.confined_to(self, days: [Day], draw: Draw) -> List<Match> {
     match game.stage {
       :group(group) => if room[group] > 0 { room[group] -= 1 } else { confined.push(game) }
       :knockout(_) | :third_place => {
-        (way, rounds) = (ways[number - draw.first_knockout], rounds_after_match(game))
+        (played, rounds) = (most_played[number - draw.first_knockout], rounds_after_match(game))
         has_another_day =
-          others.any(day => way <= @most[..Int(day) + 1].sum() and @leaving(rounds, day) > 0)
+          others.any(day => played <= @most[..Int(day) + 1].sum() and @leaving(rounds, day) > 0)
         if not has_another_day { confined.push(game) }
       }
     }

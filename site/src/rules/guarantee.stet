@@ -48,8 +48,7 @@ pub proof fn nobody_plays_fewer(draw: Draw, team: Size, fortune: Fortune) {
 
   if plays_on_regardless(draw.matches, team) {
     plays_where_named(draw, team, fortune, draw.final())
-    prove plays(draw, team, fortune, draw.final())
-      or plays(draw, team, fortune, draw.third_place())
+    prove plays(draw, team, fortune, draw.final()) or plays(draw, team, fortune, draw.third_place())
   } else {
     plays_where_named(draw, team, fortune, draw.matches.size)
   }

@@ -3,7 +3,7 @@
 // The page believes both, and they're only tested. They decide "Not ruled out", "Over 6 h late" and
 // "Over the daily limit", which remedies are tried, and when the scheduler stops. So a count that's
 // too strict writes off a format that can be played.
-import ./allowance { Allowance, allowance_of, longest_way, parts_of }
+import ./allowance { Allowance, allowance_of, most_for_a_team, parts_of }
 import ./draw { Draw }
 import ./matches { Match }
 import ./rounds { knockout_rounds_after, rounds_after_match }
@@ -36,7 +36,7 @@ pub type Excess =
 
 pub fn excess_of(draw: Draw, weekend: Weekend) -> Excess? {
   allowance = try allowance_of(weekend)
-  if longest_way(draw) > allowance.most.sum() { return :team(longest_way(draw)) }
+  if most_for_a_team(draw) > allowance.most.sum() { return :team(most_for_a_team(draw)) }
   for group in 0..draw.format.group_count() {
     room = Day.all.sum(day => allowance.room_for(draw, group, day))
     if draw.matches_in(group) > room { return :group(group) }

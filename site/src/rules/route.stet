@@ -1,4 +1,4 @@
-// One team's way through a timetable.
+// Which matches of the order of play one team is sure of, and which it may reach.
 import ./fixtures { Fixture }
 import ./format { Format }
 import ./groups { group_of }
