@@ -116,7 +116,7 @@ to pass a timetable just when it keeps them all:
 - No team goes over the daily limit.
 - The match for third place never starts after the final.
 
-The rests and the limit are proved to hold whoever wins and however the groups end (guarantee.stet,
+The rests and the limit are proved to hold whoever wins and however the groups end (rests.stet,
 busiest_day.stet).
 
 **The busiest day is exact** (busiest_day.stet). It's proved that no team plays more in one day, and

@@ -1,10 +1,30 @@
-// A timetable's rules speak of "the winner of match 12", but it's real teams that need their rest.
-// This proves that they get it whoever wins, and that none of them is due on two courts at once.
+// A draw speaks of "the winner of match 12", but it's real teams that play. This says which matches
+// a team's results take it to, and proves that it takes one path through the bracket, to the final
+// or the match for third place but never both. The proofs about real teams all start from here.
 import ./bracket { feeds }
 import ./draw { Draw }
 import ./groups { group_of }
 import ./matches { Side }
-import ./timetable { Timetable }
+
+// How a team's tournament goes: its place in its group, and the numbers of the matches that it
+// wins.
+pub data Fortune { place: Int, wins: List<Int> }
+
+pub spec fn plays(draw: Draw, team: Int, fortune: Fortune, number: Int) -> Bool {
+  decreases number
+
+  0 <= number < draw.matches.size
+    and (enters_as(draw, team, fortune.place, draw.matches[number].home)
+      or enters_as(draw, team, fortune.place, draw.matches[number].away)
+      or (draw.matches[number].home is :winner(a) | :loser(a)
+        and 0 <= a < number
+        and fortune.wins.has(a) == (draw.matches[number].home is :winner(_))
+        and plays(draw, team, fortune, a))
+      or (draw.matches[number].away is :winner(b) | :loser(b)
+        and 0 <= b < number
+        and fortune.wins.has(b) == (draw.matches[number].away is :winner(_))
+        and plays(draw, team, fortune, b)))
+}
 
 // Whether some results lead a team that took `place` in its group to match `number`. One that keeps
 // winning plays in all of these but the match for third place.
@@ -35,59 +55,14 @@ spec fn seed_of(draw: Draw, team: Int, place: Int) -> Side {
   }
 }
 
-// The final and the match for third place need no rest between them, since no team plays in both.
-// guarantee.stet proves that.
-pub spec fn are_the_two_endings(draw: Draw, earlier: Int, later: Int) -> Bool {
-  earlier == draw.final() and later == draw.third_place()
-}
-
-pub proof fn every_team_rests(
-  timetable: Timetable,
-  team: Size,
-  place: Int,
-  earlier: Int,
-  later: Int,
-) {
-  require earlier < later and not are_the_two_endings(timetable.draw, earlier, later)
-  require may_play(timetable.draw, team, place, earlier)
-    and may_play(timetable.draw, team, place, later)
-  claim (timetable.slots[later].start - timetable.slots[earlier].start).abs()
-    >= timetable.weekend.match_minutes + timetable.weekend.rest_minutes
-
-  if later >= timetable.draw.first_knockout {
-    rests_before_knockout(timetable, team, place, earlier, later)
-  }
-}
-
-// A team's knockout match starts a full rest after every match that it has played before.
-pub proof fn rests_before_knockout(
-  timetable: Timetable,
-  team: Size,
-  place: Int,
-  earlier: Int,
-  later: Int,
-) {
-  require earlier < later and later >= timetable.draw.first_knockout
-  require not are_the_two_endings(timetable.draw, earlier, later)
-  require may_play(timetable.draw, team, place, earlier)
-    and may_play(timetable.draw, team, place, later)
-  claim timetable.slots[later].start - timetable.slots[earlier].start
-    >= timetable.weekend.turnaround()
-  decreases later
-
-  draw = timetable.draw
-
-  // The match for third place is reached from the same semi-finals as the final is.
-  in_bracket = min(later, draw.final())
-  if earlier >= draw.first_knockout { takes_one_path(draw, team, place, earlier, in_bracket) }
-  previous = previous_match(draw, team, place, later)
-  if previous > earlier {
-    rests_before_knockout(timetable, team, place, earlier, previous)
-  }
+// So whatever is proved of `may_play` covers every match that a team really plays.
+pub proof fn plays_only_what_it_may(draw: Draw, team: Size, fortune: Fortune, number: Int) {
+  require plays(draw, team, fortune, number)
+  claim may_play(draw, team, fortune.place, number)
 }
 
 // The match whose result took the team to match `number`, or -1 if no one result did.
-spec fn previous_match(draw: Draw, team: Int, place: Int, number: Int) -> Int {
+pub spec fn previous_match(draw: Draw, team: Int, place: Int, number: Int) -> Int {
   require 0 <= number < draw.matches.size
 
   game = draw.matches[number]
@@ -108,7 +83,7 @@ spec fn previous_match(draw: Draw, team: Int, place: Int, number: Int) -> Int {
 
 // A team has no knockout match between one that it wins and the one which that leads to, since a
 // bracket uses no side twice.
-proof fn takes_one_path(draw: Draw, team: Size, place: Int, earlier: Int, later: Int) {
+pub proof fn takes_one_path(draw: Draw, team: Size, place: Int, earlier: Int, later: Int) {
   require draw.first_knockout <= earlier < later < draw.after_final
   require may_play(draw, team, place, earlier) and may_play(draw, team, place, later)
   claim previous_match(draw, team, place, later) >= earlier
@@ -130,6 +105,21 @@ pub proof fn plays_one_semi_final(draw: Draw, team: Size, place: Int) {
   (first, second) = (draw.first_semi(), draw.second_semi())
   if may_play(draw, team, place, first) and may_play(draw, team, place, second) {
     takes_one_path(draw, team, place, first, second)
+  }
+}
+
+pub proof fn never_plays_both_endings(draw: Draw, team: Size, fortune: Fortune) {
+  claim not (plays(draw, team, fortune, draw.final())
+    and plays(draw, team, fortune, draw.third_place()))
+
+  // It would have to win one semi-final and lose the other.
+  if draw.has_third_place() {
+    plays_one_semi_final(draw, team, fortune.place)
+    prove every number in 0..draw.after_final {
+      if plays(draw, team, fortune, number) { may_play(draw, team, fortune.place, number) }
+    } by {
+      plays_only_what_it_may(draw, team, fortune, number)
+    }
   }
 }
 

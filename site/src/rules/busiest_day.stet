@@ -1,9 +1,8 @@
 // load.stet counts the matches on each way through the draw. This proves that those counts are what
 // real teams can end up playing: none plays more in a day, and with the right results one plays
 // just that many.
-import ./any_result { may_play }
+import ./any_result { Fortune, may_play, never_plays_both_endings, plays }
 import ./draw { Draw }
-import ./guarantee { Fortune, never_plays_both_endings, plays }
 import ./load { Way, is_on_way, is_way, load_of, most_by_day, qualifying_places }
 import ./timetable { Timetable }
 import ./weekend { Day, is_on_day }

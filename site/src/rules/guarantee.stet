@@ -1,32 +1,11 @@
 // A draw's guarantee counts the matches that name a team, and the one that follows a semi-final
 // whether it's won or lost. This proves that it's also the fewest that a team can really end up
 // playing, once the groups are over and the knockout is played.
-import ./any_result { enters_as, every_team_rests, may_play, plays_one_semi_final }
+import ./any_result { Fortune, plays }
 import ./draw { Draw, plays_on_regardless, sure_matches }
 import ./format { is_on_offer }
 import ./groups { group_of, group_size }
 import ./matches { appearances }
-import ./timetable { Timetable }
-
-// How a team's tournament goes: its place in its group, and the numbers of the matches that it
-// wins.
-pub data Fortune { place: Int, wins: List<Int> }
-
-pub spec fn plays(draw: Draw, team: Int, fortune: Fortune, number: Int) -> Bool {
-  decreases number
-
-  0 <= number < draw.matches.size
-    and (enters_as(draw, team, fortune.place, draw.matches[number].home)
-      or enters_as(draw, team, fortune.place, draw.matches[number].away)
-      or (draw.matches[number].home is :winner(a) | :loser(a)
-        and 0 <= a < number
-        and fortune.wins.has(a) == (draw.matches[number].home is :winner(_))
-        and plays(draw, team, fortune, a))
-      or (draw.matches[number].away is :winner(b) | :loser(b)
-        and 0 <= b < number
-        and fortune.wins.has(b) == (draw.matches[number].away is :winner(_))
-        and plays(draw, team, fortune, b)))
-}
 
 // How many of the first `matches` the team plays in.
 pub spec fn played(draw: Draw, team: Int, fortune: Fortune, matches: Int) -> Int {
@@ -79,49 +58,6 @@ pub spec fn is_held_to_guarantee(draw: Draw, team: Int) -> Bool {
       played(draw, team, fortune, draw.matches.size) == draw.guarantee
     }
   }
-}
-
-// So the rests that any_result.stet proves cover every match that a team really plays.
-pub proof fn plays_only_what_it_may(draw: Draw, team: Size, fortune: Fortune, number: Int) {
-  require plays(draw, team, fortune, number)
-  claim may_play(draw, team, fortune.place, number)
-}
-
-pub proof fn never_plays_both_endings(draw: Draw, team: Size, fortune: Fortune) {
-  claim not (plays(draw, team, fortune, draw.final())
-    and plays(draw, team, fortune, draw.third_place()))
-
-  // It would have to win one semi-final and lose the other.
-  if draw.has_third_place() {
-    plays_one_semi_final(draw, team, fortune.place)
-    prove every number in 0..draw.after_final {
-      if plays(draw, team, fortune, number) { may_play(draw, team, fortune.place, number) }
-    } by {
-      plays_only_what_it_may(draw, team, fortune, number)
-    }
-  }
-}
-
-// Any two matches that a team really plays are a full rest apart, with no exception.
-pub proof fn rests_whatever_happens(
-  timetable: Timetable,
-  team: Size,
-  fortune: Fortune,
-  earlier: Int,
-  later: Int,
-) {
-  require earlier < later
-  require plays(timetable.draw, team, fortune, earlier)
-    and plays(timetable.draw, team, fortune, later)
-  claim (timetable.slots[later].start - timetable.slots[earlier].start).abs()
-    >= timetable.weekend.match_minutes + timetable.weekend.rest_minutes
-
-  never_plays_both_endings(timetable.draw, team, fortune)
-
-  // Both matches are among those that any_result.stet speaks of.
-  plays_only_what_it_may(timetable.draw, team, fortune, earlier)
-  plays_only_what_it_may(timetable.draw, team, fortune, later)
-  every_team_rests(timetable, team, fortune.place, earlier, later)
 }
 
 proof fn plays_where_named(draw: Draw, team: Size, fortune: Fortune, matches: Size) {

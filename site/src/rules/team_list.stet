@@ -1,9 +1,8 @@
 // A team's list has the rows that it can reach in the order of play. This proves that those are all
 // the matches that it can really play, whatever the results, and no others.
-import ./any_result { may_play }
+import ./any_result { Fortune, may_play, plays }
 import ./draw { Draw }
 import ./fixtures { Fixture, lists, order_of_play }
-import ./guarantee { Fortune, plays }
 import ./route { can_reach }
 import ./timetable { Timetable }
 
