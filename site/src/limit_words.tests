@@ -1,3 +1,4 @@
+import ./fit_words { why_not }
 import ./rules/comparison { Outlook }
 import ./rules/format { Format }
 import ./rules/samples { closed, open, two_days }
@@ -12,7 +13,7 @@ fn reason(
   days: [Hours; 3],
 ) -> Text {
   weekend = Weekend { ..two_days(courts, 50, 30), days, daily_limit: limit }
-  words.why_not(Outlook(Draw(teams, format), weekend))
+  why_not(Outlook(Draw(teams, format), weekend))
 }
 
 const usual = [closed, open(9, 18), open(9, 16)]
@@ -36,9 +37,9 @@ test "a group's matches are set against what each day can take" {
 test "a match for third place is in a format's count, but adds nothing to the most that a team could play" {
   draw = Draw(32, :knockout, wants_third_place: true)
   weekend = Weekend { ..two_days(1, 50, 30), days: usual, daily_limit: 2 }
-  expect words.why_not(Outlook(draw, weekend))
+  expect why_not(Outlook(draw, weekend))
     == "A team could play 5 matches, and 2 a day for 2 days allows 4."
-  expect words.why_not(Outlook(draw, Weekend { ..weekend, daily_limit: 3 }))
+  expect why_not(Outlook(draw, Weekend { ..weekend, daily_limit: 3 }))
     == "At 3 a day, Sunday can take 8 of its 32 matches, so 24 would have to be on Saturday, which holds 10."
 }
 

@@ -1,10 +1,8 @@
 // How the page words times and formats.
-import ./limit_words { why_over }
-import ./rules/comparison { Outlook }
 import ./rules/draw { Draw }
 import ./rules/format { Format }
 import ./rules/load { most_by_day, sure_on }
-import ./rules/timetable { Timetable, max_overtime }
+import ./rules/timetable { Timetable }
 import ./rules/weekend { Day, minutes_per_day }
 
 // Minutes since midnight, as in "09:30". The midnight that ends a day is "24:00".
@@ -32,21 +30,20 @@ pub fn duration(minutes: Int) -> Text {
   }
 }
 
+// A duration in a sentence, which spells out a few whole hours.
+pub fn duration_in_words(minutes: Int) -> Text {
+  numbers = ["two", "three", "four", "five", "six", "seven", "eight", "nine"]
+  if minutes % 60 == 0 and numbers.get(minutes / 60 - 2) is some(number) {
+    "{number} hours"
+  } else {
+    duration(minutes)
+  }
+}
+
 // How a finish compares with closing time.
 pub fn margin(spare: Int) -> Text {
   if spare == 0 { return "no time to spare" }
   if spare > 0 { "{duration(spare)} to spare" } else { "{duration(-spare)} late" }
-}
-
-// How late a format that doesn't fit would run, unless the daily limit stops it altogether.
-pub fn lateness(outlook: Outlook) -> Text {
-  if outlook.timetable is some(timetable) { return margin(timetable.spare()) }
-  if outlook.excess() is not none { return "Over the daily limit" }
-  if outlook.is_beyond_overtime() {
-    "Over {duration(max_overtime)} late"
-  } else {
-    "No timetable found"
-  }
 }
 
 pub fn matches(count: Int) -> Text { count.with_noun("match", "matches") }
@@ -93,23 +90,12 @@ pub fn format_detail(draw: Draw) -> Text {
   }
 }
 
-// Why a format doesn't fit. Only a count can show that it's impossible, so a search that came up
-// short is reported as just that.
-pub fn why_not(outlook: Outlook) -> Text {
-  if outlook.excess() is some(excess) { return why_over(excess, outlook.draw, outlook.weekend) }
-  if outlook.is_overfull() {
-    return "It needs {matches(outlook.draw.matches.size)}, and the hall has room for {outlook.weekend.capacity()}."
-  }
-
-  within = if outlook.weekend.daily_limit is none { "" } else { " within the daily limit" }
-  "The hall has room for its matches, but no timetable was found that gives each team its rest and ends on time{within}."
-}
-
 expect ending(2 * minutes_per_day + 15 * 60 + 20) == "Sun 15:20"
 expect ending(2 * minutes_per_day) == "Sat 24:00"
 expect starting(2 * minutes_per_day) == "Sun 00:00"
 expect ending(3 * minutes_per_day + 5) == "Mon 00:05"
 expect [45, 60, 135].map(duration) == ["45 min", "1 h", "2 h 15 min"]
+expect [60, 120, 360, 390].map(duration_in_words) == ["1 h", "two hours", "six hours", "6 h 30 min"]
 expect [10, 0, -70].map(margin) == ["10 min to spare", "no time to spare", "1 h 10 min late"]
 expect format_name(:groups(1, 0)) == "League"
 expect format_name(:groups(5, 2)) == "5 groups + knockout of 10"

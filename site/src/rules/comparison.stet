@@ -35,11 +35,29 @@ pub fn Outlook.fits(self) -> Bool {
 // Whether there are more matches than the hall holds, so that no search could make them fit.
 pub fn Outlook.is_overfull(self) -> Bool { @draw.matches.size > @weekend.capacity() }
 
-// The count that puts it over the daily limit, if there is one.
-pub fn Outlook.excess(self) -> Excess? { excess_of(@draw, @weekend) }
+// Whether a format fits, or else what's wrong with it. Only the first two have a timetable.
+pub type Standing =
+  | fits(spare: Int)
+  | late(minutes: Int)
+  // Counting shows that it can't keep the daily limit, however late it runs.
+  | over_the_limit(Excess)
+  // Counting shows that even the overtime is too short, so that no search could do better.
+  | beyond_overtime
+  // Counting leaves it a chance within the overtime, but the search came up short.
+  | not_found
 
-// Whether counting shows that even the overtime is too short, so that no search could do better.
-pub fn Outlook.is_beyond_overtime(self) -> Bool { earliest_finish(@draw, @weekend) is none }
+pub fn Outlook.standing(self) -> Standing {
+  claim (result is :fits(_)) == @fits()
+  claim (result is :fits(_) | :late(_)) == (@timetable is not none)
+
+  if @timetable is some(built) {
+    return if built.is_on_time() { :fits(built.spare()) } else { :late(-built.spare()) }
+  }
+
+  // The limit is asked about first, since a format that's over it has no bound either.
+  if excess_of(@draw, @weekend) is some(excess) { return :over_the_limit(excess) }
+  if earliest_finish(@draw, @weekend) is none { :beyond_overtime } else { :not_found }
+}
 
 // Whether counting shows that no timetable can end on time.
 fn Outlook.is_ruled_out(self) -> Bool {

@@ -37,6 +37,19 @@ test "nothing fits a hall whose hours are shorter than a match" {
   expect recommended(2, weekend) is none
 }
 
+fn standing(teams: Size, weekend: Weekend) -> Standing {
+  Outlook(Draw(teams, :knockout), weekend).standing()
+}
+
+// One court holds 16 matches, and 6 more in overtime. The last of these is over the limit and
+// beyond the overtime too.
+test standing {
+  16, two_days(1, 60, 0)                               => :fits(60)
+  18, two_days(1, 60, 0)                               => :late(60)
+  24, two_days(1, 60, 0)                               => :beyond_overtime
+  24, Weekend { ..two_days(1, 60, 0), daily_limit: 2 } => :over_the_limit(:team(5))
+}
+
 // The formats that don't fit on a Saturday, though counting leaves them a chance, and the one
 // named.
 fn doubts(teams: Size, weekend: Weekend, until: Int) -> (List<Format>, Format?) {

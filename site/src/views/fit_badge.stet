@@ -1,4 +1,5 @@
 import icons { Icon }
+import ../fit_words { lateness }
 import ../rules/comparison { Outlook }
 import ../words
 
@@ -10,6 +11,6 @@ pub view FitBadge(outlook: Outlook, is_brief: Bool = false) {
       if is_brief { "Fits" } else { "Fits, {words.margin(timetable.spare())}" }
     </span>
   } else {
-    <span class="badge danger"><Icon name={icons.x}/>{words.lateness(outlook)}</span>
+    <span class="badge danger"><Icon name={icons.x}/>{lateness(outlook)}</span>
   }
 }

@@ -1,3 +1,4 @@
+import ../fit_words { why_not }
 import ../rules/comparison { Outlook }
 import ../rules/remedies { Remedy, remedies }
 import ../rules/weekend { Weekend }
@@ -10,7 +11,7 @@ pub view RemedyList(outlook: Outlook, on.apply: Weekend) {
   if outlook.fits() { return }
   <div class="remedies">
     <p>
-      "{words.why_not(outlook)} "
+      "{why_not(outlook)} "
       <b>
         if @found.is_empty() {
           "No single small change was found that makes it fit."

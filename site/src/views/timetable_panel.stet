@@ -1,4 +1,5 @@
 import widgets/tabs
+import ../fit_words { why_no_timetable }
 import ../rules/comparison { Outlook }
 import ../rules/fixtures { order_of_play }
 import ../rules/weekend { Weekend }
@@ -41,12 +42,8 @@ pub view TimetablePanel(outlook: Outlook, newcomer: Int?, on.apply: Weekend, chi
       <FitBadge outlook={outlook}/>
     </header>
     <RemedyList outlook={outlook} on.apply={on.apply(value)}/>
-    if outlook.excess() is not none {
-      <p class="empty">"There's no timetable to draw, since none can keep the daily limit."</p>
-    } else if outlook.timetable is none {
-      <p class="empty">
-        "There's no timetable to draw, since none was found that ends within six hours of closing."
-      </p>
+    if why_no_timetable(outlook) is some(reason) {
+      <p class="empty">{reason}</p>
     } else {
       <tabs.Tabs
         id="views"

@@ -1,4 +1,5 @@
 // The answer to the page's question.
+import ../fit_words { lateness, why_not }
 import ../rules/comparison { Comparison, Outlook }
 import ../rules/format { Format }
 import ../words
@@ -44,13 +45,13 @@ view Recommendation(best: Outlook, larger: Comparison) {
 }
 
 fn late_entry_verdict(outlook: Outlook) -> Text {
-  if outlook.fits() { "Still fits" } else { words.lateness(outlook) }
+  if outlook.fits() { "Still fits" } else { lateness(outlook) }
 }
 
 view Refusal(closest: Outlook) {
   <p class="eyebrow">"No, not as it stands"</p>
   <h2 aria-live="polite">"No format fits {closest.draw.teams} teams"</h2>
   <p class="detail">
-    "The closest is: {words.format_name(closest.draw.format)}. {words.why_not(closest)}"
+    "The closest is: {words.format_name(closest.draw.format)}. {why_not(closest)}"
   </p>
 }
