@@ -2,34 +2,26 @@
 import ../rules/comparison { Outlook }
 import ../rules/draw { Draw, plays_on_regardless }
 import ../rules/fixtures { Fixture }
-import ../rules/route { Chance, chances, shortest_rest }
+import ../rules/route { Chance, shortest_rest }
 import ../words
 import ./court_chart { CourtChart, Marks }
 
-// `children` is the control that chooses the team.
+// `route` has the `followed` team's chance of each match, and `children` is the control that
+// chooses the team.
 pub view CourtsTab(
   outlook: Outlook,
   fixtures: [Fixture],
   newcomer: Int?,
   followed: Int?,
+  route: [Chance],
   children: view(),
 ) {
-  live route = if followed is some(team) {
-    chances(team, outlook.draw.format, fixtures)
-  } else {
-    List<Chance>()
-  }
-
-  <CourtChart
-    weekend={outlook.weekend}
-    fixtures={fixtures}
-    marks={Marks { newcomer, route: @route }}
-  />
+  <CourtChart weekend={outlook.weekend} fixtures={fixtures} marks={Marks { newcomer, route }}/>
   <div class="follow">
     children()
     <p>
       if followed is some(team) {
-        {describe_route(team, outlook.draw, fixtures, @route)}
+        {describe_route(team, outlook.draw, fixtures, route)}
       } else {
         "Teams are numbered by seed. A1 is the winner of group A, and W12 is the winner of match #12."
         if outlook.draw.has_third_place() { " L12 is its loser." }

@@ -5,7 +5,7 @@ import extra/data_table { Query, column }
 import ../listing { Line, to_csv }
 import ../rules/comparison { Outlook }
 import ../rules/fixtures { Fixture }
-import ../rules/route { matches_of }
+import ../rules/route { Chance, matches_of }
 import ../search { Search }
 import ../words
 
@@ -18,18 +18,21 @@ const columns = [
   column("teams", "Teams", sortable: false, width: 280),
 ]
 
-// With a `followed` team, the list has just its matches. `children` is the control that chooses it.
-pub view ListTab(outlook: Outlook, fixtures: [Fixture], followed: Int?, children: view()) {
+// With a `followed` team, the list has just its matches, and `route` says which it's sure of.
+// `children` is the control that chooses the team.
+pub view ListTab(
+  outlook: Outlook,
+  fixtures: [Fixture],
+  followed: Int?,
+  route: [Chance],
+  children: view(),
+) {
   var query = Query {}
   live listed = if followed is some(team) {
     matches_of(team, outlook.draw.format, fixtures)
   } else {
     fixtures
   }
-
-  live unsure = @listed
-    .filter(it => followed is some(team) and not it.game.has(:team(team)))
-    .map(it => it.number + 1)
 
   // A table can only look for each word by itself. So the phrases narrow the list, a table that
   // isn't drawn looks for the other words, and the one that's drawn is given the answer, as by a
@@ -67,7 +70,7 @@ pub view ListTab(outlook: Outlook, fixtures: [Fixture], followed: Int?, children
 
   // The tools aren't printed, so without these a part of the list would pass for all of it.
   if followed is some(team) and outlook.timetable is some(timetable) {
-    <p class="whose">{describe_list(team, @listed.size - @unsure.size, @unsure.size)}</p>
+    <p class="whose">{describe_list(team, route)}</p>
     <p class="load">{words.team_days(timetable, team)}</p>
   }
   if @found.size < @listed.size {
@@ -80,7 +83,7 @@ pub view ListTab(outlook: Outlook, fixtures: [Fixture], followed: Int?, children
       // The look would pull a badge over this text if the badge were the cell's first element.
       <span>"{@table.cell_text(line, field)}"</span>
       if field == "time" and line.is_late { " " <span class="badge danger">"Late"</span> }
-      if field == "teams" and @unsure.has(line.number) {
+      if field == "teams" and route.get(line.number - 1) == :possible {
         " " <small class="unsure">"Depends on results"</small>
       }
     }
@@ -89,7 +92,8 @@ pub view ListTab(outlook: Outlook, fixtures: [Fixture], followed: Int?, children
 
 fn id_of(line: Line) -> Text { "{line.number}" }
 
-fn describe_list(team: Int, sure: Int, unsure: Int) -> Text {
+fn describe_list(team: Int, route: [Chance]) -> Text {
+  (sure, unsure) = (route.count(it => it == :sure), route.count(it => it == :possible))
   rest = if unsure == 0 { "" } else { ", and {unsure.with_noun("depends", "depend")} on results" }
   "Team {team + 1}'s matches: {sure.with_noun("is", "are")} sure{rest}."
 }

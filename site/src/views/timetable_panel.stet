@@ -2,6 +2,7 @@ import widgets/tabs
 import ../fit_words { why_no_timetable }
 import ../rules/comparison { Outlook }
 import ../rules/fixtures { order_of_play }
+import ../rules/route { Chance, chances }
 import ../rules/weekend { Weekend }
 import ../words
 import ./courts_tab { CourtsTab }
@@ -26,6 +27,11 @@ pub view TimetablePanel(outlook: Outlook, newcomer: Int?, on.apply: Weekend, chi
 
   // The team that was picked may since have been taken off the list.
   live followed = if @picked is some(team) and team < outlook.draw.teams { @picked } else { none }
+  live route = if @followed is some(team) {
+    chances(team, outlook.draw.format, @fixtures)
+  } else {
+    List<Chance>()
+  }
 
   <section id="timetable" class="panel" aria-label="Timetable" tabindex="-1">
     <header>
@@ -61,11 +67,17 @@ pub view TimetablePanel(outlook: Outlook, newcomer: Int?, on.apply: Weekend, chi
             fixtures={@fixtures}
             newcomer={newcomer}
             followed={@followed}
+            route={@route}
           >
             <TeamPicker teams={outlook.draw.teams} followed={@followed} on.pick={@picked = value}/>
           </CourtsTab>
           :draw => <DrawTab draw={outlook.draw} fixtures={@fixtures}/>
-          :list => <ListTab outlook={outlook} fixtures={@fixtures} followed={@followed}>
+          :list => <ListTab
+            outlook={outlook}
+            fixtures={@fixtures}
+            followed={@followed}
+            route={@route}
+          >
             <TeamPicker teams={outlook.draw.teams} followed={@followed} on.pick={@picked = value}/>
           </ListTab>
         }
