@@ -58,6 +58,7 @@ test "other words are still looked for anywhere in a row" {
   expect found_by(tab, "winner") == [29, 30, 31] and found_by(tab, "14:10 sun") == [31]
   expect found_by(tab, "gro sunday") == [21, 22, 23, 24]
   expect found_by(tab, "court 2 quarter") == [26, 28]
+  expect found_by(tab, "FÍNAL 14:10-15:00") == [31] and found_by(tab, "31sunday").is_empty()
 }
 
 test "a search reaches the end of the longest list" {
@@ -68,6 +69,8 @@ test "a search reaches the end of the longest list" {
   tab.click("Order of play")
   expect tab.attribute(css(".order table"), "aria-rowcount") == "2020"
   expect found_by(tab, "#2017") == [2017, 2019] and found_by(tab, "final") == [2017, 2018, 2019]
+  for typed in ["1234", "1,234", "1.234", "๑๒๓๔"] { expect found_by(tab, typed) == [1234] }
+  expect found_by(tab, "12,34").is_empty()
 }
 
 test "a search that finds nothing says so, and can be cleared" {
