@@ -30,20 +30,15 @@ pub fn Line.new(fixture: Fixture) -> Line {
   }
 }
 
+// What the row says, without its marks.
+pub fn Line.cells(self) -> List<Text> { ["{@number}", @day, @time, "{@court}", @stage, @teams] }
+
 pub fn to_csv(lines: [Line]) -> Text {
   var sheet = csv.Writer.for_people(',')
   sheet.write_row(["Match", "Day", "Time", "Court", "Stage", "Teams", "Note"])
   for line in lines {
-    note = if line.is_late { "Ends after closing" } else { "" }
-    sheet.write_row([
-      "{line.number}",
-      line.day,
-      line.time,
-      "{line.court}",
-      line.stage,
-      line.teams,
-      note,
-    ])
+    note: Text = if line.is_late { "Ends after closing" } else { "" }
+    sheet.write_row(line.cells() + [note])
   }
 
   // Excel needs this mark to read the file as UTF-8.

@@ -1,12 +1,13 @@
-// Reads a search of the order of play, which is made of phrases and other words.
+// A search of the order of play, which is made of phrases and other words.
 import text_search
+import ./listing { Line }
 import ./rules/fixtures { Fixture }
 
 // "Team 1", "Court 1", "Group A" or "#1". Like a fixture's numbers, these count from 0.
 type Phrase = team(Int) | court(Int) | group(Int) | number(Int)
 
 // `words` has what's left of the search without its phrases.
-pub type Search { phrases: List<Phrase>, pub readonly words: Text }
+pub type Search { phrases: List<Phrase>, words: List<Text> }
 
 pub fn Search.new(typed: Str) -> Search {
   folded = text_search.fold(typed)
@@ -17,12 +18,12 @@ pub fn Search.new(typed: Str) -> Search {
       phrases.push(phrase)
       at += length
     } else {
-      others.push(words[at])
+      others.push(without_separators(words[at]))
       at += 1
     }
   }
 
-  Search { phrases, words: others.join(" ") }
+  Search { phrases, words: others }
 }
 
 // The phrase that `words` begin with, and how many of them it takes.
@@ -39,7 +40,30 @@ fn read_phrase(words: [Str]) -> (Phrase, Int)? {
 
 fn read_number(word: Str) -> Int? { (try word.parse_digits(10)) - 1 }
 
-pub fn Search.phrases_allow(self, fixture: Fixture) -> Bool {
+// A row writes 1234 plainly, but it may be typed as "1,234" or "1.234".
+fn without_separators(word: Str) -> Text {
+  var kept = List<u8>()
+  for at, byte in word.bytes {
+    next = word.bytes[at + 1..min(at + 4, word.size)]
+    is_separator = byte is ',' | '.' and next.size == 3 and next.all(it => it.is_digit())
+    if not is_separator { kept.push(byte) }
+  }
+
+  kept.utf8_lossy()
+}
+
+// The rows of those `fixtures` that answer every phrase and every word.
+pub fn Search.find_in(self, fixtures: [Fixture]) -> List<Line> {
+  lines = fixtures.filter(fixture => @phrases_allow(fixture)).map(fixture => Line(fixture))
+  if @words.is_empty() { lines } else { lines.filter(line => @words_allow(line)) }
+}
+
+fn Search.words_allow(self, line: Line) -> Bool {
+  text = text_search.fold(line.cells().join(" "))
+  @words.all(word => text.contains(word))
+}
+
+fn Search.phrases_allow(self, fixture: Fixture) -> Bool {
   game = fixture.game
   @phrases.all(phrase => match phrase {
     :team(team) => game.has(:team(team))
@@ -54,9 +78,18 @@ test "a word that doesn't complete a phrase stays a word" {
   for typed in [
     "team", "court one", "group 1", "group ab", "5 team", "team -1", "# 2", "#2a", "team5",
   ] {
-    expect Search(typed).phrases.is_empty() and Search(typed).words == typed
+    expect Search(typed).phrases.is_empty() and Search(typed).words.join(" ") == typed
   }
 
   search = Search(" Sunday  TEAM team\u{a0}12 v #3\tgroup B")
-  expect search.phrases == [:team(11), :number(2), :group(1)] and search.words == "sunday team v"
+  expect search.phrases == [:team(11), :number(2), :group(1)]
+  expect search.words == ["sunday", "team", "v"]
+}
+
+test without_separators {
+  "1,234"  => "1234"
+  "#2.017" => "#2017"
+  "12,34"  => "12,34"
+  "1234,"  => "1234,"
+  "fi,nal" => "fi,nal"
 }

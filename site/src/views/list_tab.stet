@@ -34,17 +34,8 @@ pub view ListTab(
     fixtures
   }
 
-  // A table can only look for each word by itself. So the phrases narrow the list, a table that
-  // isn't drawn looks for the other words, and the one that's drawn is given the answer, as by a
-  // server.
-  live search = Search(@query.search)
-  live sieve = data_table.table(
-    @listed.filter(fixture => @search.phrases_allow(fixture)).map(fixture => Line(fixture)),
-    id_of,
-    columns,
-    Query { search: @search.words },
-  )
-  live found = @sieve.matching_rows()
+  // A table's own search knows no phrases, so it's given the rows that were found, as by a server.
+  live found = Search(@query.search).find_in(@listed)
   live table = data_table.table(
     @found,
     id_of,
