@@ -33,10 +33,11 @@ pub fn Line.new(fixture: Fixture) -> Line {
 // What the row says, without its marks.
 pub fn Line.cells(self) -> List<Text> { ["{@number}", @day, @time, "{@court}", @stage, @teams] }
 
-pub fn to_csv(lines: [Line]) -> Text {
+pub fn to_csv(fixtures: [Fixture]) -> Text {
   var sheet = csv.Writer.for_people(',')
   sheet.write_row(["Match", "Day", "Time", "Court", "Stage", "Teams", "Note"])
-  for line in lines {
+  for fixture in fixtures {
+    line = Line(fixture)
     note: Text = if line.is_late { "Ends after closing" } else { "" }
     sheet.write_row(line.cells() + [note])
   }

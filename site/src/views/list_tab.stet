@@ -2,12 +2,13 @@
 import browser
 import icons { Icon }
 import extra/data_table { Query, column }
-import ../listing { Line, to_csv }
+import ../listing { Line }
 import ../rules/comparison { Outlook }
 import ../rules/fixtures { Fixture }
 import ../rules/route { Chance, matches_of }
 import ../search { Search }
 import ../words
+import ./download_button { DownloadButton }
 
 const columns = [
   column("number", "#", sortable: false, width: 56),
@@ -46,16 +47,10 @@ pub view ListTab(
     on.query: @query = value,
   )
 
-  fn download() {
-    Files.download(File([to_csv(fixtures.map(fixture => Line(fixture)))], "timetable.csv"))
-  }
-
   <div class="row tools">
     children()
     <data_table.Search table={@table} label="Search the matches"/>
-    <button class="end" on.click={download()}>
-      <Icon name={icons.download}/>"Download CSV"
-    </button>
+    <DownloadButton fixtures={fixtures}/>
     <button on.click={Window.print()}><Icon name={icons.printer}/>"Print"</button>
   </div>
 
