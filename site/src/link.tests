@@ -1,12 +1,4 @@
-fn query_of(link: Str) -> Map<Text, Text> {
-  var query = Map<Text, Text>()
-  for pair in link[1..].split('&') {
-    (name, text) = pair.cut('=')
-    query[name] = text else ""
-  }
-
-  query
-}
+import ./link_helpers { query_of }
 
 test "a link gives back the whole plan" (plan: Plan) {
   expect read_plan(query_of("{address(plan)}")) == plan

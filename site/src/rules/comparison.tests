@@ -1,4 +1,4 @@
-import ./samples { closed, open, two_days }
+import ./samples { UpTo12Teams, closed, open, two_days }
 
 fn recommended(teams: Size, weekend: Weekend) -> Format? {
   Comparison(teams, weekend).recommended()?.draw.format
@@ -68,10 +68,8 @@ test "a format that isn't ruled out goes unnamed if it guarantees no more" {
   expect doubts(12, two_days(3, 60, 30), 18) == ([:groups(4, 2)], none)
 }
 
-type FieldSize = Int where 2 <= it <= 12
-
 test "a format with more matches than the hall holds never fits" (
-  teams: FieldSize,
+  teams: UpTo12Teams,
   weekend: Weekend,
 ) {
   for outlook in Comparison(teams, weekend).outlooks {
@@ -86,7 +84,7 @@ test "the short list keeps the better of two formats that are alike" {
   expect notable.has(:knockout) and not notable.has(:groups(1, 0))
 }
 
-test "the short list has the recommended format" (teams: FieldSize, weekend: Weekend) {
+test "the short list has the recommended format" (teams: UpTo12Teams, weekend: Weekend) {
   comparison = Comparison(teams, weekend)
   expect comparison.is_notable(comparison.recommended() else return)
 }

@@ -1,6 +1,5 @@
 import ./draw { Draw }
-import ./format { formats_for }
-import ./samples { closed, open, two_days }
+import ./samples { UpTo20Teams, closed, open, pick_format, two_days }
 import ./scheduler { schedule }
 import ./weekend { Weekend }
 
@@ -27,15 +26,12 @@ test "overtime that passes midnight stays on the last day" {
     == [(:saturday, 22, false), (:saturday, 23, true), (:saturday, 24, true)]
 }
 
-type FieldSize = Int where 2 <= it <= 20
-
 test "the order of play has each match once, at the timetable's time and court" (
-  teams: FieldSize,
+  teams: UpTo20Teams,
   weekend: Weekend,
   pick: u8,
 ) {
-  formats = formats_for(teams)
-  draw = Draw(teams, formats[pick % formats.size], wants_third_place: each(false, true))
+  draw = Draw(teams, pick_format(teams, pick), wants_third_place: each(false, true))
   timetable = schedule(draw, weekend) else return
   fixtures = order_of_play(timetable)
   at_slot = timetable.slots.map(slot => {

@@ -1,10 +1,11 @@
 // A timetable that the page has drawn is still good when the hall closes later. No claim covers
 // this, since a search that misses it breaks no rule.
-import ../link
+import ../link_helpers { plan_of }
 import ./comparison { Outlook }
 import ./draw { Draw }
 import ./format { formats_for }
 import ./remedies { remedies }
+import ./samples { add_to_checksum }
 import ./scheduler { schedule }
 import ./setup { Setup }
 import ./weekend { clock_step, minutes_per_day }
@@ -32,11 +33,6 @@ const touchy_plans: List<Text> = [
   "teams=15&courts=6&match=45&rest=20&format=1x0&fri=1630-2130&sat=1000-1930&sun=0830-2400&lunch=1200-1300",
   "teams=18&courts=4&match=45&rest=85&format=3x1&fri=no&sat=0830-1630&sun=1000-2400&lunch=1200-1300",
 ]
-
-fn plan_of(query: Str) -> link.Plan {
-  fields = Map.of(query.split('&').list(), it => (Text(it.cut('=').0), Text(it.cut('=').1 else "")))
-  link.read_plan(fields) else panic("the link can be read")
-}
 
 test "a draw fits at each closing by which a timetable for an earlier one had ended" {
   set_time_limit(120s)
@@ -79,9 +75,7 @@ test "the timetables of the other formats in those halls stay as they are" {
     for format in formats_for(plan.setup.teams).filter(it => it != plan.chosen) {
       draw = Draw(plan.setup.teams, format, plan.setup.wants_third_place)
       timetable = schedule(draw, weekend) else continue
-      for slot in timetable.slots {
-        checksum = (checksum * 31 + slot.start * 12 + slot.court) % 1_000_000_007
-      }
+      add_to_checksum(edit checksum, timetable.slots)
     }
   }
 

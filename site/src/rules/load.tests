@@ -1,5 +1,4 @@
-import ./format { formats_for }
-import ./samples { at, closed, open, two_days }
+import ./samples { UpTo20Teams, at, closed, open, pick_format, two_days }
 import ./scheduler { schedule }
 
 // What the organizer would count by hand: the team's group matches on `day`, and the longest chain
@@ -28,15 +27,12 @@ pub fn counted_by_hand(timetable: Timetable, team: Int, day: Day) -> Int {
   in_group + (chains.filter_map(chain => chain).max() else 0)
 }
 
-type FieldSize = Int where 2 <= it <= 20
-
 test "each team's days, and the busiest of them, are what a count by hand gives" (
-  teams: FieldSize,
+  teams: UpTo20Teams,
   weekend: Weekend,
   pick: u8,
 ) {
-  formats = formats_for(teams)
-  draw = Draw(teams, formats[pick % formats.size], wants_third_place: each(false, true))
+  draw = Draw(teams, pick_format(teams, pick), wants_third_place: each(false, true))
   timetable = schedule(draw, weekend) else return
   var loads = List<Int>()
   for team in 0..teams {

@@ -1,6 +1,6 @@
 import random
 import ./format { Format, formats_for }
-import ./samples { at, closed, open, two_days }
+import ./samples { at, closed, closing_for, open, two_days }
 import ./timetable { Slot, Timetable, decides }
 import ./weekend { DailyLimit, Hours }
 
@@ -96,9 +96,9 @@ fn play_at_random(draw: Draw, weekend: Weekend, edit rng: random.Rng) -> List<Sl
 fn shrunk_to(slots: [Slot], weekend: Weekend) -> Weekend {
   var tight = copy weekend
   for day in Day.all {
-    starts = slots.map(slot => slot.start - day.midnight).filter(start => 0 <= start < 1440)
+    starts = slots.map(slot => slot.start).filter(start => 0 <= start - day.midnight < 1440)
     if starts.max() is some(last) {
-      tight.days[Int(day)].to = (last + weekend.match_minutes).ceil_div(15) * 15
+      tight.days[Int(day)].to = closing_for(day, last + weekend.match_minutes)
     } else {
       tight.days[Int(day)].is_on = false
     }

@@ -7,7 +7,7 @@ import ./format { Format, formats_for }
 import ./groups { members }
 import ./lower_bound { earliest_finish }
 import ./matches { Match }
-import ./samples { at, closed, open, two_days }
+import ./samples { UpTo24Teams, at, closed, closing_for, open, pick_format, two_days }
 import ./scheduler { schedule }
 import ./timetable { Slot, Timetable }
 import ./weekend { Weekend }
@@ -162,7 +162,7 @@ test "a draw fits if the hall stays open just long enough to play it round by ro
       finish = by_hand(draw, roomy)?.finish() else continue
       if not (at(:sunday, 9) < finish <= roomy.closing()) { continue }
       var tight = copy roomy
-      tight.days[2].to = (finish - at(:sunday, 0)).ceil_div(15) * 15
+      tight.days[2].to = closing_for(:sunday, finish)
       expect Outlook(draw, tight).fits()
       tried += 1
     }
@@ -171,10 +171,8 @@ test "a draw fits if the hall stays open just long enough to play it round by ro
   expect tried >= 40
 }
 
-type FieldSize = Int where 2 <= it <= 24
-
 test "no draw is said to run later than it would if it were played round by round" (
-  teams: FieldSize,
+  teams: UpTo24Teams,
   weekend: Weekend,
 ) {
   for format in formats_for(teams) {
@@ -186,18 +184,17 @@ test "no draw is said to run later than it would if it were played round by roun
 }
 
 test "no timetable that's on time guarantees more than the formats that the verdict names" (
-  teams: FieldSize,
+  teams: UpTo24Teams,
   weekend: Weekend,
   seed: u8,
 ) {
-  formats = formats_for(teams)
-  draw = Draw(teams, formats[seed % formats.size])
+  draw = Draw(teams, pick_format(teams, seed))
   timetable = by_hand(draw, weekend) else return
 
   // The hall closes as soon as it can after the last match.
   var tight = copy weekend
   day = weekend.last_day()
-  closes = (timetable.finish() - day.midnight).ceil_div(15) * 15
+  closes = closing_for(day, timetable.finish())
   if weekend.hours(day).from < closes <= 24 * 60 { tight.days[Int(day)].to = closes }
   if timetable.finish() > tight.closing() { return }
 

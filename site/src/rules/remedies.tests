@@ -1,5 +1,5 @@
 import ./format { formats_for }
-import ./samples { closed, open, two_days }
+import ./samples { UpTo14Teams, closed, open, two_days }
 
 fn changes_for(teams: Size, weekend: Weekend) -> List<Change> {
   remedies(Outlook(Draw(teams, :knockout), weekend)).map(remedy => remedy.change)
@@ -53,10 +53,8 @@ test "a change puts off the last closing just when the weekend then ends later" 
   }
 }
 
-type FieldSize = Int where 2 <= it <= 14
-
 test "closing later is offered for every late timetable that ends by midnight" (
-  teams: FieldSize,
+  teams: UpTo14Teams,
   weekend: Weekend,
 ) {
   for format in formats_for(teams) {

@@ -2,7 +2,7 @@ import random
 import ./format { Format, formats_for }
 import ./groups { members }
 import ./lower_bound { excess_of }
-import ./samples { at, closed, open, two_days }
+import ./samples { UpTo24Teams, add_to_checksum, at, closed, open, pick_format, two_days }
 
 fn finish(teams: Size, format: Format, weekend: Weekend) -> Int? {
   schedule(Draw(teams, format), weekend)?.finish()
@@ -62,12 +62,11 @@ test "on one court the match for third place comes first, and the final may have
 }
 
 test "with a second court, the match for third place is beside the final and moves nothing" (
-  teams: FieldSize,
+  teams: UpTo24Teams,
   weekend: Weekend,
   pick: u8,
 ) {
-  formats = formats_for(teams)
-  format = formats[pick % formats.size]
+  format = pick_format(teams, pick)
   draw = Draw(teams, format, wants_third_place: true)
   if weekend.courts == 1 or not draw.has_third_place() { return }
   (plain, found) = (schedule(Draw(teams, format), weekend), schedule(draw, weekend))
@@ -99,12 +98,11 @@ test "on one court, the match for third place costs no more than its own turn" {
 }
 
 test "a limit that a timetable already keeps leaves it as it is, unless that makes a late one fit" (
-  teams: FieldSize,
+  teams: UpTo24Teams,
   weekend: Weekend,
   pick: u8,
 ) {
-  formats = formats_for(teams)
-  draw = Draw(teams, formats[pick % formats.size], wants_third_place: each(false, true))
+  draw = Draw(teams, pick_format(teams, pick), wants_third_place: each(false, true))
   usual = schedule(draw, Weekend { ..weekend, daily_limit: none }) else return
   for limit in usual.busiest_day()..=min(usual.busiest_day() + 1, 10) {
     limited = schedule(draw, Weekend { ..weekend, daily_limit: limit })
@@ -153,15 +151,12 @@ fn play_out(draw: Draw, seed: Int) -> List<(Int, Int)> {
   played
 }
 
-type FieldSize = Int where 2 <= it <= 24
-
 test "played out, every team gets its matches and its rest, and keeps the daily limit" (
-  teams: FieldSize,
+  teams: UpTo24Teams,
   weekend: Weekend,
   seed: u8,
 ) {
-  formats = formats_for(teams)
-  draw = Draw(teams, formats[seed % formats.size], wants_third_place: each(false, true))
+  draw = Draw(teams, pick_format(teams, seed), wants_third_place: each(false, true))
   timetable = schedule(draw, weekend) else return
   played = play_out(timetable.draw, seed)
   for team in 0..teams {
@@ -267,7 +262,7 @@ test "no order of a small tournament's matches beats the lower bound, however th
 }
 
 test "no order of the matches beats the lower bound" (
-  teams: FieldSize,
+  teams: UpTo24Teams,
   weekend: Weekend,
   seed: u8,
 ) {
@@ -281,7 +276,7 @@ test "no order of the matches beats the lower bound" (
 }
 
 test "a draw fits if the hall has time to play it one match at a time, with a rest after each" (
-  teams: FieldSize,
+  teams: UpTo24Teams,
   hall: Weekend,
 ) {
   weekend = Weekend { ..hall, daily_limit: none }
@@ -308,9 +303,7 @@ test "the timetables of links that have been sent stay as they are" {
     for weekend in [two_days(2, 50, 30), Weekend { ..two_days(5, 35, 60), lunch: open(12, 13) }] {
       for format in formats_for(teams) {
         timetable = schedule(Draw(teams, format), weekend) else continue
-        for slot in timetable.slots {
-          checksum = (checksum * 31 + slot.start * 12 + slot.court) % 1_000_000_007
-        }
+        add_to_checksum(edit checksum, timetable.slots)
       }
     }
   }

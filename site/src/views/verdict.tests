@@ -3,7 +3,7 @@ import ../link { Plan }
 import ../rules/draw { Draw }
 import ../rules/format { formats_for }
 import ../rules/lower_bound { earliest_finish }
-import ../rules/samples { at, closed, open, two_days }
+import ../rules/samples { at, closed, closing_for, open, two_days }
 import ../rules/setup { Setup }
 import ../rules/weekend { Weekend }
 import ./helpers { open_with_limit, open_with_third_place }
@@ -120,7 +120,7 @@ test "the verdict speaks of the greatest guarantee that counting leaves a chance
     bound = earliest_finish(close_call, roomy) else continue
     if not (at(:sunday, 9) < bound <= roomy.closing()) { continue }
     var weekend = copy roomy
-    weekend.days[2].to = (bound - at(:sunday, 0)).ceil_div(15) * 15
+    weekend.days[2].to = closing_for(:sunday, bound)
     chances =
       draws.filter(it => earliest_finish(it, weekend) is some(end) and end <= weekend.closing())
     most = words.matches(chances.map(it => it.guarantee).max() else panic("one has a chance"))
