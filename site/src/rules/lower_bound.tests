@@ -1,6 +1,9 @@
 import random
+import ./every_order { can_start_before }
 import ./format { Format, formats_for }
-import ./samples { at, closed, closing_for, open, two_days }
+import ./placing { Placer }
+import ./priority { order_of_urgency }
+import ./samples { UpTo24Teams, at, closed, closing_for, open, two_days }
 import ./timetable { Slot, Timetable, decides }
 import ./weekend { DailyLimit, Hours }
 
@@ -50,6 +53,39 @@ test "the bound counts the matches that the limit holds over" {
   weekend = Weekend { ..two_days(4, 30, 0), daily_limit: 4 }
   expect earliest_finish(Draw(8, :groups(1, 0)), weekend) == at(:sunday, 10, minute: 30)
   expect earliest_finish(Draw(32, :knockout), weekend) == at(:sunday, 9, minute: 30)
+}
+
+test "no order of a small tournament's matches beats the lower bound, however the day is broken up" {
+  set_time_limit(120s)
+  (days, lunch) = each(
+    ([closed, open(9, 11), open(9, 17)], closed),
+    ([closed, open(9, 14), open(10, 17)], open(11, 12)),
+    ([closed, open(22, 24), open(0, 9)], open(2, 3)),
+    ([closed, open(9, 12), closed], open(13, 14)),
+  )
+  weekend = Weekend { ..two_days(each(1..=3), each(35, 60), each(0, 25, 90)), days, lunch }
+  (teams, wants_third_place) = (each(2..=8), each(false, true))
+  for format in formats_for(teams) {
+    draw = Draw(teams, format, wants_third_place)
+    if draw.matches.size > 7 { continue }
+    bound = earliest_finish(draw, weekend) else weekend.closing() + max_overtime + 1
+    var placed = List<(Int, Int)>()
+    expect not can_start_before(draw, weekend, bound - weekend.match_minutes, edit placed)
+  }
+}
+
+test "no order of the matches beats the lower bound" (
+  teams: UpTo24Teams,
+  weekend: Weekend,
+  seed: u8,
+) {
+  wants_third_place = each(false, true)
+  for format in formats_for(teams) {
+    draw = Draw(teams, format, wants_third_place)
+    slots = Placer.forward(draw, weekend).fill_courts(order_of_urgency(draw, seed)) else continue
+    expect earliest_finish(draw, weekend) is some(bound)
+      and slots.any(slot => bound <= slot.start + weekend.match_minutes)
+  }
 }
 
 // Plays the matches in a random order, soonest first, and moves on to the next day at random.

@@ -1,4 +1,5 @@
 import random
+import ./every_order { can_start_before }
 import ./format { Format, formats_for }
 import ./groups { members }
 import ./lower_bound { excess_of }
@@ -178,56 +179,6 @@ test "played out, every team gets its matches and its rest, and keeps the daily 
   }
 }
 
-// Whether the matches that aren't `placed` yet can all start before `limit`. It tries every order,
-// and shares no code with the scheduler.
-fn can_start_before(
-  draw: Draw,
-  weekend: Weekend,
-  limit: Int,
-  edit placed: List<(Int, Int)>,
-) -> Bool {
-  if placed.size == draw.matches.size { return true }
-  for number in 0..draw.matches.size {
-    if placed.any(it => it.0 == number) { continue }
-    start = earliest_start(draw, weekend, placed, number) else continue
-    if start >= limit { return false }
-    placed.push((number, start))
-    is_found = can_start_before(draw, weekend, limit, edit placed)
-    _ = placed.pop()
-    if is_found { return true }
-  }
-
-  false
-}
-
-fn earliest_start(draw: Draw, weekend: Weekend, placed: [(Int, Int)], number: Int) -> Int? {
-  game = draw.matches[number]
-  var start = placed.last()?.1 else at(:saturday, 9)
-  if placed.size >= weekend.courts {
-    start = max(start, placed[placed.size - weekend.courts].1 + weekend.match_minutes)
-  }
-
-  for other_number, other in draw.matches {
-    is_needed = [game.home, game.away].any(side => {
-      side == :winner(other_number)
-        or side == :loser(other_number)
-        or (side is :qualifier(group, _) and other.stage == :group(group))
-    })
-
-    (_, other_start) = placed.first_where(it => it.0 == other_number) else {
-      if is_needed { return none }
-      continue
-    }
-
-    if is_needed or other.has(game.home) or other.has(game.away) {
-      start = max(start, other_start + weekend.turnaround())
-    }
-  }
-
-  while not weekend.is_open_for(start, overtime: 10_000) { start += 5 }
-  start
-}
-
 test "no order of a small tournament's matches finishes sooner than the scheduler's" {
   set_time_limit(120s)
   weekend = two_days(each(1..=3), 45, each(0, 30, 60))
@@ -239,39 +190,6 @@ test "no order of a small tournament's matches finishes sooner than the schedule
     var placed = List<(Int, Int)>()
     expect not can_start_before(draw, weekend, last_start(timetable.slots), edit placed)
     expect can_start_before(draw, weekend, last_start(timetable.slots) + 1, edit placed)
-  }
-}
-
-test "no order of a small tournament's matches beats the lower bound, however the day is broken up" {
-  set_time_limit(120s)
-  (days, lunch) = each(
-    ([closed, open(9, 11), open(9, 17)], closed),
-    ([closed, open(9, 14), open(10, 17)], open(11, 12)),
-    ([closed, open(22, 24), open(0, 9)], open(2, 3)),
-    ([closed, open(9, 12), closed], open(13, 14)),
-  )
-  weekend = Weekend { ..two_days(each(1..=3), each(35, 60), each(0, 25, 90)), days, lunch }
-  (teams, wants_third_place) = (each(2..=8), each(false, true))
-  for format in formats_for(teams) {
-    draw = Draw(teams, format, wants_third_place)
-    if draw.matches.size > 7 { continue }
-    bound = earliest_finish(draw, weekend) else weekend.closing() + max_overtime + 1
-    var placed = List<(Int, Int)>()
-    expect not can_start_before(draw, weekend, bound - weekend.match_minutes, edit placed)
-  }
-}
-
-test "no order of the matches beats the lower bound" (
-  teams: UpTo24Teams,
-  weekend: Weekend,
-  seed: u8,
-) {
-  wants_third_place = each(false, true)
-  for format in formats_for(teams) {
-    draw = Draw(teams, format, wants_third_place)
-    slots = Placer.forward(draw, weekend).fill_courts(order_of_urgency(draw, seed)) else continue
-    expect earliest_finish(draw, weekend) is some(bound)
-      and bound <= last_start(slots) + weekend.match_minutes
   }
 }
 
