@@ -2,6 +2,8 @@ import test_tabs { css, open_tab }
 
 with test_tabs
 
+const bad_link_warning = "That link couldn't be read, so this is the example instead."
+
 test "a plan survives a reload, and its link opens the same timetable for someone else" {
   tab = open_tab("/")
   tab.type("Teams", "13")
@@ -31,56 +33,53 @@ test "a day that's switched off still has its hours after a reload" {
 }
 
 test "a damaged link is reported" {
-  warning = "That link couldn't be read, so this is the example instead."
-  expect not open_tab("/").is_visible(warning)
+  expect not open_tab("/").is_visible(bad_link_warning)
   tab = open_tab("/?teams=20&courts=3&mat")
-  expect tab.is_visible(warning) and tab.value("Teams") == "16"
+  expect tab.is_visible(bad_link_warning) and tab.value("Teams") == "16"
 }
 
 test "a link that has lost the end of its format is reported" {
   tab = open_tab(
     "/?teams=12&courts=2&match=50&rest=30&fri=no&sat=0900-1800&sun=0900-1600&lunch=no&format=4x"
   )
-  expect tab.is_visible("That link couldn't be read, so this is the example instead.")
+  expect tab.is_visible(bad_link_warning)
 }
 
 test "a link keeps the daily limit, and one whose limit is out of range is refused" {
-  warning = "That link couldn't be read, so this is the example instead."
   sender = open_tab("/")
   sender.type("Most matches a day", "3")
   tab = open_tab(sender.address(), browser: "phone")
-  expect tab.value("Most matches a day") == "3" and not tab.is_visible(warning)
+  expect tab.value("Most matches a day") == "3" and not tab.is_visible(bad_link_warning)
   expect tab.texts(css(".verdict h2")) == ["4 groups + semi-finals"]
   refused = open_tab(sender.address().replace("limit=3", "limit={each(0, 11)}"))
-  expect refused.value("Most matches a day") == "" and refused.is_visible(warning)
+  expect refused.value("Most matches a day") == "" and refused.is_visible(bad_link_warning)
 }
 
 test "a link from before there was a daily limit opens with none" {
   tab = open_tab(
     "/?teams=16&courts=2&match=50&rest=30&format=best&late=no&fri=no&sat=0900-1800&sun=0900-1600&lunch=no"
   )
-  expect not tab.is_visible("That link couldn't be read, so this is the example instead.")
+  expect not tab.is_visible(bad_link_warning)
   expect tab.value("Most matches a day") == ""
   expect tab.texts(css(".verdict dd"))[1..4] == ["31 matches", "Sun 15:00", "Up to 4 matches"]
 }
 
 test "a link keeps the match for third place, and is refused if it's cut short" {
-  warning = "That link couldn't be read, so this is the example instead."
   sender = open_tab("/")
   sender.click("Match for third place")
   address = sender.address()
   tab = open_tab(address, browser: "phone")
-  expect tab.is_checked("Match for third place") and not tab.is_visible(warning)
+  expect tab.is_checked("Match for third place") and not tab.is_visible(bad_link_warning)
   expect tab.texts(css(".verdict dd"))[1] == "32 matches"
   refused = open_tab(each(address[..address.size - 1], address.cut_text("&format").0))
-  expect not refused.is_checked("Match for third place") and refused.is_visible(warning)
+  expect not refused.is_checked("Match for third place") and refused.is_visible(bad_link_warning)
 }
 
 test "a link from before there was a match for third place opens without one" {
   tab = open_tab(
     "/?teams=16&courts=2&match=50&rest=30&limit=no&format=best&late=no&fri=no&sat=0900-1800&sun=0900-1600&lunch=no"
   )
-  expect not tab.is_visible("That link couldn't be read, so this is the example instead.")
+  expect not tab.is_visible(bad_link_warning)
   expect not tab.is_checked("Match for third place")
   expect tab.texts(css(".verdict dd"))[1] == "31 matches"
 }

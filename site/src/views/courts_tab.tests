@@ -1,6 +1,6 @@
 import test_tabs { css, open_tab }
 import ../labels
-import ./helpers { open_small_hall, open_with_third_place, print_on_a4 }
+import ./helpers { Medium, lay_out_on, open_small_hall, open_with_third_place, print_on_a4 }
 
 with test_tabs
 
@@ -103,8 +103,8 @@ test "nothing in the chart is cut off or overprinted, on a screen or on paper" {
   )
   last = tab.count(css(".match"))
   expect last >= 30
-  for width in [360, 1280, 1920, 0] {
-    if width == 0 { print_on_a4(tab) } else { tab.resize(width, 900) }
+  for medium in [Medium.screen(360), :screen(1280), :screen(1920), :paper] {
+    lay_out_on(tab, medium)
 
     // The last matches have the longest numbers, and the longest names for their sides.
     for number in last - 9..=last {
@@ -142,8 +142,8 @@ test "every group match shows its letter whole, at any width and on paper" {
   tab = open_tab(
     "/?teams={teams}&courts=3&match={minutes}&rest=0&fri=no&sat={hours}&sun={hours}&lunch=no&format={groups}x1"
   )
-  for width in [360, 800, 1280, 1920, 0] {
-    if width == 0 { print_on_a4(tab) } else { tab.resize(width, 900) }
+  for medium in [Medium.screen(360), :screen(800), :screen(1280), :screen(1920), :paper] {
+    lay_out_on(tab, medium)
     for group in 0..groups {
       letter = labels.group_letter(group)
       shown = tab.texts(css(".match[aria-label*=', Group {letter}:']"))
@@ -194,8 +194,8 @@ test "the chart has the match for third place beside the final, and on a followe
     == "#32, Final: Winner of #29 v Winner of #30. Sun 14:10–15:00, court 2"
   expect tab.texts(third)[0].ends_with("L29 v L30 3rd place")
   expect tab.has_text(css(".follow p"), "W12 is the winner of match #12. L12 is its loser.")
-  for width in [360, 1280, 1920, 0] {
-    if width == 0 { print_on_a4(tab) } else { tab.resize(width, 900) }
+  for medium in [Medium.screen(360), :screen(1280), :screen(1920), :paper] {
+    lay_out_on(tab, medium)
     expect not tab.overflows_horizontally(third)
   }
 

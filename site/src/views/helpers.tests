@@ -26,6 +26,16 @@ pub fn print_on_a4(tab: BrowserTab) {
   tab.set_printing(true)
 }
 
+// A screen of some width in pixels, or a sheet of A4.
+pub type Medium = screen(width: Int) | paper
+
+pub fn lay_out_on(tab: BrowserTab, medium: Medium) {
+  match medium {
+    :screen(width) => tab.resize(width, 900)
+    :paper => print_on_a4(tab)
+  }
+}
+
 // The example plan, with a daily limit.
 pub fn open_with_limit(limit: Int) -> BrowserTab {
   tab = open_tab("/")
