@@ -49,3 +49,19 @@ pub fn open_with_third_place() -> BrowserTab {
   tab.click("Match for third place")
   tab
 }
+
+// A match as the download has it.
+pub data SheetRow { number: Text, day: Text, time: Text, court: Text, stage: Text, teams: Text }
+
+pub fn SheetRow.sides(self) -> List<Text> { @teams.split_text(" v ").list().map(it => Text(it)) }
+
+// Downloads the order of play, and reads the rows below its heading.
+pub fn download_rows(tab: BrowserTab) -> List<SheetRow> {
+  tab.click("Download CSV")
+  sheet = tab.downloads().last()?.text() else panic("nothing was downloaded")
+  sheet.lines()[1..].map(line => {
+    [number, day, time, court, stage, teams, _note] =
+      line.split(',').list() else panic("a row has seven cells")
+    SheetRow { number, day, time, court, stage, teams }
+  })
+}

@@ -1,5 +1,5 @@
 import test_tabs { BrowserTab, css, open_tab, wait }
-import ./helpers { open_small_hall, open_with_third_place, print_on_a4 }
+import ./helpers { SheetRow, download_rows, open_small_hall, open_with_third_place, print_on_a4 }
 
 with test_tabs
 
@@ -84,12 +84,11 @@ test "a search that finds nothing says so, and can be cleared" {
   expect tab.texts(css(".order tbody tr > :first-child"))[..3] == ["1", "2", "3"]
 }
 
-// The day and the phrases that a line of the download answers, as someone would read them off it.
-fn phrases_of(line: Str) -> List<Text> {
-  cells = line.split(',').list()
-  var phrases: List<Text> = ["#{cells[0]}", "Court {cells[3]}", cells[1]]
-  if cells[4].starts_with("Group ") { phrases.push(cells[4]) }
-  for side in cells[5].split_text(" v ") {
+// The day and the phrases that a row of the download answers, as someone would read them off it.
+fn phrases_of(row: SheetRow) -> List<Text> {
+  var phrases: List<Text> = ["#{row.number}", "Court {row.court}", row.day]
+  if row.stage.starts_with("Group ") { phrases.push(row.stage) }
+  for side in row.sides() {
     if side.starts_with("Team ") { phrases.push(side) }
     if side.cut('#').1 is some(number) { phrases.push("#{number}") }
   }
@@ -107,25 +106,24 @@ test "a search for any team, court, group or match number lists just those match
   )
   tab.set_frame_rate(2)
   tab.click("Order of play")
-  tab.click("Download CSV")
-  lines = tab.downloads()[0].text().lines()[1..].map(line => Text(line))
+  rows = download_rows(tab)
   var searches = List<List<Text>>()
-  for number in 0..=lines.size + 1 { searches.push(["#{number}"]) }
+  for number in 0..=rows.size + 1 { searches.push(["#{number}"]) }
   for team in 0..=teams + 1 { searches.push(["Team {team}"]) }
   for court in 0..=12 { searches.push(["Court {court}"]) }
   for letter in "ABCDEFGH".chars { searches.push(["Group {letter}"]) }
 
   // They narrow each other, whether they're from one match or from two.
-  for at in 1..lines.size by 4 {
-    searches.push(phrases_of(lines[at]))
-    searches.push([phrases_of(lines[at])[1], phrases_of(lines[at - 1])[3]])
+  for at in 1..rows.size by 4 {
+    searches.push(phrases_of(rows[at]))
+    searches.push([phrases_of(rows[at])[1], phrases_of(rows[at - 1])[3]])
   }
 
-  numbers = List.filled_by(lines.size, row => row + 1)
+  numbers = List.filled_by(rows.size, row => row + 1)
   for at, phrases in searches {
     typed = phrases.join(" ")
     expect found_by(tab, [typed, typed.lower_ascii(), typed.upper_ascii()][at % 3])
-      == numbers.filter(number => phrases.all(it => phrases_of(lines[number - 1]).has(it)))
+      == numbers.filter(number => phrases.all(it => phrases_of(rows[number - 1]).has(it)))
   }
 }
 
@@ -139,10 +137,11 @@ test "a match that starts after midnight is given the next day" {
     == ["23:00–24:00", "00:00–01:00 Late"]
 }
 
-fn expect_every_row(tab: BrowserTab, downloaded: [Text]) {
+fn expect_every_row(tab: BrowserTab, downloaded: [SheetRow]) {
+  cells = downloaded.map(row => [row.number, row.day, row.time, row.court, row.stage, row.teams])
   for column in 0..6 {
     expect tab.texts(css(".order tbody tr > :nth-child({column + 1})"))
-      == downloaded.map(line => Text(line.split(',').list()[column]))
+      == cells.map(row => row[column])
   }
 }
 
@@ -152,22 +151,21 @@ test "a long order of play is printed whole, wherever the screen is scrolled to"
   // A league of twenty has 190 matches, and then there are semi-finals and a final.
   tab = open_tab("/?teams=20&courts=8&match=45&rest=0&fri=no&sat=0800-2000&sun=0800-2000&lunch=no")
   tab.click("Order of play")
-  tab.click("Download CSV")
-  lines = tab.downloads()[0].body.utf8_lossy().lines()[1..].map(line => Text(line))
-  expect lines.size == 193
+  rows = download_rows(tab)
+  expect rows.size == 193
   tab.scroll_by(css(".order"), 0.0, each(0.0, 3000.0))
   expect 0 < tab.count(css(".order tbody tr")) < 50
 
   // A printer takes the rows as they are once the page has heard that printing starts.
   tab.fire_event(css("body"), "beforeprint")
-  expect_every_row(tab, lines)
+  expect_every_row(tab, rows)
 
   // Unlike a printer, a test leaves the page running under its print styles. On a busy machine the
   // list then reacts to its new height by dropping rows, so the print starts again after that.
   print_on_a4(tab)
   tab.fire_event(css("body"), "afterprint")
   tab.fire_event(css("body"), "beforeprint")
-  expect_every_row(tab, lines)
+  expect_every_row(tab, rows)
 
   // Paper doesn't scroll, so the last row has to lie inside the list's box.
   (list, final) = (tab.bounding_box(css(".order")), tab.bounding_boxes(css(".order tbody tr"))[192])
@@ -230,18 +228,17 @@ test "following a team lists its matches, and nobody else's" {
 
 // What a captain would pick out of the download: each match's number, and whether it names the
 // team.
-fn picked_by_hand(csv: Str, team: Int) -> List<(Text, Bool)> {
+fn picked_by_hand(downloaded: [SheetRow], team: Int) -> List<(Text, Bool)> {
   var names: List<Text> = ["Team {team}"], found = List<(Text, Bool)>()
-  for line in csv.lines()[1..] {
-    cells = line.split(',').list()
-    sides = cells[5].split_text(" v ").list()
+  for row in downloaded {
+    sides = row.sides()
     if not sides.any(side => names.has(side)) { continue }
-    found.push((cells[0], sides.has("Team {team}")))
-    if cells[4].strip_prefix("Group ") is some(letter) {
+    found.push((row.number, sides.has("Team {team}")))
+    if row.stage.strip_prefix("Group ") is some(letter) {
       for place in ["1st", "2nd", "3rd", "4th"] { names.push("{place} in {letter}") }
     } else {
-      names.push("Winner of #{cells[0]}")
-      names.push("Loser of #{cells[0]}")
+      names.push("Winner of #{row.number}")
+      names.push("Loser of #{row.number}")
     }
   }
 
@@ -256,8 +253,7 @@ test "each team's list has the matches that it can play, and marks those that it
     "/?teams={teams}&courts=3&match=40&rest=20&fri=no&sat=0900-1800&sun=0900-1600&lunch=no&format={format}&third={third}"
   )
   tab.click("Order of play")
-  tab.click("Download CSV")
-  csv = tab.downloads()[0].body.utf8_lossy()
+  downloaded = download_rows(tab)
   for team in 1..=teams {
     tab.type("Follow a team", "Team {team}")
     (numbers, rows) =
@@ -265,7 +261,7 @@ test "each team's list has the matches that it can play, and marks those that it
     expect List.filled_by(
       rows.size,
       at => (numbers[at], not rows[at].contains("Depends on results")),
-    ) == picked_by_hand(csv, team)
+    ) == picked_by_hand(downloaded, team)
   }
 }
 
