@@ -7,7 +7,6 @@ import ./format { formats_for }
 import ./remedies { remedies }
 import ./samples { add_to_checksum }
 import ./scheduler { schedule }
-import ./setup { Setup }
 import ./weekend { clock_step, minutes_per_day }
 
 // About one random plan in three hundred has a draw that's found only at some closing times. These
