@@ -101,13 +101,8 @@ pub fn Comparison.new(
   }
 
   claim every outlook in result.outlooks {
-    outlook.draw.teams == teams
-      and outlook.weekend == weekend
-      and outlook.draw.wants_third_place == wants_third_place
-  }
-
-  claim every outlook in result.outlooks {
     outlook.draw == Draw(teams, outlook.draw.format, wants_third_place)
+      and outlook.weekend == weekend
   }
 
   // No format is written off without the scheduler having tried it.

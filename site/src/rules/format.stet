@@ -23,7 +23,6 @@ pub spec fn is_on_offer(format: Format, teams: Int) -> Bool {
 
 // The formats that are worth comparing for this many teams, from the least play to the most.
 pub fn formats_for(teams: Size) -> List<Format> {
-  claim result.has(:knockout)
   claim every format: Format { result.has(format) == is_on_offer(format, teams) }
   claim are_distinct(result)
 

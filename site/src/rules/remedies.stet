@@ -100,7 +100,6 @@ fn Change.puts_off_last_closing(self, weekend: Weekend) -> Bool {
 }
 
 fn apply(change: Change, take weekend: Weekend) -> Weekend {
-  claim result.rest_minutes == weekend.rest_minutes
   claim differs_by(weekend, change, result)
 
   var changed = weekend
