@@ -1,256 +1,232 @@
 # Will the Tournament Fit
 
-A calculator for the organizer of a sepak takraw tournament who has one hall for one weekend.
+This page is a calculator for the organizer of a sepak takraw tournament who has one hall for one
+weekend. It builds a timetable for each way of running the tournament, and recommends the one that
+guarantees every team the most matches and still ends on time.
 
-Enter the teams, the courts, the opening hours, the match length and the rest that a team needs.
-The page builds a timetable for a straight knockout, a league, and group stages and brackets of
-each size between them. It recommends the one that guarantees the most matches and ends on time.
+To start it, run this in the project's folder, and open http://127.0.0.1:8080.
 
-- The search is quick, and can miss a timetable. Where a better format might fit, the verdict names
-  it as "Not ruled out". So does the advice on a late entry, and the chart of entries gives that
-  number of teams a question mark.
-- Pick any format to see it on the courts, as groups and a bracket, or as a list to print or download.
-- "Follow a team" picks out its matches in the chart, and narrows the list to them, for its captain.
-- "Most matches a day" limits what any team could play in one day. With or without it, the page
-  gives the busiest day, and a followed team's matches on each day.
-- "Match for third place" has the losers of the semi-finals play each other.
-- Turn on "With a late entry" to see what one more team would do. If the format on show still fits,
-  accepting the entry keeps it on show and in the link, even if another is now recommended. The
-  panel says beforehand which format accepting will show.
-- Where a format runs late, the page offers single changes that make it fit, such as one more court.
-- The plan is kept in the address, so bookmark it or use "Copy link". Nothing else is saved.
+    stet run --watch
 
 It's written in Stet, whose pages are experimental, and it has only been tried in Chromium.
 
-    stet run --watch    # serves it at http://127.0.0.1:8080
-    stet prove          # proves the claims
-    stet test           # runs the tests, some of them in Chromium
-    stet release        # writes the site to site/dist
+## One plan, from the fields to the printed list
 
-site/src/rules has the rules, with no vars or views. site/src/views draws them, and
-site/src/app.stet holds the state.
+1. **Enter the weekend.** The page opens on this example, so there's nothing to type. It has 16
+   teams, 2 courts, matches of 50 minutes and rests of 30. The hall is open on Saturday 09:00–18:00
+   and on Sunday 09:00–16:00.
+2. **Read the verdict.** It recommends "4 groups + quarter-finals". Every team plays at least 3
+   matches, and the last of the 31 ends on Sunday at 15:00. The table further down shows that three
+   groups would guarantee 4 matches, but end at least 1 h 30 min late. You can pick any format there.
+3. **Try a late entry.** Turn on "With a late entry". Team 17 joins group A and adds 4 matches, so
+   the timetable is "40 min late". The page offers four changes that would each make it fit.
+4. **Make room for it.** Press "Close at 16:45 on Sunday", and the timetable says "Fits, 5 min to
+   spare". Then press "Accept the entry", near the foot of the page, and the plan has 17 teams.
+5. **Print the list.** Open "Order of play", and press "Print" or "Download CSV". It has 35 matches:
 
-## The match for third place
+   | # | Day | Time | Court | Stage | Teams |
+   |-|-|-|-|-|-|
+   | 1 | Saturday | 09:00–09:50 | 1 | Group A | Team 8 v Team 17 |
+   | … | | | | | |
+   | 35 | Sunday | 15:50–16:40 | 1 | Final | Winner of #33 v Winner of #34 |
 
-With the box ticked, the two teams that lose the semi-finals play each other. With it clear, every
-answer and timetable is what it was before there was a box.
+6. **Give a captain a sheet.** Choose Team 17 in "Follow a team", and print again. The list says
+   "Team 17's matches: 4 are sure, and 5 depend on results."
 
-- It takes two semi-finals, so a knockout of at least four. A league has no such match, nor has a
-  format that goes straight to a final, nor a knockout of three, where a bye leaves only one loser.
-- It never starts after the final. With two courts or more it's beside the final, and no match
-  changes its time. On one court it comes first. Either way the final has the last number.
-- It's as long as any other match, and is in every count and finishing time. So a straight knockout
-  of four guarantees two matches.
-- A team plays it or the final, and never both, so the two are never added up in a team's day.
-- No remedy clears the box. The link keeps it, and a link from before there was one opens with it
-  clear.
+The other two tabs draw the same timetable on the courts, and as groups and a bracket. At the foot
+of the page, the chart of entries gives the best guarantee for each nearby number of teams.
 
-## The daily limit
+## The search can miss a timetable
 
-The limit is from 1 to 10, or none, and is the same for every team and day.
+The page's search is quick, and there's no longer one to ask for. **It can call a format late that
+could be made to fit, or find no timetable for it.**
 
-- It counts a team's group matches that day, and the knockout matches that day on its way to the
-  final, or to the match for third place. Of the places in which it could qualify, and those two
-  endings, the way with the most that day counts. A bye counts for nothing.
-- A match counts for the day on which it starts, and overtime for the last open day.
-- Every timetable keeps it, even a late one. A timetable that keeps it anyway is left as it is,
-  unless that's late and one is found that's on time.
-- A format that counting shows can't keep it is "Over the daily limit". It has no timetable, and is
-  ruled out.
-- No remedy changes it. With a limit, closing later on an earlier day is tried as a remedy too.
-- The link keeps it, and a link from before there was a limit opens with none.
+So the page also counts courts, rests and rounds, to get the earliest that a format could finish.
+That's called *the bound*. If no on-time timetable was found, but the bound leaves a chance, the
+format is *not ruled out*. That doesn't mean that it can be played.
 
-**What the counting counts** (allowance.stet, lower_bound.stet). Each day allows a team the limit,
-or fewer if the day is too short for that many with their rests. The last day is taken to run as
-late as it needs to. A format is over the limit if one of these fails, and its reason is the first
-that does:
+The verdict names such a format if it guarantees more than the recommended one, or if nothing is
+recommended. Of several, it names the greatest guarantee, and between equals the first in the full
+table. The advice on a late entry does the same, and the chart of entries shows a question mark.
+The table and the badges go only by the timetables that were found.
 
-1. A team's longest way, through its group to the final, has to fit in what the days allow it.
+What the search finds depends on the closing time, so before giving up it tries some earlier
+closings on the last day. Even so, closing later on any day can, rarely, lose a format that fitted,
+and it can make a late timetable end later. Setting a daily limit can find a format that "No limit"
+misses.
+
+## The rules
+
+### The hall
+
+- The page takes 2 to 64 teams and up to 12 courts. Friday and a daily lunch break are optional.
+- Every match is the same length, which includes the warm-up and the change of court.
+- A match has a court to itself, inside one day's hours and outside lunch. It may not run across
+  midnight, even where one day closes at 24:00 and the next opens at 00:00.
+- No team plays without its rest, or before its qualifying matches end. A qualifier waits for its
+  whole group to end, and then for a full rest.
+
+### The formats
+
+- The formats are a straight knockout, and each number of groups that leaves at least three teams
+  in a group. Two go through from each, or else the winners alone, which for one group is a plain
+  league. Four can go through from one or two groups of at least six.
+- Groups are seeded in a snake, from A to the last group, then back to A, and so on. They differ by
+  one team at most, and the larger ones may be the last. Each pair in a group meets once.
+- A bracket has one match fewer than it has entrants. A bye never counts as a match.
+- A format's *guarantee* is the fewest matches that any team can end up playing.
+- A format *fits* only when a complete timetable has been built for it inside the hours.
+- Of the formats that fit, the greatest guarantee is recommended. Ties go to equal groups, then to
+  more matches in all, and then to the earlier finish.
+- A format that you pick stays on show as the fields change, for as long as it's on offer. Picking
+  the recommended one goes back to following the recommendation.
+
+### When a format doesn't fit
+
+- A late timetable carries on for up to six hours past the last closing, even through midnight.
+  "40 min late" describes the timetable that's drawn.
+- Beyond that, a format has no timetable. It's "Over 6 h late" if the bound shows that, and
+  otherwise "No timetable found".
+- A format with no timetable still has exact counts in the full table, but is left off the short
+  list unless it's on show.
+- The page gives a count as its reason if the format is over the daily limit, or has more matches
+  than the hall holds. Otherwise it says only that no timetable was found.
+- A *remedy* is one change that makes the same draw fit, such as one more court, and pressing it
+  keeps that format on show. No remedy cuts the rest, changes the daily limit or drops the match for
+  third place. A change that would work isn't always offered.
+
+### A late entry
+
+- A late entry is the bottom seed. It takes the snake's next place, in a smallest group, and moves
+  nobody else. The timetable is then built afresh.
+- If the format on show still fits, accepting the entry keeps the previewed timetable on show and in
+  the link, even if another format is now recommended. If it doesn't fit, your pick, or the lack of
+  one, stays as it was. The page says beforehand which format accepting will show.
+
+### The match for third place
+
+- With its box ticked, the losers of the two semi-finals play each other. That takes a knockout of
+  at least four, so a league, a lone final and a knockout of three have no such match.
+- It never starts after the final, which has the last number. With two courts or more it's beside
+  the final, and no match changes its time. On one court it comes first.
+- It's in every count and finishing time, so a straight knockout of four guarantees two matches. A
+  team plays it or the final, so the two are never added up in a team's day.
+
+### The daily limit
+
+- "Most matches a day" is from 1 to 10, or no limit, and is the same for every team and day.
+- A team's day is its group matches that day, and that day's knockout matches on its way to the end.
+  Of all the ways that its results could take it, the one with the most that day counts. A match
+  counts for the day on which it starts, and overtime for the last open day.
+- With or without a limit, the page gives the busiest day, and a followed team's matches on each
+  day. The busiest day always says "up to", since other teams may play fewer. A team's day says it
+  only where results decide.
+- Every timetable keeps the limit, even a late one. If the timetable for no limit keeps it anyway,
+  that one is used, unless it's late and one is found that's on time.
+- Under a limit, each earlier day gets a remedy of closing later, if closing by midnight would do.
+
+Each day allows a team the limit, or fewer if it's too short for that many with their rests. The
+last day is taken to run as late as it needs to. A format is "Over the daily limit", is ruled out
+and has no timetable if one of these counts fails, and the first to fail is given as the reason:
+
+1. The most matches that a team could play in all have to fit in what the days allow it.
 2. A group's matches have to fit in what the days can take. A day takes half of what the group's
    teams may play that day, rounded down, once they've kept enough for the knockout rounds that
    later days can't take.
 3. Each day before the last, and both of them together, has to have time for the matches that the
-   other days can't take. That's counted by courts, rests and rounds.
+   other days can't take.
 
-The bound makes that third count for the last day too, alone and with each earlier day. So a format
-that could keep the limit only by running late is ruled out as well, and is called late.
+The bound makes the third count for the last day too, alone and with each earlier day. So a format
+that could keep the limit only by running late is ruled out, and is called late.
 
-## The rules, and what's proved
+### The chart and the order of play
 
-Three limits apply to all of these rules:
-
-- **The search for a timetable isn't proved, and can miss one.** Each timetable that it proposes is
-  checked before it's shown, and it's that check that's proved. One that failed the check would
-  cause a panic, and nothing proves that the page can't panic.
-- **The bound is only tested.** It's the earliest that a format could finish, found by counting
-  courts, rests and rounds. "Over 6 h late" and "Not ruled out" rest on it, and "Over the daily
-  limit" on the same kind of counting.
-- **The proofs are about the answers that the page works out.** Reading the form or a link, and
-  turning an answer into words, a chart or a file, are only tested.
-
-**Match counts are exact, and a bye is never a match** (draw.stet, groups.stet, late_entry.stet,
-any_result.stet). It's proved that:
-
-- The seeds are dealt in a snake, and the groups differ by one team at most. A late entry joins a
-  smallest group, and moves nobody else.
-- Each pair of teams in a group meets exactly once.
-- A bracket has one match fewer than it has entrants, each between two real sides. Any entrant that
-  keeps winning reaches the final.
-- There's a match for third place just when it's asked for and the knockout has at least four
-  entrants. It's between the losers of the semi-finals, and no team plays both it and the final.
-
-**Accepting a late entry that still fits moves nobody** (late_entry.stet). It's proved that the draw
-and the timetable that are then on show are those that were previewed, whichever format was picked.
-An entry that doesn't fit leaves her pick, or the lack of one, as it was. The button that applies
-this, and the link, are only tested.
-
-**The guarantee is the fewest matches that a team can end up playing** (guarantee.stet). It's proved
-that no team plays fewer, whatever the results, and that some team plays just that many if it loses
-everything.
-
-**Every timetable is checked against these rules** (timetable.stet, load.stet). The check is proved
-to pass a timetable just when it keeps them all:
-
-- Every match has a court to itself, while the hall is open or in overtime.
-- No team plays without its rest, or before its qualifying matches end.
-- No team goes over the daily limit.
-- The match for third place never starts after the final.
-
-The rests and the limit are proved to hold whoever wins and however the groups end (rests.stet,
-busiest_day.stet).
-
-**The busiest day is exact** (busiest_day.stet). It's proved that no team plays more in one day, and
-that with the right results some team plays just that many. The same is proved of a followed team's
-figure for each day. Whether that figure should say "up to" is only tested.
-
-**The order of play says what the timetable does** (fixtures.stet). It's proved to list each match
-once, with its time, court, stage and sides, numbered by time and then by court. "Winner of #12" or
-"Loser of #12" names the right match, which ends a full rest before. A match is marked late just
-when it's outside the hours.
-
-**A format fits only when a complete timetable has been built for it** (comparison.stet,
-weekend.stet). It's proved that a format fits just when the search found a timetable with every
-minute of each match inside one day's hours and outside lunch.
-
-**A remedy does what it says** (remedies.stet). It's proved that each one that's offered makes the
-same draw fit, with the change that it names and no other. It never cuts the rest, changes the daily
-limit or drops the match for third place. A change that would work isn't always offered.
-
-**The recommendation guarantees the most of the formats that were found to fit** (comparison.stet,
-format.stet). It's proved that all the formats listed below are compared, that the recommended one
-fits, that none that fits guarantees more, and that there's one whenever any fits.
-
-**The verdict says when it may have missed a greater guarantee** (comparison.stet). A format is *not
-ruled out* if no on-time timetable was found for it, but the bound leaves it a chance. It's proved
-that the verdict names one just when such a format guarantees more than the recommended one, or
-nothing is recommended. Of several, it names the greatest guarantee, and between equals the first in
-the full table. That the late entry's advice and the chart of entries say the same, for their own
-numbers of teams, is only tested.
-
-**A team's list has every match that it can play, and no other** (route.stet, team_list.stet). It's
-proved to have just the matches that some results would give the team, with their usual numbers and
-order. Which of them are marked "Depends on results" is only tested.
-
-**A team's shortest rest is the shortest between the matches that it's sure of** (route.stet).
-That's proved, even across days. Before a match that depends on results it may get less, though
-never less than the required rest.
-
-## What's only tested
-
-- **That no timetable beats the bound.** No order of a draw of up to seven matches does, even with a
-  lunch, a short day or a midnight. On larger draws, neither the scheduler's orders nor a Berger
-  table's do.
-- **The counting under a daily limit.** Random timetables of up to 70 matches are given the tightest
-  limit and hours that they keep, and none is ruled out. In a hall with time to spare, each draw of
-  eleven field sizes fits at each limit, unless counting puts it over.
-- **That a limit leaves alone a timetable that keeps it,** and that those with no limit are what
-  they were before there was one. The scheduler searches with no limit first. If its timetable
-  breaks the limit, or is late, it searches again, and chooses each day's matches before it gives
-  them courts. So a limit can find a format that "No limit" only says is not ruled out.
-- **That closing later on the last day keeps a timetable.** What the search finds depends on the
-  closing time. So before it gives up on a format that the bound leaves a chance, it looks back at
-  what it would find for a closing 15 or 30 minutes earlier, and for the earliest that the bound
-  allows. Under a limit it tries others too, in case the timetable with no limit keeps it there. In
-  nineteen halls where luck matters, each format fits at every closing by which a timetable for an
-  earlier one had ended.
-
-  **A later closing can still, rarely, lose a format that fitted,** since not every earlier one is
-  tried. In a one-off survey of 8,000 random plans, that happened to one format at one closing time.
-  Nothing looks back at an earlier day's hours, and closing later on Saturday lost 9. A late
-  timetable may also end later than the one that was drawn for an earlier closing.
-- **That timetables with the box clear are what they were,** by a checksum of a sample. In a one-off
-  run, 1,200 random setups gave the same verdicts, reasons and downloads as the code before it.
-- **What the match for third place costs.** With two courts or more, the scheduler plans the draw
-  without it and puts it beside the final. On one court it plans them all together, and in a sample
-  the draw fits whenever there's time for one more match after the usual timetable.
-- **How early the scheduler finishes.** It tries several orders, and stops if one reaches the bound.
-  If they're all late and the bound isn't, it squeezes them by planning backward from closing time
-  and forward again. Last, it tries playing the rounds strictly in turn. With no daily limit, the
-  tests show that:
-  - On draws of up to eight matches, it finishes as early as an exhaustive search.
-  - A draw fits if there's time to play it one match after another, with a rest after each.
-  - A draw fits if there's time to play it round by round from a Berger table, and is never said
-    to run later than that would. This and the next are tested with no match for third place.
-  - Of 620 cases with 20 to 90 matches that the bound leaves a chance, 599 fit, and 442 end on the
-    bound. In three halls, a second search ends no such draw sooner. 25 cases that only just fit
-    are found.
-
-  **It can still call a format late that could be made to fit,** or find no timetable for it, and
-  the page doesn't search for longer. Such a format isn't said to fit, and is never recommended. Nor
-  does "Not ruled out" mean that it can be played, since the bound can't always be reached. In a
-  one-off survey of 3,000 setups, 205 had that line, and a search fifty times as long bettered the
-  recommendation in 8.
-
-  The page gives its reason as no timetable "was found", unless there are more matches than the hall
-  holds, or it's over the daily limit. "40 min late" is the timetable that's drawn, and only the
-  bound can say "Over 6 h late". The table of formats and the late entry's badges go by the
-  timetables that were found.
-- How ties between formats are broken, which are on the short list, the seeding of brackets, the
-  number of byes and the names of the rounds.
-- Which remedies are tried, the hall's capacity and the time to spare.
-- All that the page draws, words, downloads or puts in a link. Page tests read those back. A link
-  gives back the whole plan, and one that's cut short is refused.
-- The search of the order of play. In three plans, it's asked for each team, court, group and match
-  number, and lists just the matches that the download has for it.
-- Printing. With the print styles on, at the width of A4, a list of 193 matches has every row, and
-  a bracket of up to 65 teams has its final. Each match in the list has one line, and only "Late"
-  and "Depends on results" can go below it. No text in the chart is cut off, and a group match keeps
-  its letter, though it's tiny for short matches on a long day, where the list prints better. A list
-  that's scrolled has every row at the moment that printing starts, which is checked before the
-  print styles go on. Where the sheets break isn't tested.
-
-## What was decided where the brief is silent
-
-- It takes 2 to 64 teams and up to 12 courts. Friday and a daily lunch break are optional.
-- Every match is the same length, which includes the warm-up and the change of court.
-- The formats are a straight knockout, and each number of groups that leaves at least three teams
-  in a group. Two go through from each, or else the winners alone, which for one group is a plain
-  league. Four can go through from one or two groups of at least six.
-- Groups are seeded in a snake: from A to the last group, then from the last back to A, and so on.
-  An unfinished row carries on the same way, so the larger groups may be the last ones.
-- A match may not run across midnight, even where one day closes at 24:00 and the next opens at
-  00:00. Only the overtime of a late timetable, which doesn't fit, is drawn straight through it.
-- A qualifier waits for its whole group to end, and then for a full rest.
-- Between equal guarantees, equal groups win, then more matches in all, then the earlier finish.
-- A late entry is the bottom seed, and takes the snake's next place. The timetable is then built
-  afresh.
-- A timetable that runs late carries on past the last day's closing, for up to six hours. Beyond
-  that the format gets exact counts but no timetable.
-- A format that's over the daily limit has no timetable, so it's in the full table and not the short
-  list. Under a limit, each earlier day gets its own remedy, if closing by midnight would do.
-- The busiest day always says "up to", even in a league, since other teams may play fewer.
+- Matches are numbered by time and then by court. One that ends after closing is marked late.
 - Nine groups have a color each. After that the colors repeat, and only the letters differ.
-- Following a team or searching narrows the printed order of play, which then says so. The download
-  always has it all.
-- The search takes "Team 1", "Court 1", "Group A" and "#2" each as a whole, in capitals or not. They
-  find the matches that name that team, those on that court, that group's own, and match 2 with any
-  that names it. Any other word is looked for anywhere in a row, but not in its marks. A match has
-  to answer every word and phrase.
-- The followed team isn't kept in the link. If it leaves the plan and comes back, as a late entry
-  can, it's followed again.
+- Following a team picks out every match that some results would give it, in the chart and the
+  list. Those that don't name it are dashed, or marked "Depends on results". If the team leaves the
+  plan and comes back, as a late entry can, it's followed again.
+- A followed team's shortest rest is the shortest between the matches that it's sure of, even
+  across days. Before another match it may get less, though never less than the required rest.
+- The search box takes "Team 1", "Court 1", "Group A" and "#2" each as a whole, in capitals or not.
+  They find the matches that name that team, those on that court, that group's own, and match 2 with
+  any that names it. Any other word is looked for anywhere in a row, but not in its marks. A match
+  has to answer every word and phrase.
+- Following a team or searching narrows the printed list, which then says so. The download always
+  has every match.
+- A printed list has every row, and a printed bracket has its final. On A4 each match in the list
+  has one line, and only its marks can go below it.
 
-## Stet's parts
+### Links
 
-The page uses the look, data_table, tabs, tooltips, toasts and icons. It leaves range_slider, since
-opening hours are exact times that are easier to pick from a list, and zoomable, since the chart
-and the bracket are text that should keep its size and scroll.
+- The plan is kept in the address, so bookmark it or use "Copy link". Nothing else is saved, not
+  even the followed team. A link that's damaged or cut short opens the example, with a warning.
+- An old link still opens the same timetable. One from before the daily limit or the match for
+  third place opens without them. But a link holds the plan and not its timetable, so there are two
+  exceptions. One from before groups were seeded in a snake may have other groups and times. And
+  the search has improved, so a format that didn't fit may fit now, and may then be recommended.
+
+## Known blemishes
+
+- A double click on a bar of the chart of entries picks another number, since the bars move after
+  the first click.
+- Printed on A4, the chart of the courts can lose the names of the rounds, such as "3rd place",
+  though the printed draw has them.
+- On A4 in landscape, a day of 12 courts spills a sliver of its last court onto a sheet of its own.
+- The printed chart is tiny for short matches on a long day, where the list prints better.
+- A few large plans in which a format nearly fits hold the page for several seconds at each change.
+
+## What's proved, and what's only tested
+
+These are proved for every plan, in the files of site/src/rules that are named:
+
+- **The draw** deals its groups in a snake, and has exactly the matches that the rules above count.
+  Any entrant that keeps winning reaches the final, and no team plays both that and the match for
+  third place (draw, groups, bracket, any_result).
+- **The guarantee, the busiest day and a team's most on each day** are exact. No results go beyond
+  them, and some results give just that many (guarantee, busiest_day).
+- **Every timetable** keeps the courts, the hours or the overtime, the rests and the daily limit,
+  and never has third place after the final. The rests and the limit hold whoever wins (timetable,
+  rests, busiest_day).
+- **The verdict** compares every format, and one fits just when its timetable is inside the hours.
+  It recommends the greatest guarantee that fits, if any does. It names the right format as not
+  ruled out, so long as the bound is right (format, comparison).
+- **A remedy** makes the draw fit, by the change that it names and no other (remedies).
+- **A late entry** joins a smallest group and moves nobody, and accepting one that still fits gives
+  the previewed timetable (late_entry).
+- **The order of play** says just what the timetable does. A team's list has every match that it can
+  play and no other, and its shortest rest is right (fixtures, route, team_list).
+
+The search itself isn't proved. Each timetable that it proposes is checked on every call, and it's
+the check that's proved. One that failed would cause a panic, and nothing proves that the page can't
+panic.
+
+Everything else is only tested:
+
+- **The bound and the daily limit's counts,** on which "Not ruled out", "Over 6 h late" and "Over
+  the daily limit" rest. They're tested against every order of small draws, and against random
+  timetables of up to 70 matches.
+- **How good the search is.** With no limit, it ends as early as an exhaustive search on up to eight
+  matches, and a draw fits if there's time to play it one match after another. It's also tested
+  against timetables written round by round, against a second search, and at every closing time in
+  halls where luck matters. Checksums of two samples guard old links.
+- **The smaller choices,** such as ties between formats, the short list, the seeding of brackets,
+  which remedies are tried, and where third place goes before or beside the final.
+- **All that the page reads, draws, words, prints or downloads,** including the form, the
+  buttons, links, the search box, "Depends on results" and "up to". Where printed sheets break isn't
+  tested.
+
+## For the programmer
+
+    stet prove      # proves the claims
+    stet test       # runs the tests, some of them in Chromium
+    stet release    # writes the site to site/dist
+
+site/src/rules has the rules, with no vars or views, and site/src/views draws them. In site/src,
+app.stet holds the state, and the other files turn answers into words, rows and links. To see which
+searches run, start at `best_slots` in scheduler.stet. Spec functions and the tests' own models are
+kept apart from the code that they check, so don't merge them with it.
+
+Of Stet's parts, the page uses the look, data_table, tabs, tooltips, toasts and icons. It leaves
+range_slider, since opening hours are exact times that are easier to pick from a list. It leaves
+zoomable, since the chart and the bracket are text that should keep its size and scroll.
